@@ -1,0 +1,53 @@
+// One air sac, and how hard it squeezes the air that's in it.
+//
+// Everything is a whole number, so that air is counted exactly and a try goes the same way in every
+// browser. A sac is flat, like its drawing, so what it holds is the square of its radius. Pressures
+// are in hundredths of the numbers that the page shows.
+
+pub table SacSize | radius: Int {
+  small           | 300
+  middling        | 420
+  big             | 560
+}
+
+pub const max_drops = 3
+pub type Drops = Int where 0 <= it <= max_drops
+
+// The surface tension of a sac's wet lining. Each drop makes a sac squeeze about as gently as a
+// bare one of the next size up.
+table tension(drops: Drops) -> Int {
+  0    => 672_000
+  1    => 486_000
+  2    => 360_000
+  else => 270_000
+}
+
+pub data Sac { tip: Int, size: SacSize, drops: Drops, fluid: Int }
+
+// A sac before its first breath.
+pub fn Sac.new(tip: Int, size: SacSize, drops: Drops) -> Sac {
+  Sac { tip, size, drops, fluid: fluid_at_birth(size) }
+}
+
+// What a sac holds when it's comfortably full.
+pub fn capacity(size: SacSize) -> Int { size.radius * size.radius }
+
+pub fn fluid_at_birth(size: SacSize) -> Int { capacity(size) * 3 / 5 }
+
+// The lining follows Laplace's law, and squeezes harder the smaller the sac gets. That's why small
+// sacs empty into big ones. The tissue pulls the other way, and stiffens when it's nearly full.
+pub fn Sac.pressure(self, air: Int) -> Int {
+  volume = air + @fluid
+  thousandths = volume * 1000 / capacity(@size)
+  strain = max(thousandths - 900, 0)
+  lining = tension(@drops) / max(volume.isqrt(), 50)
+  tissue = thousandths * thousandths / 2500 + strain * strain / 30
+  lining + tissue
+}
+
+// Air pushes the fluid out through the sac's wall, and it doesn't come back.
+pub fn Sac.drain(edit self, air: Int) {
+  @fluid = max(min(@fluid, fluid_at_birth(@size) - air * 3 / 2), 0)
+}
+
+pub fn Sac.is_open(self, air: Int) -> Bool { @fluid == 0 and air * 6 >= capacity(@size) }

@@ -1,0 +1,19 @@
+test "air runs downhill, whichever way round a link is written" {
+  var air: List<Int> = [100, 100, 100]
+  links = [Link { a: 0, b: 1, ease: 500 }, Link { a: 1, b: 2, ease: 2000 }]
+  flows = exchange(edit air, [10, 30, 25], links)
+  expect flows == [Flow { from: 1, to: 0, amount: 10 }, Flow { from: 1, to: 2, amount: 10 }]
+  expect air == [110, 80, 110]
+}
+
+test "nothing moves between equal pressures" {
+  var air: List<Int> = [5, 900]
+  expect exchange(edit air, [7, 7], [Link { a: 0, b: 1, ease: 9000 }]).is_empty()
+  expect air == [5, 900]
+}
+
+test "a chamber gives no more than it holds" {
+  var air: List<Int> = [5, 0]
+  _ = exchange(edit air, [1000, 0], [Link { a: 0, b: 1, ease: 1000 }])
+  expect air == [0, 5]
+}

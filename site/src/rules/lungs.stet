@@ -1,0 +1,80 @@
+// An arrangement with air in it.
+import ./air { Flow, Link, exchange }
+import ./airways
+import ./arrangement { Arrangement }
+import ./sac { Sac, capacity }
+import ./tree { mouth }
+
+// All the air that there is, which is far more than any lungs can hold.
+pub const all_air = 100_000_000
+
+// A newborn breathes out against a nearly shut throat, which is why the sacs find it easier to
+// empty into each other than into the room. `ease` is for each 10,000 that the sacs hold.
+pub table Throat | ease: Int {
+  wide           | 36
+  narrow         | 6
+}
+
+// The chambers are the sacs, in order, and then the room.
+pub type Lungs {
+  pub readonly sacs: List<Sac>,
+  pub readonly air: List<Int>,
+  pub readonly flows: List<Flow>,  // What moved in the latest tick.
+  wide_links: List<Link>,
+  narrow_links: List<Link>,
+}
+  claim @air.size == @sacs.size + 1
+  claim @air.sum() == all_air
+  claim every amount in @air { amount >= 0 }
+
+pub fn Lungs.new(arrangement: Arrangement) -> Lungs {
+  sacs = arrangement.tree.tips().filter_map(tip => {
+    Sac(tip, try arrangement.sac_at(tip), arrangement.drops_at(tip))
+  })
+
+  Lungs {
+    air: List.filled(sacs.size, 0) + [all_air],
+    flows: [],
+    wide_links: links_for(arrangement, sacs, :wide),
+    narrow_links: links_for(arrangement, sacs, :narrow),
+    sacs,
+  }
+}
+
+fn links_for(arrangement: Arrangement, sacs: [Sac], throat: Throat) -> List<Link> {
+  windpipe_ease = sacs.sum(sac => capacity(sac.size)) * throat.ease / 10_000
+  airways.links(arrangement, sacs.map(sac => sac.tip) + [mouth], windpipe_ease)
+}
+
+pub fn Lungs.room(self) -> Int { @sacs.size }
+
+// The air that's in the sacs.
+pub fn Lungs.held(self) -> Int { @air[..@room()].sum() }
+
+pub fn Lungs.pressure(self, sac: Int) -> Int { @sacs[sac].pressure(@air[sac]) }
+
+pub fn Lungs.is_open(self, sac: Int) -> Bool { @sacs[sac].is_open(@air[sac]) }
+
+// What a chamber gained in the latest tick.
+pub fn Lungs.gain(self, chamber: Int) -> Int { @flows.sum(flow => flow.gain(chamber)) }
+
+// Lets one tick pass. Pressures are measured against the inside of the chest, so the room's is high
+// while the chest pulls, and below zero while it pushes.
+pub fn Lungs.step(edit self, room_pressure: Int, throat: Throat) {
+  claim @sacs.size == old @sacs.size
+
+  // Between sacs, air goes from the one that had the higher pressure, and it moves in no other way.
+  claim every flow in @flows {
+    flow.amount > 0
+      and if flow.from != @room() and flow.to != @room() {
+        (old self).pressure(flow.from) > (old self).pressure(flow.to)
+      }
+  }
+
+  claim every i in 0..@air.size { @air[i] == (old @air)[i] + @flows.sum(flow => flow.gain(i)) }
+
+  pressures = List.filled_by(@sacs.size, i => @pressure(i)) + [room_pressure]
+  links = if throat == :wide { @wide_links[..] } else { @narrow_links[..] }
+  @flows = exchange(edit @air, pressures, links)
+  for i in 0..@sacs.size { @sacs[i].drain(@air[i]) }
+}

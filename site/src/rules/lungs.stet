@@ -74,7 +74,28 @@ pub fn Lungs.step(edit self, room_pressure: Int, throat: Throat) {
   claim every i in 0..@air.size { @air[i] == (old @air)[i] + @flows.sum(flow => flow.gain(i)) }
 
   pressures = List.filled_by(@sacs.size, i => @pressure(i)) + [room_pressure]
-  links = if throat == :wide { @wide_links[..] } else { @narrow_links[..] }
+  links = @damped(if throat == :wide { @wide_links } else { @narrow_links })
   @flows = exchange(edit @air, pressures, links)
   for i in 0..@sacs.size { @sacs[i].drain(@air[i]) }
+}
+
+// A very full sac is so stiff that one tick's air through a wide tube would overshoot, and slosh
+// back on the next. So a tick may close only half of a sac's gap with the room, and half of its gap
+// with the other sacs.
+fn Lungs.damped(self, links: [Link]) -> List<Link> {
+  stiffness = List.filled_by(@sacs.size, i => @sacs[i].stiffness(@air[i]))
+  total_ease = List.filled_by(@sacs.size, i => {
+    links.sum(link => if link.a == i or link.b == i { link.ease } else { 0 })
+  })
+
+  links.map(link => {
+    Link { a, b, ease } = link
+    millionths_closed = if b == @room() {
+      ease * stiffness[a]
+    } else {
+      total_ease[a] * stiffness[a] + total_ease[b] * stiffness[b]
+    }
+
+    Link { a, b, ease: ease * 500_000 / max(millionths_closed, 500_000) }
+  })
 }

@@ -37,13 +37,18 @@ pub fn fluid_at_birth(size: SacSize) -> Int { capacity(size) * 3 / 5 }
 // The lining follows Laplace's law, and squeezes harder the smaller the sac gets. That's why small
 // sacs empty into big ones. The tissue pulls the other way, and stiffens when it's nearly full.
 pub fn Sac.pressure(self, air: Int) -> Int {
-  volume = air + @fluid
-  thousandths = volume * 1000 / capacity(@size)
-  strain = max(thousandths - 900, 0)
-  lining = tension(@drops) / max(volume.isqrt(), 50)
-  tissue = thousandths * thousandths / 2500 + strain * strain / 30
+  lining = tension(@drops) / max((air + @fluid).isqrt(), 50)
+  tissue = @fullness(air).pow(2) / 2500 + @strain(air).pow(2) / 30
   lining + tissue
 }
+
+// In thousandths of its capacity.
+pub fn Sac.fullness(self, air: Int) -> Int { (air + @fluid) * 1000 / capacity(@size) }
+
+fn Sac.strain(self, air: Int) -> Int { max(@fullness(air) - 900, 0) }
+
+// How far the strain would raise the pressure with a thousand more air.
+pub fn Sac.stiffness(self, air: Int) -> Int { @strain(air) * 1_000_000 / 15 / capacity(@size) }
 
 // Air pushes the fluid out through the sac's wall, and it doesn't come back.
 pub fn Sac.drain(edit self, air: Int) {

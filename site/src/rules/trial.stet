@@ -1,0 +1,94 @@
+// One try: three breaths, or fewer if a sac gives way.
+import ./arrangement { Arrangement }
+import ./lungs { Lungs }
+
+pub const breaths = 3
+pub const ticks_in = 110
+pub const ticks_out = 140
+pub const ticks_per_breath = ticks_in + ticks_out
+pub const last_tick = breaths * ticks_per_breath
+
+// A try is lost at the first sac that isn't open.
+pub type Verdict = undecided | held | lost(sac: Int)
+
+pub type Phase = breathing_in | full | breathing_out
+
+pub type Trial {
+  pub readonly lungs: Lungs,
+  pub readonly tick: Int = 0,
+  pub readonly verdict: Verdict = :undecided,
+  pub readonly trace: List<Int> = [],  // The air that the sacs held after each tick.
+}
+  claim 0 <= @tick <= last_tick
+  // Once the first breath is in, a try only goes on, or is won, with every sac open.
+  claim if @verdict is not :lost(_) and @tick > ticks_in {
+    every sac in 0..@lungs.sacs.size { @lungs.is_open(sac) }
+  }
+  // A try that isn't lost is won exactly when its third breath ends.
+  claim if @verdict is not :lost(_) { (@verdict == :held) == (@tick == 3 * ticks_per_breath) }
+  // No try is lost over a sac that's open.
+  claim if @verdict is :lost(sac) { 0 <= sac < @lungs.sacs.size and not @lungs.is_open(sac) }
+
+pub fn Trial.new(arrangement: Arrangement) -> Trial { Trial { lungs: Lungs(arrangement) } }
+
+// The breath that the latest tick was part of, counting from 1.
+pub fn Trial.breath(self) -> Int { max(@tick - 1, 0) / ticks_per_breath + 1 }
+
+pub fn Trial.phase(self) -> Phase {
+  at = @tick % ticks_per_breath
+  if at < ticks_in { :breathing_in } else if at == ticks_in { :full } else { :breathing_out }
+}
+
+// A breath only goes in while the key is held, and stays in until the key is let go.
+pub fn Trial.is_waiting(self, is_key_held: Bool) -> Bool {
+  match @phase() {
+    :breathing_in => not is_key_held
+    :full => is_key_held
+    :breathing_out => false
+  }
+}
+
+// The key decides when a tick passes, and never what happens in it. So an arrangement that works
+// does so however the key is timed.
+pub fn Trial.advance(edit self, is_key_held: Bool) {
+  if not @is_waiting(is_key_held) { @step() }
+}
+
+fn Trial.step(edit self) {
+  claim if old @verdict == :undecided { @tick == old @tick + 1 } else { identical(self, old self) }
+
+  if @verdict != :undecided { return }
+  at = @tick % ticks_per_breath
+  if at < ticks_in {
+    @lungs.step(5000 + 75 * at, :wide)
+  } else {
+    // Each breath is pushed out harder than the last, as the baby works up to a cry.
+    @lungs.step(-3000 - 1250 * (@tick / ticks_per_breath), :narrow)
+  }
+
+  @tick += 1
+  @trace.push(@lungs.held())
+  @verdict = judge(@lungs, @tick)
+}
+
+fn judge(lungs: Lungs, tick: Int) -> Verdict {
+  if tick <= ticks_in { return :undecided }
+  for sac in 0..lungs.sacs.size {
+    if not lungs.is_open(sac) { return :lost(sac) }
+  }
+
+  if tick == last_tick { :held } else { :undecided }
+}
+
+// Runs a whole try at once.
+pub fn play_out(arrangement: Arrangement) -> Trial {
+  claim result.verdict != :undecided
+
+  var trial = Trial(arrangement)
+  while trial.verdict == :undecided { trial.step() }
+  trial
+}
+
+pub fn works(arrangement: Arrangement) -> Bool {
+  arrangement.sacs_in_tray() == 0 and play_out(arrangement).verdict == :held
+}

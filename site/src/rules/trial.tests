@@ -1,0 +1,70 @@
+import ./arrangement { Part, arrange }
+import ./helpers { jumble }
+import ./sac { capacity }
+import ./tree { Tree }
+
+const pair: List<(Part, Int)> = [(:sac(:small), 2), (:sac(:big), 3)]
+const trio: List<(Part, Int)> = [(:sac(:small), 2), (:sac(:middling), 4), (:sac(:big), 5)]
+
+fn verdict(tree: Tree, sacs: [(Part, Int)], extras: [(Part, Int)]) -> Verdict {
+  play_out(arrange(tree, sacs + extras)).verdict
+}
+
+test "a bare small sac is lost on the first way out" {
+  trial = play_out(arrange(:pair, pair))
+  expect trial.verdict == :lost(0) and trial.breath() == 1 and trial.phase() == :breathing_out
+}
+
+test "coating a sac rescues it, and more coating dooms the next" {
+  expect verdict(:three, trio, []) == :lost(0)
+  expect verdict(:three, trio, [(:drop, 2), (:drop, 2)]) == :held
+  expect verdict(:three, trio, [(:drop, 2), (:drop, 2), (:drop, 2)]) == :lost(1)
+}
+
+test "a peg on the right tube stands in for a drop" {
+  expect verdict(:pair, pair, [(:drop, 2)]) == :lost(0)
+  expect verdict(:pair, pair, [(:drop, 2), (:peg, 3)]) == :lost(0)
+  expect verdict(:pair, pair, [(:drop, 2), (:peg, 2)]) == :held
+}
+
+test "leaving the awkward sac in the tray doesn't count" {
+  var arrangement = arrange(:pair, pair)
+  arrangement.move(0, none)
+  expect play_out(arrangement).verdict == :held and not works(arrangement)
+}
+
+test "a breath waits for the key to be held, and then for it to be let go" {
+  var trial = Trial(arrange(:pair, pair))
+  trial.advance(false)
+  expect trial.tick == 0
+  for _ in 0..500 { trial.advance(true) }
+  expect trial.tick == 110 and trial.phase() == :full
+  trial.advance(false)
+  trial.advance(true)
+  expect trial.tick == 112
+}
+
+test "the key's timing never changes a try" (tree: Tree, seed: Int, rhythm: List<Bool>) {
+  arrangement = jumble(tree, seed)
+  var trial = Trial(arrangement)
+  while trial.verdict == :undecided {
+    for is_held in rhythm + [true, false] { trial.advance(is_held) }
+  }
+
+  expect trial == play_out(arrangement)
+}
+
+// If a tick were too long for the widest tubes, air would overshoot and slosh back on the next.
+test "air never sloshes, and no sac swells past its room on the page" (tree: Tree, seed: Int) {
+  var trial = Trial(jumble(tree, seed))
+  var gains = List.filled(trial.lungs.sacs.size, (0, 0))
+  while trial.verdict == :undecided {
+    trial.step()
+    for i, sac in trial.lungs.sacs {
+      ((first, second), third) = (gains[i], trial.lungs.gain(i))
+      expect not (first > 200 and second < -200 and third > 200)
+      expect trial.lungs.air[i] <= capacity(sac.size) * 3 / 2
+      gains[i] = (second, third)
+    }
+  }
+}

@@ -54,17 +54,18 @@ test "the key's timing never changes a try" (tree: Tree, seed: Int, rhythm: List
   expect trial == play_out(arrangement)
 }
 
-// If a tick were too long for the widest tubes, air would overshoot and slosh back on the next.
+// If a tick were too long for the widest tubes, air would overshoot and slosh to and fro. A single
+// dip is real, as when a neighbour pops open or the breath turns.
 test "air never sloshes, and no sac swells past its room on the page" (tree: Tree, seed: Int) {
   var trial = Trial(jumble(tree, seed))
-  var gains = List.filled(trial.lungs.sacs.size, (0, 0))
+  var gains = List.filled(trial.lungs.sacs.size, (0, 0, 0))
   while trial.verdict == :undecided {
     trial.step()
     for i, sac in trial.lungs.sacs {
-      ((first, second), third) = (gains[i], trial.lungs.gain(i))
-      expect not (first > 200 and second < -200 and third > 200)
+      ((first, second, third), fourth) = (gains[i], trial.lungs.gain(i))
+      expect not (first > 200 and second < -200 and third > 200 and fourth < -200)
       expect trial.lungs.air[i] <= capacity(sac.size) * 3 / 2
-      gains[i] = (second, third)
+      gains[i] = (second, third, fourth)
     }
   }
 }

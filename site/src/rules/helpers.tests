@@ -1,6 +1,8 @@
 import random
 import ./arrangement { Arrangement, Part }
+import ./leaf { Leaf }
 import ./sac { SacSize }
+import ./trays { lessons }
 import ./tree { Tree }
 
 // A sac on every tip, and drops, pegs and straws wherever they happen to fall.
@@ -17,4 +19,20 @@ pub fn jumble(tree: Tree, seed: Int) -> Arrangement {
   }
 
   arrangement
+}
+
+// The first tray, with the small sac at A and the big one at B.
+pub fn bare_pair() -> Leaf {
+  var leaf = Leaf(lessons[0])
+  leaf.move(0, 2)
+  leaf.move(1, 3)
+  leaf
+}
+
+pub fn finish(edit leaf: Leaf) {
+  leaf.begin()
+  while leaf.stage() == :breathing {
+    leaf.advance(true)
+    leaf.advance(false)
+  }
 }

@@ -1,0 +1,77 @@
+// The open page of the notebook: one tray, the arrangement so far, and the try that's being made.
+import ./arrangement { Arrangement }
+import ./trays { Tray }
+import ./trial { Trial }
+
+// The worst that can happen is a page crossed out.
+pub type Stage = arranging | breathing | crossed_out | crying
+
+pub type Cause = waterlogged | emptied_into(tip: Int) | breathed_away
+
+// What went wrong in a try.
+pub data Setback { arrangement: Arrangement, tip: Int, breath: Int, cause: Cause }
+
+pub type Leaf {
+  pub readonly tray: Tray,
+  pub readonly arrangement: Arrangement,
+  pub readonly trial: Trial? = none,
+  pub readonly setbacks: List<Setback> = [],
+}
+  // The player always has the tree and the parts that the tray's answer was made with.
+  claim @arrangement.tree == @tray.answer.tree and @arrangement.parts() == @tray.answer.parts()
+  claim if @trial is not none { @arrangement.sacs_in_tray() == 0 }
+
+pub fn Leaf.new(tray: Tray) -> Leaf { Leaf { tray, arrangement: tray.unpacked() } }
+
+pub fn Leaf.stage(self) -> Stage {
+  match @trial?.verdict {
+    none => :arranging
+    some(:undecided) => :breathing
+    some(:lost(_)) => :crossed_out
+    some(:held) => :crying
+  }
+}
+
+pub fn Leaf.is_decided(self) -> Bool { @stage() is :crossed_out | :crying }
+
+// Moving a part in the middle of a try rubs that try out.
+pub fn Leaf.move(edit self, index: Int, to: Int?) {
+  if @is_decided() { return }
+  @trial = none
+  @arrangement.move(index, to)
+}
+
+pub fn Leaf.begin(edit self) {
+  if @trial is none and @arrangement.sacs_in_tray() == 0 { @trial = Trial(@arrangement) }
+}
+
+pub fn Leaf.advance(edit self, is_key_held: Bool) {
+  if edit @trial is some(trial) { trial.advance(is_key_held) }
+}
+
+// Ends a try, however it went, and keeps a note of it if it failed.
+pub fn Leaf.start_over(edit self) {
+  // A failed try costs nothing. The same parts are in the same places, ready to be tried again.
+  claim @stage() == :arranging
+  claim identical(@arrangement, old @arrangement) and identical(@tray, old @tray)
+
+  if @setback() is some(setback) { @setbacks.push(setback) }
+  @trial = none
+}
+
+pub fn Leaf.setback(self) -> Setback? {
+  trial = try @trial
+  :lost(sac) = trial.verdict else return none
+  tip = trial.lungs.sacs[sac].tip
+  Setback { arrangement: @arrangement, tip, breath: trial.breath(), cause: cause(trial, sac) }
+}
+
+// The blame goes to whatever was taking most of the sac's air when it closed.
+fn cause(trial: Trial, sac: Int) -> Cause {
+  lungs = trial.lungs
+  if lungs.sacs[sac].fluid > 0 { return :waterlogged }
+  match lungs.flows.filter(flow => flow.from == sac).max_by(flow => flow.amount) {
+    some(flow) if flow.to != lungs.room() => :emptied_into(lungs.sacs[flow.to].tip)
+    else => :breathed_away
+  }
+}

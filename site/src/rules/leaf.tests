@@ -1,0 +1,38 @@
+import ./helpers { bare_pair, finish }
+import ./trays { lessons }
+
+test "a try can't begin with a sac still in the tray" {
+  var leaf = Leaf(lessons[0])
+  leaf.move(0, 2)
+  leaf.begin()
+  expect leaf.stage() == :arranging
+}
+
+test "a failed try names the sac and the thief, and is noted once" {
+  var leaf = bare_pair()
+  finish(edit leaf)
+  expect leaf.stage() == :crossed_out
+  leaf.move(0, none)
+  leaf.start_over()
+  leaf.start_over()
+  arrangement = bare_pair().arrangement
+  expect leaf.arrangement == arrangement
+  expect leaf.setbacks == [Setback { arrangement, tip: 2, breath: 1, cause: :emptied_into(3) }]
+}
+
+test "a move rubs out a try without counting it" {
+  var leaf = bare_pair()
+  leaf.begin()
+  leaf.advance(true)
+  expect leaf.stage() == :breathing
+  leaf.move(2, 2)
+  expect leaf.stage() == :arranging and leaf.setbacks.is_empty()
+}
+
+test "two drops on the small sac end in a cry" {
+  var leaf = bare_pair()
+  leaf.move(2, 2)
+  leaf.move(3, 2)
+  finish(edit leaf)
+  expect leaf.stage() == :crying and leaf.setback() is none
+}

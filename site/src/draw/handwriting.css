@@ -1,0 +1,19 @@
+path {
+  fill: none;
+  stroke: currentColor;
+  stroke-width: var(--pencil-weight, 1.35);
+  stroke-linecap: round;
+  stroke-linejoin: round;
+}
+
+.hand { position: relative }
+
+.hand svg {
+  display: inline-block;
+  height: 1.21em;
+  max-width: none;
+  overflow: visible;
+  vertical-align: -0.3em;
+}
+
+.hand svg:not(:last-child) { margin-right: 0.33em }

@@ -1,11 +1,9 @@
-import ./draw/handwriting { Hand }
+import ./rules/leaf { Leaf }
 import ./rules/trays { lessons }
+import ./sheet/sheet { Sheet }
 
 view Page() {
-  <main class="flow">
-    <h1><Hand text="The First Breath"/></h1>
-    for tray in lessons key tray.title {
-      <p><Hand text="{tray.title}: {tray.advice}"/></p>
-    }
+  <main class="notebook light">
+    <Sheet leaf={Leaf(lessons[0])}/>
   </main>
 }

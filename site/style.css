@@ -31,6 +31,7 @@ svg { stroke-linecap: round; stroke-linejoin: round }
   display: flex;
   font-size: max(11px, min(100vw / 80, 100dvh / 48));
   color: var(--graphite);
+  background: none;
   outline: none;
 }
 
@@ -63,3 +64,5 @@ svg { stroke-linecap: round; stroke-linejoin: round }
 
 .drawing { position: relative; grid-area: drawing; align-self: start }
 .drawing > svg { display: block; width: 100%; overflow: visible }
+
+.sheet > aside { display: grid; grid-area: tray; align-content: start; gap: 1em; padding: 0.6em 1em 0 0.3em }

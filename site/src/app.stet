@@ -1,9 +1,8 @@
-import ./rules/leaf { Leaf }
-import ./rules/trays { lessons }
+import ./desk
 import ./sheet/sheet { Sheet }
 
 view Page() {
   <main class="notebook light">
-    <Sheet leaf={Leaf(lessons[0])}/>
+    <Sheet leaf={desk.leaf}/>
   </main>
 }

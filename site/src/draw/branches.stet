@@ -5,17 +5,18 @@ import ./parts { Peg, Straw }
 
 pub view Branches(arrangement: Arrangement) {
   live tubes = anatomy.tubes(arrangement.tree)
+  live tips = arrangement.tree.tips()
 
   // The walls all go down first, so that the insides cover any that cross at a fork.
   for tube in @tubes {
     fitting = arrangement.fitting_at(tube.id)
     <path class="first-try" d={tube.outline(fitting, seed: 7)} transform="translate(2.5 1)"/>
     <path class="wall" d={tube.outline(fitting)}/>
-    <circle class="wall" cx={tube.end.x} cy={tube.end.y} r={tube.radius * 0.85}/>
+    if not @tips.has(tube.id) { <Fork tube={tube} class="wall"/> }
   }
   for tube in @tubes {
     <path class="inside" d={tube.outline(arrangement.fitting_at(tube.id))}/>
-    <circle class="inside" cx={tube.end.x} cy={tube.end.y} r={tube.radius * 0.85}/>
+    if not @tips.has(tube.id) { <Fork tube={tube} class="inside"/> }
   }
   for tube in @tubes {
     match arrangement.fitting_at(tube.id) {
@@ -25,6 +26,10 @@ pub view Branches(arrangement: Arrangement) {
     }
   }
   <ellipse class="mouth" cx={@tubes[0].start.x} cy={@tubes[0].start.y} rx="18.5" ry="6"/>
+}
+
+view Fork(tube: Tube, ...circle) {
+  <circle cx={tube.end.x} cy={tube.end.y} r={tube.radius_at(1.0, none)} .../>
 }
 
 // The rings of cartilage along a tube.

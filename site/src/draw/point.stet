@@ -14,5 +14,10 @@ pub fn Point.angle(self) -> F64 { @y.atan2(@x) }
 // A quarter turn clockwise.
 pub fn Point.across(self) -> Point { Point(-@y, @x) }
 
+// Its mirror image in a line through the origin, whose direction is `axis`.
+pub fn Point.reflected(self, axis: Point) -> Point {
+  heading(2.0 * axis.angle() - @angle()) * @length()
+}
+
 // As it's written in an SVG path.
 pub fn Point.svg(self) -> Text { "{@x.to_fixed(1)} {@y.to_fixed(1)}" }

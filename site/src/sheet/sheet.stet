@@ -3,7 +3,11 @@ import ../draw/anatomy
 import ../draw/branches { Branches }
 import ../draw/chest { Chest }
 import ../draw/handwriting { Hand }
+import ../draw/sacs { Sacs }
 import ../rules/leaf { Leaf }
+import ../rules/lungs { Lungs }
+import ./handles { Handles }
+import ./tray { Tray }
 
 pub view Sheet(leaf: Leaf) {
   <div class="sheet">
@@ -17,7 +21,10 @@ pub view Sheet(leaf: Leaf) {
       <svg viewBox="0 0 {anatomy.width} {anatomy.height}" role="img" aria-label="The lungs">
         <Chest/>
         <Branches arrangement={leaf.arrangement}/>
+        <Sacs tree={leaf.arrangement.tree} lungs={Lungs(leaf.arrangement)}/>
       </svg>
+      <Handles arrangement={leaf.arrangement}/>
     </div>
+    <aside><Tray arrangement={leaf.arrangement}/></aside>
   </div>
 }

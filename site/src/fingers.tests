@@ -1,0 +1,56 @@
+import test_tabs { css, open_tab }
+import ./playing { open_pair, pressure, put }
+
+with test_tabs
+
+// At birth a small sac's radius is 232 and a big one's is 433, and the tissue adds 144 to each. So
+// the pressures are 672,000 / 232 + 144 and 672,000 / 433 + 144, in hundredths.
+test "sacs are clipped on by two clicks, and show how hard they squeeze" {
+  tab = open_pair()
+  expect pressure(tab, "A") == 30 and pressure(tab, "B") == 17
+  expect tab.texts(css(".hollow")) == ["small sac none left", "big sac none left", "soap softens"]
+}
+
+test "each drop leaves the tray, shows on its sac, and brings the number down" {
+  tab = open_pair()
+  expect tab.count(css(".tray .drop")) == 2
+  put(tab, "Tray: soap", "Tip A: small sac")
+  expect pressure(tab, "A") == 22 and tab.count(css(".tray .drop")) == 1
+  put(tab, "Tray: soap", "Soap on A: 1 drop")
+  expect pressure(tab, "A") == 17 and tab.count(css("[data-letter=A] .drop")) == 2
+  put(tab, "Soap on A: 2 drops", "Tip B: big sac")
+  expect pressure(tab, "A") == 22 and pressure(tab, "B") == 13
+}
+
+test "sacs change places, and go back to the tray with their soap" {
+  tab = open_pair()
+  put(tab, "Tray: soap", "Tip A: small sac")
+  put(tab, "Tip A: small sac", "Tip B: big sac")
+  expect tab.is_visible("Tip A: big sac") and tab.is_visible("Soap on B: 1 drop")
+  put(tab, "Tip B: small sac", "Tray: small sac")
+  expect tab.is_visible("Tip B: bare") and tab.count(css(".tray .drop")) == 2
+}
+
+test "soap isn't offered a bare tip, and stays in the tray" {
+  tab = open_tab("/")
+  tab.click("Tray: big sac")
+  expect tab.count(css(".offered")) == 2
+  tab.click("Tray: soap")
+  expect tab.count(css(".offered")) == 0
+  tab.click("Tip A: bare")
+  expect tab.count(css(".tray .drop")) == 2
+}
+
+test "a second click puts a part down again" {
+  tab = open_tab("/")
+  put(tab, "Tray: big sac", "Tray: big sac")
+  tab.click("Tip A: bare")
+  expect tab.is_visible("Tip A: bare")
+}
+
+test "parts can be moved by the keyboard" {
+  tab = open_tab("/")
+  tab.press_in("Tray: big sac", "enter")
+  tab.press_in("Tip B: bare", "enter")
+  expect tab.is_focused("Tip B: big sac")
+}

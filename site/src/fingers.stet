@@ -1,9 +1,29 @@
 // Picking parts up and putting them down.
+import page
 import ./desk
-import ./draw/spots { Spot }
+import ./draw/anatomy
+import ./draw/point { Point }
+import ./draw/spots { Spot, spots }
+
+// A press that moves fewer pixels than this is a click.
+const drag_threshold = 7.0
+
+// How far outside a spot a part can be dropped, in the drawing's units.
+const reach = 55.0
+
+// A pointer that went down on a piece. Its points are in the window.
+data Press { pointer: Int, piece: Int, from: Point }
 
 // The piece that has been picked up. It stays where it was until it's put down.
 pub var held: Int? = none
+
+var press: Press? = none
+
+// Where in the window the held piece is being dragged.
+pub var dragged_to: Point? = none
+
+// The browser follows a drag with a click, which mustn't pick the piece up again.
+var has_dragged = false
 
 live arrangement = desk.leaf.arrangement
 
@@ -16,7 +36,11 @@ pub fn is_offered(spot: Spot) -> Bool {
   is_right_kind and @arrangement.places_for(index).has(spot.place)
 }
 
-pub fn let_go() { @held = none }
+pub fn let_go() {
+  @held = none
+  @press = none
+  @dragged_to = none
+}
 
 fn put_down(place: Int?) {
   if @held is some(index) { desk.move(index, place) }
@@ -24,11 +48,45 @@ fn put_down(place: Int?) {
 }
 
 // A click on a spot, or on the tray if that's none. `found` is the piece that's lying there.
-pub fn click(spot: Spot?, found: Int?) {
+pub fn click(event: PointerEvent, spot: Spot?, found: Int?) {
+  if @has_dragged and event.click_count > 0 { return }
   is_destination = if spot is some(there) { is_offered(there) } else { @held_piece?.at is not none }
   if is_destination {
     put_down(spot?.place)
   } else {
     @held = if found == @held { none } else { found }
   }
+}
+
+fn position(event: PointerEvent) -> Point { Point(event.client_x, event.client_y) }
+
+pub fn pointer_down(event: PointerEvent, found: Int?) {
+  if @dragged_to is not none or event.button != 0 { return }
+  @has_dragged = false
+  @press = found.map(piece => Press { pointer: event.id, piece, from: position(event) })
+}
+
+pub fn pointer_move(event: PointerEvent) {
+  Press { pointer, piece, from } = @press else return
+  if event.id != pointer { return }
+  if @has_dragged or (position(event) - from).length() >= drag_threshold {
+    @has_dragged = true
+    @held = piece
+    @dragged_to = position(event)
+  }
+}
+
+// A part that's dropped away from any place for it goes back to the tray.
+pub fn pointer_up(event: PointerEvent) {
+  if @press?.pointer != event.id { return }
+  @press = none
+  if @dragged_to is not none { put_down(nearest_offer(position(event))?.place) }
+}
+
+fn nearest_offer(in_window: Point) -> Spot? {
+  box = try page.rect(".drawing")
+  point = (in_window - Point(box.x, box.y)) * (anatomy.width / box.width)
+  spots(@arrangement)
+    .filter(spot => is_offered(spot) and spot.distance_to(point) <= reach)
+    .min_by(spot => spot.distance_to(point))
 }

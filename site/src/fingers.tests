@@ -54,3 +54,38 @@ test "parts can be moved by the keyboard" {
   tab.press_in("Tip B: bare", "enter")
   expect tab.is_focused("Tip B: big sac")
 }
+
+test "a part is dragged to a tip, and isn't left in the hand" {
+  tab = open_tab("/")
+  tab.drag("Tray: big sac", "Tip B: bare")
+  tab.drag("Tray: soap", "Tip B: big sac")
+  expect tab.is_visible("Soap on B: 1 drop") and tab.count(css(".offered, .carried")) == 0
+  put(tab, "Tray: small sac", "Tip A: bare")
+  expect tab.is_visible("Tip A: small sac")
+}
+
+test "a part that's dropped nowhere goes back to the tray" {
+  tab = open_pair()
+  tab.drag("Tip B: big sac", css("h1"))
+  expect tab.is_visible("Tip B: bare")
+}
+
+test "Escape calls off a drag" {
+  tab = open_pair()
+  tab.hover("Tip A: small sac")
+  tab.pointer_down()
+  tab.point_at(css(".drawing > svg"), 500, 340)
+  expect tab.count(css(".carried")) == 1
+  tab.press("escape")
+  tab.pointer_up()
+  expect tab.is_visible("Tip A: small sac") and tab.count(css(".offered, .carried")) == 0
+}
+
+test "an interrupted touch leaves the part where it was" {
+  tab = open_pair()
+  tab.finger_down("Tip A: small sac", 30, 30)
+  tab.finger_move(css(".drawing > svg"), 500, 340)
+  expect tab.count(css(".carried")) == 1
+  tab.cancel_touch()
+  expect tab.is_visible("Tip A: small sac") and tab.count(css(".offered, .carried")) == 0
+}

@@ -11,6 +11,8 @@ pub type Kind = tip | soap | tube
 
 pub data Spot { kind: Kind, place: Int, piece: Int?, name: Text, center: Point, radius: F64 }
 
+pub fn Spot.distance_to(self, point: Point) -> F64 { (point - @center).length() - @radius }
+
 pub fn spots(arrangement: Arrangement) -> List<Spot> {
   tips = arrangement.tree.tips().flat_map(tip => {
     spot = tip_spot(arrangement, tip)

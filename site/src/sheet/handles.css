@@ -1,5 +1,5 @@
 .handle { font-size: inherit; user-select: none }
-.handle.filled { cursor: grab }
+.handle.filled { cursor: grab; touch-action: none }
 
 .spot {
   position: absolute;

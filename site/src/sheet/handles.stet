@@ -30,7 +30,11 @@ pub view Handle(spot: Spot?, piece: Int?, children: view(), ...button) {
     class="plain handle"
     class.filled={piece is not none}
     aria-pressed={piece is not none and piece == fingers.held}
-    on.click={fingers.click(spot, piece)}
+    on.click={fingers.click(event, spot, piece)}
+    on.pointerdown={fingers.pointer_down(event, piece)}
+    on.pointermove={fingers.pointer_move(event)}
+    on.pointerup={fingers.pointer_up(event)}
+    on.pointercancel={fingers.let_go()}
     ...
   >
     children()

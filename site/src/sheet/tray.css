@@ -37,3 +37,12 @@
 .words { display: grid; text-align: start; line-height: 1.15; white-space: nowrap }
 .words small { font-size: 0.85em; color: var(--faint) }
 .backing { fill: var(--paper) }
+
+.carried {
+  position: fixed;
+  z-index: 5;
+  width: 7em;
+  translate: -50% -50%;
+  filter: drop-shadow(0 0.3em 0.25em rgb(0 0 0 / 0.3));
+  pointer-events: none;
+}

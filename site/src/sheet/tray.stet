@@ -2,6 +2,7 @@
 import ../draw/handwriting { Hand }
 import ../draw/parts { Drop, Peg, Straw }
 import ../draw/sacs { Skin }
+import ../fingers
 import ../rules/arrangement { Arrangement, Part }
 import ../rules/names { part_name }
 import ./handles { Handle }
@@ -36,6 +37,16 @@ pub view Tray(arrangement: Arrangement) {
         </span>
       </Handle>
     }
+  </div>
+}
+
+// The part that's being dragged, which follows the pointer.
+pub view Carried() {
+  at = fingers.dragged_to else return
+  piece = fingers.held_piece else return
+
+  <div class="carried" style.left="{at.x}px" style.top="{at.y}px">
+    <Heap part={piece.part} count={1}/>
   </div>
 }
 

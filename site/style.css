@@ -66,3 +66,5 @@ svg { stroke-linecap: round; stroke-linejoin: round }
 .drawing > svg { display: block; width: 100%; overflow: visible }
 
 .sheet > aside { display: grid; grid-area: tray; align-content: start; gap: 1em; padding: 0.6em 1em 0 0.3em }
+
+.remark { grid-area: remark; align-self: center; font-size: 1.35em; text-align: center }

@@ -1,10 +1,28 @@
 import ./desk
 import ./fingers
+import ./sheet/breath_key { breathe_in }
 import ./sheet/sheet { Sheet }
 import ./sheet/tray { Carried }
 
+// Space always breathes, whatever has the focus, so buttons are pressed with Enter.
+fn key_down(event: KeyEvent) {
+  if event.key == " " {
+    event.prevent_default()
+    if not event.repeat { breathe_in() }
+  } else if event.key == "Escape" {
+    fingers.let_go()
+    desk.start_over()
+  }
+}
+
+fn key_up(event: KeyEvent) {
+  if event.key != " " { return }
+  event.prevent_default()
+  desk.release_key()
+}
+
 view Page() {
-  <main class="notebook light" on.keydown.escape={fingers.let_go()}>
+  <main class="notebook light" on.keydown={key_down(event)} on.keyup={key_up(event)}>
     <Sheet leaf={desk.leaf}/>
     <Carried/>
   </main>

@@ -1,7 +1,70 @@
-// The notebook as it lies open.
+// The notebook as it lies open, and the key that makes it breathe.
 import ./rules/leaf { Leaf }
 import ./rules/trays { lessons }
+import ./rules/trial { Trial }
 
 pub var leaf = Leaf(lessons[0])
+pub var is_key_held = false
+
+pub live stage = @leaf.stage()
 
 pub fn move(piece: Int, to: Int?) { @leaf.move(piece, to) }
+
+pub fn start_over() { @leaf.start_over() }
+
+pub fn hold_key() {
+  @leaf.begin()
+  @is_key_held = true
+}
+
+pub fn release_key() {
+  @is_key_held = false
+
+  // The key may be down again by the next frame, so a full breath starts on its way out now.
+  if @leaf.trial?.phase() == :full { @leaf.advance(false) }
+}
+
+// Holds the key for someone who can only press it.
+pub action hold_until_full() {
+  restart if running
+
+  hold_key()
+  while @stage == :breathing and @is_key_held and @leaf.trial?.phase() != :full {
+    _ = await Window.next_frame()
+  }
+
+  release_key()
+}
+
+// A key that's let go in another window is never reported.
+task release_on_blur {
+  loop {
+    await Window.wait_for(["blur"])
+    release_key()
+  }
+}
+
+task breathe {
+  run while @stage == :breathing
+
+  var last_frame = await Window.next_frame(), ticks_due = 0.0
+  loop {
+    now = await Window.next_frame()
+
+    // A hidden tab gets no frames, so a long gap counts as a short one.
+    ticks_due += min(now - last_frame, 100.0) / 1000.0 * ticks_per_second(@leaf.trial else return)
+    last_frame = now
+    while ticks_due >= 1.0 {
+      @leaf.advance(@is_key_held)
+      ticks_due -= 1.0
+    }
+  }
+}
+
+// Time slows as a sac gives way, so that there's a chance to see where its air goes.
+fn ticks_per_second(trial: Trial) -> F64 {
+  if trial.phase() != :breathing_out { return 60.0 }
+  var emptiest = 1000
+  for i, sac in trial.lungs.sacs { emptiest = min(emptiest, sac.fullness(trial.lungs.air[i])) }
+  max(F64(emptiest) * 0.07 - 10.0, 14.0)
+}

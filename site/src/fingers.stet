@@ -42,6 +42,12 @@ pub fn let_go() {
   @dragged_to = none
 }
 
+// Reaching for a part ends any try, so that the drawing holds still.
+fn pick_up(piece: Int) {
+  desk.start_over()
+  @held = piece
+}
+
 fn put_down(place: Int?) {
   if @held is some(index) { desk.move(index, place) }
   let_go()
@@ -53,8 +59,10 @@ pub fn click(event: PointerEvent, spot: Spot?, found: Int?) {
   is_destination = if spot is some(there) { is_offered(there) } else { @held_piece?.at is not none }
   if is_destination {
     put_down(spot?.place)
+  } else if found is some(piece) and found != @held {
+    pick_up(piece)
   } else {
-    @held = if found == @held { none } else { found }
+    let_go()
   }
 }
 
@@ -71,7 +79,7 @@ pub fn pointer_move(event: PointerEvent) {
   if event.id != pointer { return }
   if @has_dragged or (position(event) - from).length() >= drag_threshold {
     @has_dragged = true
-    @held = piece
+    pick_up(piece)
     @dragged_to = position(event)
   }
 }

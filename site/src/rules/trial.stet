@@ -34,6 +34,9 @@ pub fn Trial.new(arrangement: Arrangement) -> Trial { Trial { lungs: Lungs(arran
 // The breath that the latest tick was part of, counting from 1.
 pub fn Trial.breath(self) -> Int { max(@tick - 1, 0) / ticks_per_breath + 1 }
 
+// The breath that the next tick will be part of.
+pub fn Trial.breath_due(self) -> Int { @tick / ticks_per_breath + 1 }
+
 pub fn Trial.phase(self) -> Phase {
   at = @tick % ticks_per_breath
   if at < ticks_in { :breathing_in } else if at == ticks_in { :full } else { :breathing_out }

@@ -1,0 +1,61 @@
+import test_tabs { open_tab, wait }
+import ./playing {
+  breathe_in, breathe_until_crying, open_coated_pair, open_pair, pressure, put, remark,
+}
+
+with test_tabs
+
+test "the key does nothing until every sac is on" {
+  tab = open_tab("/")
+  put(tab, "Tray: big sac", "Tip A: bare")
+  tab.key_down("space")
+  wait(1s)
+  tab.key_up("space")
+  expect remark(tab) == "Drag each sac from the tray to a tip." and pressure(tab, "A") == 17
+}
+
+test "a breath that's let go too soon waits, and can be taken up again" {
+  tab = open_coated_pair()
+  tab.key_down("space")
+  wait(500ms)
+  tab.key_up("space")
+  wait(10s)
+  expect remark(tab) == "Not full yet. Keep the key held down."
+  breathe_until_crying(tab)
+}
+
+test "each breath needs the key, and two aren't enough" {
+  tab = open_coated_pair()
+  breathe_in(tab)
+  wait(10s)
+  expect remark(tab) == "That's one. Hold again."
+  breathe_in(tab)
+  wait(10s)
+  expect remark(tab) == "Two. Hold."
+}
+
+test "the drawn key is held by a finger, and let go if the touch is interrupted" {
+  tab = open_pair()
+  tab.finger_down("Hold to breathe in", 20, 20)
+  wait(4s)
+  expect remark(tab) == "Full. Now let go, and watch the small ones."
+  tab.cancel_touch()
+  wait(500ms)
+  expect remark(tab) == "Out it goes. This is where the trouble starts."
+}
+
+test "Enter on the drawn key takes one whole breath" {
+  tab = open_coated_pair()
+  tab.press_in("Hold to breathe in", "enter")
+  wait(12s)
+  expect remark(tab) == "That's one. Hold again."
+}
+
+test "Escape, or reaching for a part, rubs out a try" {
+  tab = open_pair()
+  breathe_in(tab)
+  expect pressure(tab, "A") != 30
+  if each(true, false) { tab.press("escape") } else { tab.click("Tray: soap") }
+  wait(5s)
+  expect pressure(tab, "A") == 30
+}

@@ -1,0 +1,39 @@
+// What gets written on the page. The longer things go on, the fewer words it takes.
+import ./arrangement { Piece }
+import ./leaf { Leaf }
+import ./trial { Phase }
+
+// The line under the drawing, which says what to do next.
+pub fn remark(leaf: Leaf, held: Piece?, is_key_held: Bool) -> Str {
+  trial = leaf.trial else return while_arranging(leaf, held)
+  match trial.verdict {
+    :undecided => while_breathing(trial.breath_due(), trial.phase(), is_key_held)
+    :lost(_) => "No harm done. It's only pencil."
+    :held => "Three breaths, and every sac open. Listen to that!"
+  }
+}
+
+fn while_arranging(leaf: Leaf, held: Piece?) -> Str {
+  match held?.part {
+    some(:sac(_)) => "Now pick a tip for it."
+    some(:drop) => "Now pick a sac on the tree. Three drops each, at most."
+    some(:peg) => "Now pick a tube to pinch."
+    some(:straw) => "Now pick a tube to widen."
+    none if leaf.arrangement.sacs_in_tray() > 0 => "Drag each sac from the tray to a tip."
+    none => "Move anything you like. Then hold the key to breathe in."
+  }
+}
+
+table while_breathing(breath: Int, phase: Phase, is_key_held: Bool) -> Str {
+  1 | :breathing_in  | false => "Not full yet. Keep the key held down."
+  1 | :breathing_in  | true  => "In it comes, and the fluid drains. Keep holding."
+  1 | :full          | _     => "Full. Now let go, and watch the small ones."
+  1 | :breathing_out | _     => "Out it goes. This is where the trouble starts."
+  2 | :breathing_in  | false => "That's one. Hold again."
+  2 | :breathing_in  | true  => "In again."
+  2 | :breathing_out | _     => "Out, harder."
+  _ | :breathing_in  | false => "Two. Hold."
+  _ | :breathing_in  | true  => "In."
+  _ | :full          | _     => "Let go."
+  _ | :breathing_out | _     => "Please."
+}

@@ -1,0 +1,36 @@
+// A space bar, drawn on the page for those who have a mouse or a finger.
+import ../desk
+import ../draw/handwriting { Hand }
+import ../fingers
+
+pub view BreathKey(is_ready: Bool) {
+  <button
+    type="button"
+    id="breath-key"
+    class="plain key"
+    class.down={desk.is_key_held}
+    aria-disabled={not is_ready}
+    aria-label="Hold to breathe in"
+    aria-keyshortcuts="Space"
+    on.pointerdown={if event.button == 0 { breathe_in() }}
+    // With this handler, the key hears the pointer lift even if it has slid off.
+    on.pointermove={}
+    on.pointerup={desk.release_key()}
+    on.pointercancel={desk.release_key()}
+    on.contextmenu.prevent={}
+    // Enter and screen readers click without a pointer.
+    on.click={
+      if event.click_count > 0 { return }
+      fingers.let_go()
+      desk.hold_until_full()
+    }
+  >
+    <span class="cap"><Hand text="space"/></span>
+    <Hand text="hold to breathe in"/>
+  </button>
+}
+
+pub fn breathe_in() {
+  fingers.let_go()
+  desk.hold_key()
+}

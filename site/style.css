@@ -11,7 +11,7 @@
   --red-pencil: #b5372f;
   --blue-pencil: #2a5f9e;
   --pink: #ee6f8b;
-  --fluid: #8fbfd6;
+  --fluid: #a5cbdd;
   --soap: #f5c842;
 }
 

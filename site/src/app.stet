@@ -8,7 +8,9 @@ import ./sheet/tray { Carried }
 fn key_down(event: KeyEvent) {
   if event.key == " " {
     event.prevent_default()
-    if not event.repeat { breathe_in() }
+    if event.repeat { return }
+    breathe_in()
+    if desk.stage == :breathing { Window.focus("breath-key") }
   } else if event.key == "Escape" {
     fingers.let_go()
     desk.start_over()

@@ -10,6 +10,7 @@ const ribs = "M292 70Q190 60 112 136M290 150Q160 135 62 232M286 290Q150 240 38 3
 const mirror = "translate({anatomy.width} 0) scale(-1 1)"
 
 pub view Chest() {
+  <clipPath id="chest"><path d={lobe}/><path d={lobe} transform={mirror}/></clipPath>
   <Half/>
   <g transform={mirror}><Half/></g>
 }

@@ -1,22 +1,34 @@
 // The sacs on their tips, each with its letter, its drops and its pressure.
-import ../rules/lungs { Lungs }
 import ../rules/sac { Sac }
 import ../rules/tree { Tree }
+import ../rules/trial { Trial }
 import ./anatomy { Tube }
+import ./currents { faintest_flow }
 import ./handwriting { Label }
 import ./parts { Clip, Drop }
 import ./pencil
 import ./point { heading }
 import ./spots { bare_tip_radius, soap_side }
 
-pub view Sacs(tree: Tree, lungs: Lungs) {
-  live twigs = tree.tips().map(tip => anatomy.tube(tree, tip))
+type Mood = calm | stealing | shivering | closed
 
-  for twig in @twigs {
-    letter = tree.letters(twig.id)
+fn mood(trial: Trial, i: Int) -> Mood {
+  (sac, gain) = (trial.lungs.sacs[i], trial.lungs.gain(i))
+  if sac.fluid > 0 or trial.verdict == :held { return :calm }
+  if trial.verdict == :lost(i) { return :closed }
+  if not trial.is_going_out() { return :calm }
+  if gain >= faintest_flow { return :stealing }
+  if gain < 0 and sac.fullness(trial.lungs.air[i]) < 700 { :shivering } else { :calm }
+}
+
+pub view Sacs(tree: Tree, trial: Trial) {
+  live twigs = tree.tips().map(tip => (anatomy.tube(tree, tip), tree.letters(tip)))
+
+  for (twig, letter) in @twigs key letter {
     <g data-letter={letter}>
-      if lungs.sacs.find_where(sac => sac.tip == twig.id) is some(i) {
-        <AirSac tree={tree} twig={twig} letter={letter} sac={lungs.sacs[i]} air={lungs.air[i]}/>
+      if trial.lungs.sacs.find_where(sac => sac.tip == twig.id) is some(i) {
+        (sac, air) = (trial.lungs.sacs[i], trial.lungs.air[i])
+        <AirSac tree={tree} twig={twig} letter={letter} sac={sac} air={air} mood={mood(trial, i)}/>
       } else {
         <g class="bare" transform="translate({twig.sac_center(bare_tip_radius).svg()})">
           <path class="dotted" d={pencil.blob(bare_tip_radius - 4.0, twig.id)}/>
@@ -28,40 +40,68 @@ pub view Sacs(tree: Tree, lungs: Lungs) {
   }
 }
 
-view AirSac(tree: Tree, twig: Tube, letter: Str, sac: Sac, air: Int) {
+view AirSac(tree: Tree, twig: Tube, letter: Str, sac: Sac, air: Int, mood: Mood) {
   live radius = anatomy.sac_radius(tree, air + sac.fluid)
   live side = soap_side(twig)
+  live letter_at = @side.reflected(twig.direction(1.0)) * (@radius + 15.0)
+  live wetness = F64(sac.fluid) / F64(max(air + sac.fluid, 1))
 
-  <g class="sac" transform="translate({twig.sac_center(@radius).svg()})">
-    <Skin radius={@radius} seed={twig.id} drops={sac.drops}/>
-    <g class="pressure"><Label text="{(sac.pressure(air) + 50) / 100}" scale={1.25}/></g>
-    <g
-      class="letter"
-      transform="translate({(@side.reflected(twig.direction(1.0)) * (@radius + 15.0)).svg()})"
-    >
-      <Label text={letter} scale={1.1}/>
+  <g class="sac {mood.name}" transform="translate({twig.sac_center(@radius).svg()})">
+    <g class="body">
+      <Skin
+        radius={@radius}
+        seed={twig.id}
+        drops={sac.drops}
+        wetness={@wetness}
+        is_crumpled={mood == :closed}
+      />
+    </g>
+    <g class="pressure">
+      <Label text="{(sac.pressure(air) + 50) / 100}" scale={min(@radius / 17.0, 1.35)}/>
+    </g>
+    if mood == :stealing {
+      <g class="accusation" transform="translate(0 24) rotate(-6)"><Label text="thief!"/></g>
+    }
+    <g class="letter" transform="translate({@letter_at.svg()})">
+      <Label text={letter} scale={1.2}/>
     </g>
     for drop in 0..sac.drops {
       turn = (F64(drop) - F64(sac.drops - 1) / 2.0) * 17.0 / (@radius + 9.0)
-      <g transform="translate({(heading(@side.angle() + turn) * (@radius + 9.0)).svg()})">
-        <Drop/>
-      </g>
+      at = heading(@side.angle() + turn) * (@radius + 9.0)
+      <g transform="translate({at.svg()})"><Drop/></g>
     }
   </g>
 }
 
-pub view Skin(radius: F64, seed: Int, drops: Int = 0) {
-  live shape = pencil.blob(radius, seed)
-
-  <path class="fluid" d={@shape}/>
-  if drops > 0 {
-    <path
-      class="lining"
-      d={pencil.blob(radius - 1.5 * F64(drops), seed)}
-      stroke-width={1.5 + 2.0 * F64(drops)}
-    />
+// `wetness` is the share of it that's fluid.
+pub view Skin(
+  radius: F64,
+  seed: Int,
+  drops: Int = 0,
+  wetness: F64 = 1.0,
+  is_crumpled: Bool = false,
+) {
+  live shape = if is_crumpled {
+    pencil.blob(radius, seed, roughness: 0.4, corners: 19)
+  } else {
+    pencil.blob(radius, seed)
   }
+
+  if drops > 0 {
+    <path class="lining" d={@shape} stroke-width={4 + 3 * drops}/>
+  }
+  <path class={if wetness > 0.98 { "fluid" } else { "air" }} d={@shape}/>
+  if 0.0 < wetness <= 0.98 { <path class="fluid" d={puddle(radius, wetness)}/> }
   <path class="skin" d={@shape}/>
   <path class="first-try" d={pencil.ring(radius + 1.0, seed)}/>
-  <path class="glint" d="M-.72-.25Q-.62-.62-.25-.72" transform="scale({radius.to_fixed(1)})"/>
+  <g transform="scale({radius.to_fixed(1)})">
+    <path class="glint" d="M-.72-.25Q-.62-.62-.25-.72"/>
+    <path class="shading" d="M.2.88L.36.66M.42.78L.6.5M.62.63L.76.36M.8.38L.87.16"/>
+  </g>
+}
+
+// The bottom of a circle, up to this share of its height.
+fn puddle(radius: F64, depth: F64) -> Text {
+  shore = heading((1.0 - 2.0 * depth).asin()) * radius
+  "M{shore.svg()}A{radius} {radius} 0 {if depth > 0.5 { 1 } else { 0 }} 1 {-shore.x} {shore.y}Z"
 }

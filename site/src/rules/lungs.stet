@@ -58,6 +58,14 @@ pub fn Lungs.is_open(self, sac: Int) -> Bool { @sacs[sac].is_open(@air[sac]) }
 // What a chamber gained in the latest tick.
 pub fn Lungs.gain(self, chamber: Int) -> Int { @flows.sum(flow => flow.gain(chamber)) }
 
+// The air in the sacs at these tips, and what they gained in the latest tick.
+pub fn Lungs.air_at(self, tips: [Int]) -> Int { @sacs_at(tips).sum(sac => @air[sac]) }
+pub fn Lungs.gain_at(self, tips: [Int]) -> Int { @sacs_at(tips).sum(sac => @gain(sac)) }
+
+fn Lungs.sacs_at(self, tips: [Int]) -> List<Int> {
+  tips.filter_map(tip => @sacs.find_where(sac => sac.tip == tip))
+}
+
 // Lets one tick pass. Pressures are measured against the inside of the chest, so the room's is high
 // while the chest pulls, and below zero while it pushes.
 pub fn Lungs.step(edit self, room_pressure: Int, throat: Throat) {

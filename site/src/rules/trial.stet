@@ -42,6 +42,9 @@ pub fn Trial.phase(self) -> Phase {
   if at < ticks_in { :breathing_in } else if at == ticks_in { :full } else { :breathing_out }
 }
 
+// Whether the latest tick was part of a breath out.
+pub fn Trial.is_going_out(self) -> Bool { (@tick - 1) % ticks_per_breath >= ticks_in }
+
 // A breath only goes in while the key is held, and stays in until the key is let go.
 pub fn Trial.is_waiting(self, is_key_held: Bool) -> Bool {
   match @phase() {

@@ -14,6 +14,6 @@
   translate: -50% -50%;
 }
 
-.spot.filled:hover { border-color: var(--faint) }
+:global(.arranging) .spot.filled:not(.offered):hover { border-color: var(--faint) }
 .spot.offered { border-color: var(--blue-pencil); background: rgb(42 95 158 / 0.07); cursor: pointer }
 .spot.offered:hover, .spot[aria-pressed="true"] { border: 0.16em solid var(--blue-pencil) }

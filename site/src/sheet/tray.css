@@ -36,7 +36,6 @@
 .used-up .words { color: var(--faint) }
 .words { display: grid; text-align: start; line-height: 1.15; white-space: nowrap }
 .words small { font-size: 0.85em; color: var(--faint) }
-.backing { fill: var(--paper) }
 
 .carried {
   position: fixed;

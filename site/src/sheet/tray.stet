@@ -58,11 +58,7 @@ view Heap(part: Part, count: Int) {
       offset = F64(i) - F64(count - 1) / 2.0
       <g transform="translate({offset * @spread} {F64(i % 2) * 4.0 - 1.0})">
         match part {
-          :sac(size) => {
-            radius = F64(size.radius) / 22.0
-            <circle class="backing" r={radius}/>
-            <Skin radius={radius} seed={i + 3}/>
-          }
+          :sac(size) => <Skin radius={F64(size.radius) / 22.0} seed={i + 3}/>
           :drop => <g transform="scale(1.15)"><Drop/></g>
           :peg => <g transform="rotate(70)"><Peg/></g>
           :straw => <g transform="rotate(-30)"><Straw/></g>

@@ -68,3 +68,29 @@ svg { stroke-linecap: round; stroke-linejoin: round }
 .sheet > aside { display: grid; grid-area: tray; align-content: start; gap: 1em; padding: 0.6em 1em 0 0.3em }
 
 .remark { grid-area: remark; align-self: center; font-size: 1.35em; text-align: center }
+
+.pages { position: relative; perspective: 220em }
+
+.turning {
+  position: absolute;
+  inset: 0;
+  z-index: 3;
+  transform-origin: left;
+  animation: turn 900ms cubic-bezier(0.45, 0, 0.8, 0.7) forwards;
+}
+
+/* What's on a turning page has already been drawn. */
+.turning * { animation: none !important }
+
+@keyframes turn {
+  85% { opacity: 1 }
+  to { transform: rotateY(-100deg) skewY(-5deg); filter: brightness(0.75); opacity: 0 }
+}
+
+/* This is for a path whose pathLength is 1, and whose dashes are 1 long and 2 apart. */
+@keyframes draw-line { from { stroke-dashoffset: 1.01 } }
+
+@media (prefers-reduced-motion: reduce) {
+  .notebook * { animation: none !important }
+  .turning { display: none }
+}

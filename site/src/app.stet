@@ -25,7 +25,12 @@ fn key_up(event: KeyEvent) {
 
 view Page() {
   <main class="notebook light" on.keydown={key_down(event)} on.keyup={key_up(event)}>
-    <Sheet leaf={desk.leaf}/>
+    <div class="pages">
+      <Sheet leaf={desk.leaf}/>
+      if desk.turning is some(leaf) {
+        <div class="turning" inert><Sheet leaf={leaf}/></div>
+      }
+    </div>
     <Carried/>
   </main>
 }

@@ -3,14 +3,38 @@ import ./rules/leaf { Leaf }
 import ./rules/trays { lessons }
 import ./rules/trial { Trial }
 
+const time_to_see_why = 3200ms
+const time_to_turn = 900ms  // The turn in style.css takes this long.
+
 pub var leaf = Leaf(lessons[0])
 pub var is_key_held = false
+
+// The page that's being turned over, as it was left.
+pub var turning: Leaf? = none
 
 pub live stage = @leaf.stage()
 
 pub fn move(piece: Int, to: Int?) { @leaf.move(piece, to) }
 
-pub fn start_over() { @leaf.start_over() }
+pub fn start_over() {
+  if @leaf.is_decided() { turn_page() }
+  @leaf.start_over()
+}
+
+action turn_page() {
+  restart if running
+
+  @turning = @leaf
+  await sleep(time_to_turn)
+  @turning = none
+}
+
+task move_on_from_failure {
+  run while @stage == :crossed_out
+
+  await sleep(time_to_see_why)
+  start_over()
+}
 
 pub fn hold_key() {
   @leaf.begin()

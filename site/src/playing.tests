@@ -38,3 +38,13 @@ pub fn breathe_until_crying(tab: BrowserTab) {
   for _ in 0..3 { breathe_in(tab) }
   expect becomes_true(10s, () => remark(tab).starts_with("Three breaths"))
 }
+
+// Breathes until the try is crossed out, and waits for the page to turn.
+pub fn fail_a_try(tab: BrowserTab) {
+  while tab.count(css(".crossing")) == 0 {
+    breathe_in(tab)
+    expect becomes_true(10s, () => remark(tab).contains("Hold") or remark(tab).contains("No harm"))
+  }
+
+  wait(5s)
+}

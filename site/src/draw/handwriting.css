@@ -14,6 +14,12 @@ path {
   max-width: none;
   overflow: visible;
   vertical-align: -0.3em;
+  animation: write 110ms linear backwards;
 }
 
 .hand svg:not(:last-child) { margin-right: 0.33em }
+
+@keyframes write {
+  from { clip-path: inset(0 100% 0 0) }
+  to { clip-path: inset(0) }
+}

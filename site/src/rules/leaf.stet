@@ -55,11 +55,16 @@ pub fn Leaf.start_over(edit self) {
   claim @stage() == :arranging
   claim identical(@arrangement, old @arrangement) and identical(@tray, old @tray)
 
-  if @setback() is some(setback) { @setbacks.push(setback) }
+  @setbacks = @setbacks_so_far()
   @trial = none
 }
 
-pub fn Leaf.setback(self) -> Setback? {
+// This includes a try that has been crossed out, and whose page is yet to turn.
+pub fn Leaf.setbacks_so_far(self) -> List<Setback> {
+  if @setback() is some(latest) { @setbacks + [latest] } else { @setbacks }
+}
+
+fn Leaf.setback(self) -> Setback? {
   trial = try @trial
   :lost(sac) = trial.verdict else return none
   tip = trial.lungs.sacs[sac].tip

@@ -1,6 +1,6 @@
 // What gets written on the page. The longer things go on, the fewer words it takes.
 import ./arrangement { Piece }
-import ./leaf { Leaf }
+import ./leaf { Leaf, Setback }
 import ./trial { Phase }
 
 // The line under the drawing, which says what to do next.
@@ -36,4 +36,32 @@ table while_breathing(breath: Int, phase: Phase, is_key_held: Bool) -> Str {
   _ | :breathing_in  | true  => "In."
   _ | :full          | _     => "Let go."
   _ | :breathing_out | _     => "Please."
+}
+
+// `attempt` counts this tray's failed tries, from 1.
+pub fn margin_note(setback: Setback, attempt: Int) -> Text {
+  tree = setback.arrangement.tree
+  (sac, breath) = (tree.letters(setback.tip), setback.breath)
+  wordings = match setback.cause {
+    :waterlogged => [
+      "Too little air got through to {sac}, and its fluid never drained.",
+      "{sac} got too little air to drain.",
+      "{sac} never drained.",
+      "{sac} wet.",
+    ]
+    :emptied_into(tip) => [
+      "On breath {breath}, {sac} squeezed harder than {tree.letters(tip)}, and emptied itself into it.",
+      "{sac} emptied into {tree.letters(tip)} on breath {breath}.",
+      "{sac} into {tree.letters(tip)}, breath {breath}.",
+      "{sac} into {tree.letters(tip)}.",
+    ]
+    :breathed_away => [
+      "On breath {breath}, {sac} blew its air up the windpipe, and closed.",
+      "{sac} blew itself out on breath {breath}.",
+      "{sac} out, breath {breath}.",
+      "{sac} out.",
+    ]
+  }
+
+  "{attempt}. {wordings[min(attempt, wordings.size) - 1]}"
 }

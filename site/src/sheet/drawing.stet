@@ -2,6 +2,7 @@
 import ../draw/anatomy
 import ../draw/branches { Branches }
 import ../draw/chest { Chest }
+import ../draw/crossing { Crossing }
 import ../draw/currents { Currents }
 import ../draw/sacs { Sacs }
 import ../draw/wash { Wash }
@@ -21,6 +22,7 @@ pub view Drawing(leaf: Leaf) {
       <Branches arrangement={@arrangement}/>
       <Currents tree={@tree} trial={@trial}/>
       <Sacs tree={@tree} trial={@trial}/>
+      <Crossing tree={@tree} trial={@trial}/>
     </svg>
     <Handles arrangement={@arrangement}/>
   </div>

@@ -6,10 +6,12 @@ import ./breath_key { BreathKey }
 import ../draw/handwriting { Hand }
 import ../rules/leaf { Leaf }
 import ./drawing { Drawing }
+import ./margin { Margin }
 import ./tray { Tray }
 
 pub view Sheet(leaf: Leaf) {
   live arrangement = leaf.arrangement
+  live setbacks = leaf.setbacks_so_far()
   live remark: Text = notes.remark(leaf, fingers.held_piece, desk.is_key_held)
 
   <div class="sheet {leaf.stage().name}">
@@ -23,5 +25,6 @@ pub view Sheet(leaf: Leaf) {
     <aside><Tray arrangement={@arrangement}/></aside>
     <p class="remark" role="status"><Hand text={@remark}/></p>
     <BreathKey is_ready={@arrangement.sacs_in_tray() == 0 and not leaf.is_decided()}/>
+    <Margin setbacks={@setbacks}/>
   </div>
 }

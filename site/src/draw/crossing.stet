@@ -1,0 +1,23 @@
+// Two hard strokes over a failed try, and a ring round the sac that gave way.
+import ../rules/tree { Tree }
+import ../rules/trial { Trial }
+import ./anatomy
+import ./pencil
+
+pub view Crossing(tree: Tree, trial: Trial) {
+  :lost(i) = trial.verdict else return
+  sac = trial.lungs.sacs[i]
+  radius = anatomy.sac_radius(tree, trial.lungs.air[i] + sac.fluid)
+  center = anatomy.tube(tree, sac.tip).sac_center(radius)
+
+  <g class="crossing">
+    <path
+      class="ring"
+      pathLength="1"
+      d={pencil.ring(radius + 28.0, sac.tip)}
+      transform="translate({center.svg()})"
+    />
+    <path class="first" pathLength="1" d="M70 60Q330 250 660 510Q380 285 96 66"/>
+    <path class="second" pathLength="1" d="M648 50Q400 240 62 520Q340 310 634 74"/>
+  </g>
+}

@@ -1,0 +1,12 @@
+.notes {
+  display: grid;
+  grid-area: notes;
+  align-content: start;
+  gap: 0.7em;
+  margin: 0;
+  padding: 1.2em 1.1em 0 1.4em;
+  list-style: none;
+}
+
+li { display: flex; align-items: center; gap: 0.6em; margin: 0; color: var(--faint); line-height: 1.15 }
+li:last-child { color: var(--red-pencil) }

@@ -1,0 +1,54 @@
+import test_tabs { becomes_true, css, wait }
+import ../playing { breathe_in, fail_a_try, open_pair, pressure, put, remark }
+
+with test_tabs
+
+test "a failed try is crossed out, and the page turns with every part where it was" {
+  tab = open_pair()
+  put(tab, "Tray: soap", "Tip B: big sac")
+  breathe_in(tab)
+  expect becomes_true(5s, () => tab.count(css(".crossing")) == 1)
+  expect remark(tab) == "No harm done. It's only pencil."
+  expect tab.count(css("[data-letter=A] .closed")) == 1 and tab.count(css(".closed")) == 1
+  expect becomes_true(4s, () => tab.count(css(".turning")) == 1)
+  wait(1s)
+  expect tab.count(css(".crossing, .turning")) == 0
+  expect pressure(tab, "A") == 30 and tab.is_visible("Soap on B: 1 drop")
+  expect tab.texts(css(".notes li"))
+    == ["1. On breath 1, A squeezed harder than B, and emptied itself into it."]
+}
+
+test "the notes grow terse, and follow what happened" {
+  tab = open_pair()
+  for _ in 0..2 { fail_a_try(tab) }
+  put(tab, "Tray: soap", "Tip A: small sac")
+  for _ in 0..2 { fail_a_try(tab) }
+  put(tab, "Tip A: small sac", "Tip B: big sac")
+  fail_a_try(tab)
+  expect tab.texts(css(".notes li")) == [
+    "2. A emptied into B on breath 1.",
+    "3. A into B, breath 2.",
+    "4. A into B.",
+    "5. B into A.",
+  ]
+}
+
+test "a key that's still held doesn't start the next try" {
+  tab = open_pair()
+  breathe_in(tab)
+  tab.key_down("space")
+  wait(10s)
+  tab.key_repeat("space")
+  wait(1s)
+  expect pressure(tab, "A") == 30 and tab.count(css(".notes li")) == 1
+}
+
+test "a page that's turned early doesn't turn again in the next try" {
+  tab = open_pair()
+  breathe_in(tab)
+  expect becomes_true(5s, () => tab.count(css(".crossing")) == 1)
+  tab.press("escape")
+  tab.key_down("space")
+  wait(6s)
+  expect remark(tab).starts_with("Full.") and tab.count(css(".notes li")) == 1
+}

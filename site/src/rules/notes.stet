@@ -1,7 +1,9 @@
 // What gets written on the page. The longer things go on, the fewer words it takes.
 import ./arrangement { Piece }
 import ./leaf { Leaf, Setback }
-import ./trial { Phase }
+import ./trial { Phase, Trial }
+
+const air_per_ml = 20_000
 
 // The line under the drawing, which says what to do next.
 pub fn remark(leaf: Leaf, held: Piece?, is_key_held: Bool) -> Str {
@@ -64,4 +66,11 @@ pub fn margin_note(setback: Setback, attempt: Int) -> Text {
   }
 
   "{attempt}. {wordings[min(attempt, wordings.size) - 1]}"
+}
+
+// Where the air has got to. The last figure takes up the rounding of the other two.
+pub fn ledger(trial: Trial?) -> Text {
+  begun = trial else return "not a peep yet"
+  (taken, held) = (begun.air_taken() / air_per_ml, begun.lungs.held() / air_per_ml)
+  "{taken} ml in = {held} in the sacs + {taken - held} breathed out"
 }

@@ -7,14 +7,18 @@ import ../draw/handwriting { Hand }
 import ../rules/leaf { Leaf }
 import ./drawing { Drawing }
 import ./margin { Margin }
+import ../draw/baby { Baby }
+import ../draw/cry { Cry }
+import ./trace { Trace }
 import ./tray { Tray }
 
 pub view Sheet(leaf: Leaf) {
   live arrangement = leaf.arrangement
+  live stage = leaf.stage()
   live setbacks = leaf.setbacks_so_far()
   live remark: Text = notes.remark(leaf, fingers.held_piece, desk.is_key_held)
 
-  <div class="sheet {leaf.stage().name}">
+  <div class="sheet {@stage.name}">
     <header>
       <h1><Hand text="The First Breath"/></h1>
       <p class="aim"><Hand text="Keep every sac open for three breaths."/></p>
@@ -26,5 +30,8 @@ pub view Sheet(leaf: Leaf) {
     <p class="remark" role="status"><Hand text={@remark}/></p>
     <BreathKey is_ready={@arrangement.sacs_in_tray() == 0 and not leaf.is_decided()}/>
     <Margin setbacks={@setbacks}/>
+    <Baby class="baby" is_crying={@stage == :crying}/>
+    <Trace trial={leaf.trial}/>
+    if @stage == :crying { <Cry/> }
   </div>
 }

@@ -29,6 +29,7 @@ svg { stroke-linecap: round; stroke-linejoin: round }
 .notebook {
   position: relative;
   display: flex;
+  flex-direction: row-reverse;
   font-size: max(11px, min(100vw / 80, 100dvh / 48));
   color: var(--graphite);
   background: none;
@@ -70,7 +71,24 @@ svg { stroke-linecap: round; stroke-linejoin: round }
 .baby { grid-area: baby; width: 100%; height: 100%; padding-inline: 1.2em 0.8em }
 .remark { grid-area: remark; align-self: center; font-size: 1.35em; text-align: center }
 
-.pages { position: relative; perspective: 220em }
+.afterward { position: relative; z-index: 1; display: grid; grid-area: key; align-content: center; gap: 0.5em; padding-inline: 0.5em 1.2em }
+
+.pencilled {
+  justify-content: center;
+  height: auto;
+  min-height: 0;
+  padding: 0.35em 0.6em;
+  border: 0.1em solid;
+  border-radius: 0.9em 0.4em 1em 0.5em / 0.5em 0.9em 0.4em 0.8em;
+  background: var(--paper);
+  color: inherit;
+  font-size: 1em;
+}
+
+.pencilled.next { background: var(--soap); font-size: 1.35em }
+.pencilled:hover { rotate: -1deg }
+
+.pages { position: relative; margin: 0; padding: 0; perspective: 220em }
 
 .turning {
   position: absolute;

@@ -1,6 +1,8 @@
+import widgets/tabs
 import ./desk
 import ./fingers
 import ./sheet/breath_key { breathe_in }
+import ./sheet/index_tabs { IndexTabs }
 import ./sheet/sheet { Sheet }
 import ./sheet/tray { Carried }
 
@@ -25,12 +27,13 @@ fn key_up(event: KeyEvent) {
 
 view Page() {
   <main class="notebook light" on.keydown={key_down(event)} on.keyup={key_up(event)}>
-    <div class="pages">
+    <IndexTabs/>
+    <tabs.Panel id="trays" class="pages">
       <Sheet leaf={desk.leaf}/>
       if desk.turning is some(leaf) {
         <div class="turning" inert><Sheet leaf={leaf}/></div>
       }
-    </div>
+    </tabs.Panel>
     <Carried/>
   </main>
 }

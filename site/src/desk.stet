@@ -1,16 +1,26 @@
 // The notebook as it lies open, and the key that makes it breathe.
+import storage
 import ./rules/leaf { Leaf }
-import ./rules/trays { lessons }
+import ./rules/dealer { TrayNumber }
+import ./rules/progress { Progress }
+import ./fingers
 import ./rules/trial { Trial }
 
 const time_to_see_why = 3200ms
 const time_to_turn = 900ms  // The turn in style.css takes this long.
 
-pub var leaf = Leaf(lessons[0])
+live saved = storage.slot("progress", Progress {})
+pub live progress = @saved.value
+
+pub var number: Int = @progress.first_unsolved(1)
+pub var leaf = Leaf(dealer.tray(@number))
 pub var is_key_held = false
 
 // The page that's being turned over, as it was left.
 pub var turning: Leaf? = none
+
+// The other trays that have been opened on this visit, as they were left.
+var set_aside = Map<Int, Leaf>()
 
 pub live stage = @leaf.stage()
 
@@ -20,6 +30,18 @@ pub fn start_over() {
   if @leaf.is_decided() { turn_page() }
   @leaf.start_over()
 }
+
+pub fn open_tray(wanted: TrayNumber) {
+  if wanted == @number { return }
+  fingers.let_go()
+  turn_page()
+  @leaf.start_over()
+  @set_aside[@number] = @leaf
+  @leaf = @set_aside.swap_remove(wanted) else Leaf(dealer.tray(wanted))
+  @number = wanted
+}
+
+pub fn open_next_tray() { open_tray(@progress.first_unsolved(@number + 1)) }
 
 action turn_page() {
   restart if running
@@ -82,7 +104,16 @@ task breathe {
       @leaf.advance(@is_key_held)
       ticks_due -= 1.0
     }
+
+    if @stage == :crying { return mark_solved(@number) }
   }
+}
+
+fn mark_solved(tray: TrayNumber) {
+  @saved.change(it => it.add(tray))
+
+  // The drawn key is about to go, and wouldn't hear a finger lift.
+  release_key()
 }
 
 // Time slows as a sac gives way, so that there's a chance to see where its air goes.

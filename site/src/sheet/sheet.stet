@@ -28,10 +28,23 @@ pub view Sheet(leaf: Leaf) {
     <Drawing leaf={leaf}/>
     <aside><Tray arrangement={@arrangement}/></aside>
     <p class="remark" role="status"><Hand text={@remark}/></p>
-    <BreathKey is_ready={@arrangement.sacs_in_tray() == 0 and not leaf.is_decided()}/>
+    if @stage == :crying {
+      <Afterward/>
+    } else {
+      <BreathKey is_ready={@arrangement.sacs_in_tray() == 0 and @stage != :crossed_out}/>
+    }
     <Margin setbacks={@setbacks}/>
     <Baby class="baby" is_crying={@stage == :crying}/>
     <Trace trial={leaf.trial}/>
     if @stage == :crying { <Cry/> }
+  </div>
+}
+
+view Afterward() {
+  <div class="afterward">
+    <button class="pencilled next" autofocus on.click={desk.open_next_tray()}>
+      <Hand text="Next tray"/>
+    </button>
+    <button class="pencilled" on.click={desk.start_over()}><Hand text="Keep tinkering"/></button>
   </div>
 }

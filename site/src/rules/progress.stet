@@ -1,0 +1,19 @@
+// Which trays have ended in a cry. The browser keeps this between visits.
+import json { Json }
+import ./dealer { TrayNumber }
+
+pub data Progress { solved: List<Int> = [] }
+pub Progress is Json
+
+pub fn Progress.add(edit self, number: TrayNumber) {
+  if not @solved.has(number) { @solved.push(number) }
+}
+
+pub fn Progress.first_unsolved(self, from: TrayNumber) -> TrayNumber {
+  var number = from
+  while @solved.has(number) { number += 1 }
+  number
+}
+
+expect Progress { solved: [4, 1, 2] }.first_unsolved(1) == 3
+expect Progress { solved: [4, 1, 2] }.first_unsolved(4) == 5

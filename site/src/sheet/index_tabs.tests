@@ -1,0 +1,63 @@
+import test_tabs { BrowserTab, css, open_tab, role, wait }
+import ../playing { breathe_in, breathe_until_crying, open_coated_pair, open_pair, pressure, put }
+
+with test_tabs
+
+fn turn_to(tab: BrowserTab, number: Int) {
+  tab.click(css("[role=tab]:nth-child({number})"))
+  wait(1s)
+}
+
+test "a solved tray is ticked, and a later visit opens at the next" {
+  tab = open_coated_pair()
+  breathe_until_crying(tab)
+  tab.press("enter")
+  wait(1s)
+  expect tab.texts(css("h2")) == ["Three's a crowd"]
+  tab.reload()
+  expect tab.texts(css("h2")) == ["Three's a crowd"]
+  expect tab.count(css(".solved")) == 1 and tab.count(css("[role=tab]:first-child .solved")) == 1
+}
+
+test "after a cry, the same arrangement can be tinkered with" {
+  tab = open_coated_pair()
+  breathe_until_crying(tab)
+  tab.click("Keep tinkering")
+  wait(1s)
+  expect tab.count(css(".cry, .notes li")) == 0 and tab.is_visible("Soap on A: 2 drops")
+}
+
+test "a tray that's left in mid-breath keeps its parts, and loses only the try" {
+  tab = open_pair()
+  breathe_in(tab)
+  turn_to(tab, 3)
+  wait(10s)
+  turn_to(tab, 1)
+  expect pressure(tab, "A") == 30 and tab.count(css(".notes li")) == 0
+}
+
+test "a part in the hand doesn't come along to another tray" {
+  tab = open_tab("/")
+  turn_to(tab, 9)
+  tab.click("Tray: straw")
+  expect tab.count(css(".offered")) == 12
+  turn_to(tab, 1)
+  expect tab.count(css(".offered")) == 0
+}
+
+test "a peg pinches a tube and a straw widens one, and they can change places" {
+  tab = open_tab("/")
+  turn_to(tab, 7)
+  put(tab, "Tray: peg", "Tube to A: plain")
+  put(tab, "Tray: straw", "Tube to D and E: plain")
+  put(tab, "Tube to A: pinched", "Tube to D and E: widened")
+  expect tab.is_visible("Tube to A: widened") and tab.is_visible("Tube to D and E: pinched")
+  expect tab.count(css(".drawing .peg")) == 1 and tab.count(css(".drawing .straw")) == 1
+}
+
+test "the last tab is the first dealt tray that isn't solved" {
+  tab = open_tab("/")
+  tab.store(:local, "progress", `{"solved":[10,11]}`)
+  turn_to(tab, 10)
+  expect tab.texts(css("h2")) == ["Odds and ends"] and tab.texts(role(:tab)).last() == "Tray 12"
+}

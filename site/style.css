@@ -68,6 +68,7 @@ svg { stroke-linecap: round; stroke-linejoin: round }
 
 .sheet > aside { display: grid; grid-area: tray; align-content: start; gap: 1em; padding: 0.6em 1em 0 0.3em }
 
+.help { display: grid; gap: 0.4em; color: var(--blue-pencil); text-align: center }
 .baby { grid-area: baby; width: 100%; height: 100%; padding-inline: 1.2em 0.8em }
 .remark { grid-area: remark; align-self: center; font-size: 1.35em; text-align: center }
 

@@ -1,6 +1,8 @@
 // What gets written on the page. The longer things go on, the fewer words it takes.
-import ./arrangement { Piece }
+import ./arrangement { Arrangement, Piece }
 import ./leaf { Leaf, Setback }
+import ./names { part_name }
+import ./nudge { Move }
 import ./trial { Phase, Trial }
 
 const air_per_ml = 20_000
@@ -73,4 +75,16 @@ pub fn ledger(trial: Trial?) -> Text {
   begun = trial else return "not a peep yet"
   (taken, held) = (begun.air_taken() / air_per_ml, begun.lungs.held() / air_per_ml)
   "{taken} ml in = {held} in the sacs + {taken - held} breathed out"
+}
+
+pub fn nudge_note(before: Arrangement, move: Move?) -> Text {
+  Move { piece, to } = move else return "Nothing to move. Breathe!"
+  part = before.pieces[piece].part
+  place = match to {
+    none => "back to the tray"
+    some(tube) if part.is_for_tube() => "to the tube for {before.tree.letters(tube)}"
+    some(tip) => "to {before.tree.letters(tip)}"
+  }
+
+  "Moved {if part == :drop { "" } else { "a " }}{part_name(part)} {place}."
 }

@@ -6,6 +6,7 @@ import ./breath_key { BreathKey }
 import ../draw/handwriting { Hand }
 import ../rules/leaf { Leaf }
 import ./drawing { Drawing }
+import ./help { Help, failures_before_help }
 import ./margin { Margin }
 import ../draw/baby { Baby }
 import ../draw/cry { Cry }
@@ -26,7 +27,10 @@ pub view Sheet(leaf: Leaf) {
       <p class="advice"><Hand text={leaf.tray.advice}/></p>
     </header>
     <Drawing leaf={leaf}/>
-    <aside><Tray arrangement={@arrangement}/></aside>
+    <aside>
+      <Tray arrangement={@arrangement}/>
+      if leaf.setbacks.size >= failures_before_help and @stage != :crying { <Help/> }
+    </aside>
     <p class="remark" role="status"><Hand text={@remark}/></p>
     if @stage == :crying {
       <Afterward/>

@@ -1,6 +1,6 @@
 @import "stet/look";
 
-@palette { color: #b5372f; gray: warm }
+@palette { color: #2a5f9e; gray: warm }
 
 :root {
   --desk: #33424a;

@@ -17,7 +17,7 @@ pub view Crossing(tree: Tree, trial: Trial) {
       d={pencil.ring(radius + 28.0, sac.tip)}
       transform="translate({center.svg()})"
     />
-    <path class="first" pathLength="1" d="M70 60Q330 250 660 510Q380 285 96 66"/>
-    <path class="second" pathLength="1" d="M648 50Q400 240 62 520Q340 310 634 74"/>
+    <path class="first" pathLength="1" d="M70 60Q400 215 660 510Q390 235 110 92Q400 250 630 505"/>
+    <path class="second" pathLength="1" d="M648 50Q330 240 62 520Q320 275 628 84Q340 255 100 470"/>
   </g>
 }

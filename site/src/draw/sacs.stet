@@ -57,10 +57,15 @@ view AirSac(tree: Tree, twig: Tube, letter: Str, sac: Sac, air: Int, mood: Mood)
       />
     </g>
     <g class="pressure">
-      <Label text="{(sac.pressure(air) + 50) / 100}" scale={min(@radius / 17.0, 1.35)}/>
+      <Label text="{(sac.pressure(air) + 50) / 100}" scale={min(0.5 + @radius / 40.0, 1.4)}/>
     </g>
     if mood == :stealing {
-      <g class="accusation" transform="translate(0 24) rotate(-6)"><Label text="thief!"/></g>
+      <g
+        class="accusation"
+        transform="scale({min(@radius / 44.0, 1.0)}) translate(0 27) rotate(-6)"
+      >
+        <Label text="thief!"/>
+      </g>
     }
     <g class="letter" transform="translate({@letter_at.svg()})">
       <Label text={letter} scale={1.2}/>

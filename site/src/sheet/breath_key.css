@@ -7,6 +7,7 @@
   height: auto;
   margin-inline: 0.5em 1.2em;
   padding: 0;
+  outline: none;
   background: none;
   font-size: inherit;
   text-align: center;
@@ -25,6 +26,7 @@
   transition: translate 60ms, box-shadow 60ms, background 300ms;
 }
 
+.key:focus-visible .cap { outline: 0.1em dashed var(--blue-pencil); outline-offset: 0.25em }
 .down .cap { translate: 0 0.22em; background: #f3a3b1; box-shadow: none }
 .key[aria-disabled="true"] { opacity: 0.4 }
 .key[aria-disabled="true"] .cap { background: var(--paper) }

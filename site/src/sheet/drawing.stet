@@ -20,7 +20,7 @@ pub view Drawing(leaf: Leaf) {
       <Wash tree={@tree} trial={@trial}/>
       <Chest/>
       <Branches arrangement={@arrangement}/>
-      <Currents tree={@tree} trial={@trial}/>
+      if @trial.verdict != :held { <Currents tree={@tree} trial={@trial}/> }
       <Sacs tree={@tree} trial={@trial}/>
       <Crossing tree={@tree} trial={@trial}/>
     </svg>

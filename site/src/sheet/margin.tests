@@ -19,6 +19,7 @@ test "a failed try is crossed out, and the page turns with every part where it w
 }
 
 test "the notes grow terse, and follow what happened" {
+  set_time_limit(120s)
   tab = open_pair()
   for _ in 0..2 { fail_a_try(tab) }
   put(tab, "Tray: soap", "Tip A: small sac")

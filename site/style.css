@@ -114,3 +114,31 @@ svg { stroke-linecap: round; stroke-linejoin: round }
   .notebook * { animation: none !important }
   .turning { display: none }
 }
+
+/* On a narrow screen the page is one column, with the tabs along its top. */
+@media (width < 880px) {
+  body { align-items: start }
+  .notebook { flex-direction: column; width: min(100vw - 12px, 36em); margin-block: 0.6em 1em; font-size: 15px }
+
+  .sheet {
+    grid-template:
+      "header header"
+      "drawing drawing"
+      "remark remark" 3.2em
+      "tray tray"
+      "baby key" 6em
+      "trace trace"
+      "help help"
+      "notes notes" / minmax(0, 2fr) minmax(0, 3fr);
+    height: auto;
+    padding: 0.7em 0.4em 1em;
+    background-position: 0 0, 0.6em 0, 0 0, 0 0, 0 0;
+  }
+
+  .sheet > header { padding-inline: 1em 0.4em }
+  .sheet > aside { display: contents }
+  .help { grid-area: help; padding: 0.8em 1em 0 }
+  .sheet h1 { font-size: 1.5em }
+  .sheet h2 { margin-top: 0.3em }
+  .remark { padding-inline: 0.6em; font-size: 1.15em }
+}

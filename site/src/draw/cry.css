@@ -16,3 +16,7 @@ path { fill: none; stroke-dasharray: 1 2; animation: draw-line 2.2s ease-in-out 
   from { scale: 0 }
   70% { scale: 1.25 }
 }
+
+@media (width < 880px) {
+  .cry { grid-row: header / trace }
+}

@@ -30,3 +30,6 @@
 .down .cap { translate: 0 0.22em; background: #f3a3b1; box-shadow: none }
 .key[aria-disabled="true"] { opacity: 0.4 }
 .key[aria-disabled="true"] .cap { background: var(--paper) }
+
+@media (pointer: coarse) { .for-keys { display: none } }
+@media not (pointer: coarse) { .for-touch { display: none } }

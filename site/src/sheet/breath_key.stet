@@ -25,7 +25,8 @@ pub view BreathKey(is_ready: Bool) {
       desk.hold_until_full()
     }
   >
-    <span class="cap"><Hand text="space"/></span>
+    <span class="cap for-keys"><Hand text="space"/></span>
+    <span class="cap for-touch"><Hand text="breathe"/></span>
     <Hand text="hold to breathe in"/>
   </button>
 }

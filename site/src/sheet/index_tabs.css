@@ -31,3 +31,14 @@
   border-width: 0 0.1em 0.1em 0;
   rotate: 40deg;
 }
+
+@media (width < 880px) {
+  .index { flex-direction: row; gap: 2px; width: auto; padding: 0 0.8em 0 0.2em }
+
+  .index :global([role="tab"][aria-selected]) {
+    flex: 1;
+    width: auto;
+    height: 2.1em;
+    border-radius: 0.5em 0.5em 0 0;
+  }
+}

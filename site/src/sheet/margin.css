@@ -10,3 +10,8 @@
 
 li { display: flex; align-items: center; gap: 0.6em; margin: 0; color: var(--faint); line-height: 1.15 }
 li:last-child { color: var(--red-pencil) }
+
+/* The notes are at the bottom of a narrow page, so the newest comes first. */
+@media (width < 880px) {
+  .notes { display: flex; flex-direction: column-reverse }
+}

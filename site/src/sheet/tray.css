@@ -45,3 +45,20 @@
   filter: drop-shadow(0 0.3em 0.25em rgb(0 0 0 / 0.3));
   pointer-events: none;
 }
+
+@media (width < 880px) {
+  .tray {
+    grid-area: tray;
+    grid-auto-columns: minmax(0, 1fr);
+    grid-auto-flow: column;
+    margin: 0.4em;
+    padding: 0.3em 0.1em;
+    rotate: none;
+  }
+
+  .tray::before { inset: -0.5em 42% auto; height: 0.9em }
+  .hollow { flex-direction: column; gap: 0; padding-inline: 0 }
+  .hollow > svg { width: min(100%, 4em) }
+  .words { font-size: 0.9em; text-align: center; white-space: normal }
+  .words small { display: none }
+}

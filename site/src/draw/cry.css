@@ -5,10 +5,10 @@
 
 path { fill: none; stroke-dasharray: 1 2; animation: draw-line 2.2s ease-in-out backwards }
 .crayon { stroke: var(--pink); stroke-width: 6; opacity: 0.35; animation-delay: 400ms }
-.red { stroke: var(--red-pencil); stroke-width: 1; animation-delay: 200ms }
+.sunshine { stroke: var(--soap); stroke-width: 3.5; animation-delay: 200ms }
 .lead { stroke: var(--graphite); stroke-width: 1.2 }
 
-.letter { color: var(--red-pencil); --pencil-weight: 0.22; stroke-opacity: 0.85; animation: burst 300ms backwards }
+.letter { color: var(--blue-pencil); --pencil-weight: 0.22; stroke-opacity: 0.85; animation: burst 300ms backwards }
 
 @keyframes settle { from { opacity: 1 } }
 

@@ -24,7 +24,7 @@ pub view Cry() {
   <div class="cry" role="img" aria-label="A cry, scribbled across the whole page">
     <svg class="scribbles" viewBox="0 0 740 460" preserveAspectRatio="none">
       <path class="crayon" pathLength="1" d={scribble(300)}/>
-      <path class="red" pathLength="1" d={scribble(500)}/>
+      <path class="sunshine" pathLength="1" d={scribble(500)}/>
       <path class="lead" pathLength="1" d={scribble(700)}/>
     </svg>
     <svg viewBox="0 0 740 460">

@@ -1,4 +1,6 @@
-import ./helpers { bare_pair, finish }
+import ./helpers { bare_pair, finish, jumble }
+import ./tree { Tree }
+import ./trial { play_out }
 import ./trays { lessons }
 
 test "a try can't begin with a sac still in the tray" {
@@ -35,4 +37,23 @@ test "two drops on the small sac end in a cry" {
   leaf.move(3, 2)
   finish(edit leaf)
   expect leaf.stage() == :crying and leaf.setback() is none
+}
+
+test "a sac that's starved by two pegs is waterlogged" {
+  var leaf = Leaf(lessons[7])
+  for piece, tip in [3, 5, 6, 11, 9, 10] { leaf.move(piece, tip) }
+  for tube in [8, 9] {
+    leaf.move(leaf.arrangement.find(:peg, none) else panic("no peg"), tube)
+  }
+
+  finish(edit leaf)
+  expect leaf.setback() is some(Setback { tip: 9, breath: 1, cause: :waterlogged, .. })
+}
+
+test "the sac that's blamed has the lower pressure" (tree: Tree, seed: Int) {
+  trial = play_out(jumble(tree, seed))
+  :lost(victim) = trial.verdict else return
+  :emptied_into(tip) = cause(trial, victim) else return
+  thief = trial.lungs.sacs.find_where(sac => sac.tip == tip) else panic("no such sac")
+  expect trial.lungs.pressure(victim) > trial.lungs.pressure(thief)
 }

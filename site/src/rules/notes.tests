@@ -1,0 +1,29 @@
+import ../draw/handwriting { can_write }
+import ./arrangement { arrange }
+import ./leaf { Cause }
+
+fn notes_on(cause: Cause) -> List<Text> {
+  setback = Setback { arrangement: arrange(:three, []), tip: 4, breath: 3, cause }
+  [1, 2, 3, 4].map(attempt => margin_note(setback, attempt))
+}
+
+expect notes_on(:waterlogged)[2] == "3. B never drained."
+expect notes_on(:emptied_into(5))[2] == "3. B into C, breath 3."
+expect notes_on(:breathed_away)[2] == "3. B out, breath 3."
+
+test "each note is terser than the last, and can be handwritten" {
+  written = notes_on(each<Cause>(:waterlogged, :emptied_into(5), :breathed_away))
+  expect written.all(note => can_write(note))
+  for i in 1..written.size { expect written[i].size < written[i - 1].size }
+}
+
+test "every remark on a breath can be handwritten" (phase: Phase, is_key_held: Bool) {
+  expect can_write(while_breathing(each(1..=3), phase, is_key_held))
+}
+
+test "a nudge's note names the part and the place" {
+  before = arrange(:three, [(:sac(:big), 2), (:peg, 2)])
+  expect nudge_note(before, Move { piece: 0, to: 5 }) == "Moved a big sac to C."
+  expect nudge_note(before, Move { piece: 1, to: 3 }) == "Moved a peg to the tube for B and C."
+  expect nudge_note(before, Move { piece: 1, to: none }) == "Moved a peg back to the tray."
+}

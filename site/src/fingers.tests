@@ -1,4 +1,4 @@
-import test_tabs { css, open_tab }
+import test_tabs { css, open_tab, wait }
 import ./playing { open_pair, pressure, put }
 
 with test_tabs
@@ -88,4 +88,15 @@ test "an interrupted touch leaves the part where it was" {
   expect tab.count(css(".carried")) == 1
   tab.cancel_touch()
   expect tab.is_visible("Tip A: small sac") and tab.count(css(".offered, .carried")) == 0
+}
+
+test "a peg that's dropped between two tubes goes to the nearer" {
+  tab = open_tab("/")
+  tab.click(css("[role=tab]:nth-child(9)"))
+  wait(1s)
+  tab.hover("Tray: peg")
+  tab.pointer_down()
+  tab.point_at(css(".drawing > svg"), 150, 190)
+  tab.pointer_up()
+  expect tab.is_visible("Tube to A: pinched")
 }

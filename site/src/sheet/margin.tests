@@ -14,6 +14,10 @@ test "a failed try is crossed out, and the page turns with every part where it w
   wait(1s)
   expect tab.count(css(".crossing, .turning")) == 0
   expect pressure(tab, "A") == 30 and tab.is_visible("Soap on B: 1 drop")
+
+  // In the note's sketch, it's the big sac that's kept, and that has the drop.
+  expect tab.attribute(css(".notes .kept"), "r") == "80" and tab.count(css(".notes .lost")) == 1
+  expect tab.count(css(".notes .dot")) == 1 and tab.count(css(".notes .kept ~ .dot")) == 1
   expect tab.texts(css(".notes li"))
     == ["1. On breath 1, A squeezed harder than B, and emptied itself into it."]
 }

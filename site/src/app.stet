@@ -6,6 +6,9 @@ import ./sheet/index_tabs { IndexTabs }
 import ./sheet/sheet { Sheet }
 import ./sheet/tray { Carried }
 
+// There's no other way to tick a tray.
+claim never uses Storage.set except [desk.mark_solved]
+
 // Space always breathes, whatever has the focus, so buttons are pressed with Enter.
 fn key_down(event: KeyEvent) {
   if event.key == " " {

@@ -105,11 +105,14 @@ task breathe {
       ticks_due -= 1.0
     }
 
-    if @stage == :crying { return mark_solved(@number) }
+    if @stage == :crying { return mark_solved(@number, @leaf) }
   }
 }
 
-fn mark_solved(tray: TrayNumber) {
+fn mark_solved(tray: TrayNumber, played: Leaf) {
+  // Only a cry ticks a tray.
+  proved require played.stage() == :crying
+
   @saved.change(it => it.add(tray))
 
   // The drawn key is about to go, and wouldn't hear a finger lift.

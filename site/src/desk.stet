@@ -84,6 +84,9 @@ pub action hold_until_full() {
 
 // A key that's let go in another window is never reported.
 task release_on_blur {
+  // A test can only take the focus away by hiding the tab, which sends other events too.
+  claim before Window.wait_for(events) { events.has("blur") }
+
   loop {
     await Window.wait_for(["blur"])
     release_key()

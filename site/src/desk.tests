@@ -24,6 +24,32 @@ test "a breath that's let go too soon waits, and can be taken up again" {
   breathe_until_crying(tab)
 }
 
+test "the key is let go each time that the window loses the focus" {
+  tab = open_coated_pair()
+  for _ in 0..2 {
+    tab.key_down("space")
+    wait(500ms)
+    expect remark(tab) == "In it comes, and the fluid drains. Keep holding."
+    tab.hide()
+    tab.show()
+    wait(5s)
+    expect remark(tab) == "Not full yet. Keep the key held down."
+    tab.key_up("space")
+  }
+}
+
+test "a full breath goes out when the window loses the focus" {
+  tab = open_coated_pair()
+  tab.key_down("space")
+  wait(3s)
+  expect remark(tab) == "Full. Now let go, and watch the small ones."
+  tab.hide()
+  wait(1m)
+  tab.show()
+  wait(500ms)
+  expect remark(tab) == "Out it goes. This is where the trouble starts."
+}
+
 test "each breath needs the key, and two aren't enough" {
   tab = open_coated_pair()
   breathe_in(tab)

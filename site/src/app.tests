@@ -1,8 +1,7 @@
 import test_tabs { css, open_tab, wait }
 import ./draw/handwriting { can_write }
-import ./playing { breathe_until_crying, put }
+import ./playing { breathe_until_crying, open_arranged }
 import ./rules/dealer
-import ./rules/names { part_name, tip_name, tube_name }
 
 test "handwriting can be read as text" with test_tabs {
   expect open_tab("/").texts(css("h1")) == ["The First Breath"]
@@ -33,18 +32,5 @@ test "clicking about at random breaks nothing" with test_tabs {
 test "a tray's answer can be put together by clicks, and ends in a cry" with test_tabs {
   set_time_limit(240s)
   number = each(4, 9, 10)
-  answer = dealer.tray(number).answer
-  tab = open_tab("/")
-  tab.set_frame_rate(10)
-  tab.click(css("[role=tab]:nth-child({number})"))
-  wait(1s)
-  var so_far = answer.cleared()
-  for index, piece in answer.pieces {
-    at = piece.at else continue
-    place = if piece.part.is_for_tube() { tube_name(so_far, at) } else { tip_name(so_far, at) }
-    put(tab, "Tray: {part_name(piece.part)}", place)
-    so_far.move(index, at)
-  }
-
-  breathe_until_crying(tab)
+  breathe_until_crying(open_arranged(number, dealer.tray(number).answer))
 }

@@ -1,9 +1,36 @@
 // Steps that the page's tests share.
 import test_tabs { BrowserTab, css, open_tab, becomes_true, wait }
+import ./rules/arrangement { Arrangement }
+import ./rules/names { part_name, tip_name, tube_name }
 
 pub fn put(tab: BrowserTab, from: Str, to: Str) {
   tab.click(from)
   tab.click(to)
+}
+
+pub fn turn_to(tab: BrowserTab, number: Int) {
+  tab.click(css("[role=tab]:nth-child({number})"))
+  wait(1s)
+}
+
+// Clicks each part from the tray to its place, in order.
+pub fn assemble(tab: BrowserTab, wanted: Arrangement) {
+  var so_far = wanted.cleared()
+  for index, piece in wanted.pieces {
+    at = piece.at else continue
+    place = if piece.part.is_for_tube() { tube_name(so_far, at) } else { tip_name(so_far, at) }
+    put(tab, "Tray: {part_name(piece.part)}", place)
+    so_far.move(index, at)
+  }
+}
+
+// One of the first ten trays, with its parts in these places.
+pub fn open_arranged(number: Int, wanted: Arrangement) -> BrowserTab {
+  tab = open_tab("/")
+  tab.set_frame_rate(10)
+  turn_to(tab, number)
+  assemble(tab, wanted)
+  tab
 }
 
 // The first tray, with the small sac at A and the big one at B.

@@ -1,4 +1,5 @@
 // The open page of the notebook: one tray, the arrangement so far, and the try that's being made.
+import ./air { Flow }
 import ./arrangement { Arrangement }
 import ./trays { Tray }
 import ./trial { Trial }
@@ -55,6 +56,10 @@ pub fn Leaf.start_over(edit self) {
   claim @stage() == :arranging
   claim identical(@arrangement, old @arrangement) and identical(@tray, old @tray)
 
+  // A try that's crossed out adds one note, and no other try adds any.
+  claim @setbacks.size == old @setbacks.size + Int(old @stage() == :crossed_out)
+  claim @setbacks[..old @setbacks.size] == old @setbacks
+
   @setbacks = @setbacks_so_far()
   @trial = none
 }
@@ -65,6 +70,8 @@ pub fn Leaf.setbacks_so_far(self) -> List<Setback> {
 }
 
 fn Leaf.setback(self) -> Setback? {
+  claim (result is not none) == (@stage() == :crossed_out)
+
   trial = try @trial
   :lost(sac) = trial.verdict else return none
   tip = trial.lungs.sacs[sac].tip
@@ -73,10 +80,27 @@ fn Leaf.setback(self) -> Setback? {
 
 // The blame goes to whatever was taking most of the sac's air when it closed.
 fn cause(trial: Trial, sac: Int) -> Cause {
+  require 0 <= sac < trial.lungs.sacs.size
+  spec losses = trial.lungs.flows.filter(flow => flow.from == sac)
+  claim (result == :waterlogged) == (trial.lungs.sacs[sac].fluid > 0)
+  claim if result == :breathed_away and not losses.is_empty() {
+    any loss in losses { is_largest(loss, losses) and loss.to == trial.lungs.room() }
+  }
+
+  claim if result is :emptied_into(tip) {
+    any loss in losses {
+      is_largest(loss, losses) and trial.lungs.sacs.get(loss.to)?.tip == tip
+    }
+  }
+
   lungs = trial.lungs
   if lungs.sacs[sac].fluid > 0 { return :waterlogged }
   match lungs.flows.filter(flow => flow.from == sac).max_by(flow => flow.amount) {
     some(flow) if flow.to != lungs.room() => :emptied_into(lungs.sacs[flow.to].tip)
     else => :breathed_away
   }
+}
+
+spec fn is_largest(flow: Flow, flows: [Flow]) -> Bool {
+  every other in flows { other.amount <= flow.amount }
 }

@@ -50,6 +50,21 @@ test "a sac that's starved by two pegs is waterlogged" {
   expect leaf.setback() is some(Setback { tip: 9, breath: 1, cause: :waterlogged, .. })
 }
 
+test "a sac that's cut off from its neighbours by a peg blows its air up the windpipe" {
+  var leaf = Leaf(lessons[2])
+  for piece, place in [2, 4, 5, 4, 3] { leaf.move(piece, place) }
+  finish(edit leaf)
+  expect leaf.setback() is some(Setback { tip: 2, breath: 1, cause: :breathed_away, .. })
+}
+
+test "a sac that closes on the very last tick is still a failure, on the third breath" {
+  var leaf = Leaf(lessons[1])
+  for piece, place in [4, 5, 2, 4, 4, 4] { leaf.move(piece, place) }
+  finish(edit leaf)
+  expect leaf.trial?.tick == 750 and leaf.trial?.breaths_held() == 2
+  expect leaf.setback() is some(Setback { tip: 5, breath: 3, .. })
+}
+
 test "the sac that's blamed has the lower pressure" (tree: Tree, seed: Int) {
   trial = play_out(jumble(tree, seed))
   :lost(victim) = trial.verdict else return

@@ -1,14 +1,9 @@
-import test_tabs { BrowserTab, css, open_tab, role, wait }
+import test_tabs { css, open_tab, role, wait }
 import ../playing {
-  breathe_in, breathe_until_crying, fail_a_try, open_coated_pair, open_pair, pressure, put,
+  breathe_in, breathe_until_crying, fail_a_try, open_coated_pair, open_pair, pressure, put, turn_to,
 }
 
 with test_tabs
-
-fn turn_to(tab: BrowserTab, number: Int) {
-  tab.click(css("[role=tab]:nth-child({number})"))
-  wait(1s)
-}
 
 test "a solved tray is ticked, and a later visit opens at the next" {
   tab = open_coated_pair()

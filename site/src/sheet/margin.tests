@@ -1,5 +1,6 @@
 import test_tabs { becomes_true, css, wait }
-import ../playing { breathe_in, fail_a_try, open_pair, pressure, put, remark }
+import ../playing { breathe_in, fail_a_try, open_arranged, open_pair, pressure, put, remark }
+import ../rules/trays { lessons }
 
 with test_tabs
 
@@ -36,6 +37,21 @@ test "the notes grow terse, and follow what happened" {
     "4. A into B.",
     "5. B into A.",
   ]
+}
+
+// The places are those of the small sac, the two big ones, the soap and the peg.
+test "the note tells a sac that blew itself out from one that never drained, or was robbed" {
+  (places, note) = each(
+    ([2, 4, 5, 4, 3], "1. On breath 1, A blew its air up the windpipe, and closed."),
+    ([4, 2, 5, 2, 3], "1. Too little air got through to B, and its fluid never drained."),
+    ([5, 4, 2, 5, 3], "1. On breath 1, C squeezed harder than B, and emptied itself into it."),
+  )
+
+  var arrangement = lessons[2].unpacked()
+  for piece, place in places { arrangement.move(piece, place) }
+  tab = open_arranged(3, arrangement)
+  fail_a_try(tab)
+  expect tab.texts(css(".notes li")) == [note]
 }
 
 test "a key that's still held doesn't start the next try" {

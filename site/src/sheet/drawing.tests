@@ -1,5 +1,7 @@
 import test_tabs { BrowserTab, becomes_true, css, wait }
-import ../playing { breathe_in, open_coated_pair, open_pair, pressure }
+import ../playing { breathe_in, open_arranged, open_coated_pair, open_pair, pressure }
+import ../rules/trays { lessons }
+import ../rules/trial { Trial }
 
 with test_tabs
 
@@ -25,6 +27,93 @@ test "on the way out, the small sac shivers, and its air is drawn going to the l
   expect tab.attribute(css("[data-tube=A] .arrow"), "d") == "M5-7L-4 0 5 7"
   expect tab.attribute(css("[data-tube=B] .arrow"), "d") == "M-5-7L4 0-5 7"
   expect (pressure(tab, "A") else 0) > (pressure(tab, "B") else 999)
+}
+
+// The last lesson's tubes, each named for the sacs that it feeds.
+const seven_tubes: List<Text> = [
+  "A, B, C, D, E, F and G",
+  "A, B, C and D",
+  "A and B",
+  "C and D",
+  "E, F and G",
+  "E and F",
+  "A",
+  "B",
+  "C",
+  "D",
+  "E",
+  "F",
+  "G",
+]
+
+const seven_sacs: List<Text> = ["A", "B", "C", "D", "E", "F", "G"]
+
+type Arrow = still | inward | stolen | outward
+data Picture { arrows: List<Arrow>, pressures: List<Int?>, thieves: List<Text> }
+
+fn drawn_arrow(tab: BrowserTab, tube: Str) -> Arrow {
+  current = "[data-tube='{tube}']"
+  if tab.count(css(current)) == 0 { return :still }
+  if tab.attribute(css("{current} .arrow"), "d") == "M5-7L-4 0 5 7" { return :outward }
+  if tab.count(css("{current}.stolen")) == 1 { :stolen } else { :inward }
+}
+
+fn drawn_picture(tab: BrowserTab) -> Picture {
+  Picture {
+    arrows: seven_tubes.map(tube => drawn_arrow(tab, tube)),
+    pressures: seven_sacs.map(letter => pressure(tab, letter)),
+    thieves: seven_sacs.filter(letter => tab.count(css("[data-letter={letter}] .accusation")) == 1),
+  }
+}
+
+// What a tick of the first breath should look like. It goes by the change in each sac's air, and
+// not by the flows that the drawing adds up.
+fn due_picture(before: Trial, after: Trial) -> Picture {
+  arrows = seven_tubes.map(tube => {
+    var gain = 0
+    for i, letter in seven_sacs {
+      if tube.contains(letter) { gain += after.lungs.air[i] - before.lungs.air[i] }
+    }
+
+    if gain.abs() < 40 { return Arrow.still }
+    if gain < 0 { Arrow.outward } else if after.tick > 110 { Arrow.stolen } else { Arrow.inward }
+  })
+
+  Picture {
+    thieves: seven_sacs.filter(
+      letter => arrows[seven_tubes.find(letter) else panic("no tube")] == :stolen
+    ),
+    pressures: List.filled_by(7, i => (F64(after.lungs.pressure(i)) / 100.0).round().to_int()),
+    arrows,
+  }
+}
+
+test "with seven sacs, each arrow shows what all the sacs beyond it gained or lost" {
+  set_time_limit(120s)
+  var trial = Trial(lessons[8].answer)
+  var due: List<Picture> = [due_picture(trial, trial)]
+  for tick in 0..250 {
+    before = copy trial
+    trial.advance(tick < 110)
+    due.push(due_picture(before, trial))
+  }
+
+  tab = open_arranged(9, lessons[8].answer)
+  tab.key_down("space")
+  var traced = 0, seen = List<Picture>()
+  while traced < 250 {
+    wait(200ms)
+
+    // The trace has a point for every fifth tick, so it tells which five the page may be showing.
+    traced = 5 * (tab.attribute(css(".trace .line"), "d") else "").bytes.count(c => c == 'L')
+    drawn = drawn_picture(tab)
+    expect due[traced..min(traced + 5, due.size)].has(drawn)
+    seen.push(drawn)
+    if traced == 110 { tab.key_up("space") }
+  }
+
+  // At some point a sac swelled while the windpipe breathed out, so the arrows had to differ.
+  expect seen.any(picture => picture.arrows[0] == :outward and not picture.thieves.is_empty())
 }
 
 fn scale_of(tab: BrowserTab, selector: Str) -> F64 {

@@ -19,13 +19,16 @@ pub table Throat | ease: Int {
 pub type Lungs {
   pub readonly sacs: List<Sac>,
   pub readonly air: List<Int>,
-  pub readonly flows: List<Flow>,  // What moved in the latest tick.
+  pub readonly flows: List<Flow>,      // What moved in the latest tick.
+  pub readonly breathed_in: Int = 0,   // All the air that has come down the windpipe.
+  pub readonly breathed_out: Int = 0,  // All that has gone back up it.
   wide_links: List<Link>,
   narrow_links: List<Link>,
 }
   claim @air.size == @sacs.size + 1
   claim @air.sum() == all_air
   claim every amount in @air { amount >= 0 }
+  claim @breathed_out >= 0 and @breathed_in == @air[..@sacs.size].sum() + @breathed_out
 
 pub fn Lungs.new(arrangement: Arrangement) -> Lungs {
   sacs = arrangement.tree.tips().filter_map(tip => {
@@ -81,9 +84,16 @@ pub fn Lungs.step(edit self, room_pressure: Int, throat: Throat) {
 
   claim every i in 0..@air.size { @air[i] == (old @air)[i] + @flows.sum(flow => flow.gain(i)) }
 
+  // What the room loses has been breathed in, and what it gains has been breathed out.
+  claim @breathed_in == old @breathed_in + max((old @air)[@room()] - @air[@room()], 0)
+  claim @breathed_out == old @breathed_out + max(@air[@room()] - (old @air)[@room()], 0)
+
   pressures = List.filled_by(@sacs.size, i => @pressure(i)) + [room_pressure]
   links = @damped(if throat == :wide { @wide_links } else { @narrow_links })
+  room = @room()
   @flows = exchange(edit @air, pressures, links)
+  exhaled = @flows.sum(flow => flow.gain(room))
+  if exhaled > 0 { @breathed_out += exhaled } else { @breathed_in -= exhaled }
   for i in 0..@sacs.size { @sacs[i].drain(@air[i]) }
 }
 

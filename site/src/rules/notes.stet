@@ -1,6 +1,7 @@
 // What gets written on the page. The longer things go on, the fewer words it takes.
 import ./arrangement { Arrangement, Piece }
 import ./leaf { Leaf, Setback }
+import ./lungs { Lungs }
 import ./names { part_name }
 import ./nudge { Move }
 import ./trial { Phase, Trial }
@@ -70,11 +71,37 @@ pub fn margin_note(setback: Setback, attempt: Int) -> Text {
   "{attempt}. {wordings[min(attempt, wordings.size) - 1]}"
 }
 
-// Where the air has got to. The last figure takes up the rounding of the other two.
+// Where the air has got to.
 pub fn ledger(trial: Trial?) -> Text {
   begun = trial else return "not a peep yet"
-  (taken, held) = (begun.air_taken() / air_per_ml, begun.lungs.held() / air_per_ml)
-  "{taken} ml in = {held} in the sacs + {taken - held} breathed out"
+  Sums { taken, held, out } = sums(begun.lungs)
+  "{taken} ml in = {held} in the sacs + {out} breathed out"
+}
+
+// These are in whole ml.
+data Sums { taken: Int, held: Int, out: Int }
+
+fn sums(lungs: Lungs) -> Sums {
+  claim result.taken == result.held + result.out
+  claim is_within_a_ml(result.taken, lungs.breathed_in)
+  claim is_within_a_ml(result.held, lungs.air[..lungs.sacs.size].sum())
+  claim is_within_a_ml(result.out, lungs.breathed_out)
+
+  rounded(lungs.breathed_in, lungs.held(), lungs.breathed_out)
+}
+
+spec fn is_within_a_ml(ml: Int, air: Int) -> Bool {
+  -air_per_ml < ml * air_per_ml - air < air_per_ml
+}
+
+// What's rounded off the sacs' figure is carried to the last one. So rounding never unbalances the
+// sum, and missing air would.
+fn rounded(taken: Int, held: Int, out: Int) -> Sums {
+  Sums {
+    taken: taken / air_per_ml,
+    held: held / air_per_ml,
+    out: (out + held % air_per_ml) / air_per_ml,
+  }
 }
 
 pub fn nudge_note(before: Arrangement, move: Move?) -> Text {

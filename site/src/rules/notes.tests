@@ -1,6 +1,8 @@
 import ../draw/handwriting { can_write }
 import ./arrangement { arrange }
+import ./helpers { jumble }
 import ./leaf { Cause }
+import ./tree { Tree }
 
 fn notes_on(cause: Cause) -> List<Text> {
   setback = Setback { arrangement: arrange(:three, []), tip: 4, breath: 3, cause }
@@ -26,4 +28,24 @@ test "a nudge's note names the part and the place" {
   expect nudge_note(before, Move { piece: 0, to: 5 }) == "Moved a big sac to C."
   expect nudge_note(before, Move { piece: 1, to: 3 }) == "Moved a peg to the tube for B and C."
   expect nudge_note(before, Move { piece: 1, to: none }) == "Moved a peg back to the tray."
+}
+
+test "the ledger balances in spite of rounding, but wouldn't if air went missing" {
+  expect rounded(100_000, 50_000, 50_000) == Sums { taken: 5, held: 2, out: 3 }
+  expect rounded(100_000, 30_000, 50_000) == Sums { taken: 5, held: 1, out: 3 }
+}
+
+test "the ledger and the trace follow the rise and fall of the sacs" (tree: Tree, seed: Int) {
+  var trial = Trial(jumble(tree, seed))
+  var levels = List<Int>(), risen = 0
+  while trial.verdict == :undecided {
+    trial.advance(trial.phase() == :breathing_in)
+    level = trial.lungs.air[..tree.tips().size].sum()
+    risen += max(level - (levels.last() else 0), 0)
+    levels.push(level)
+    (taken, held) = (risen / 20_000, level / 20_000)
+    expect ledger(trial) == "{taken} ml in = {held} in the sacs + {taken - held} breathed out"
+  }
+
+  expect trial.trace == levels
 }

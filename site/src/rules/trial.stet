@@ -41,17 +41,6 @@ pub fn Trial.breaths_held(self) -> Int {
   if @verdict is :lost(_) { @breath() - 1 } else { @tick / ticks_per_breath }
 }
 
-// All the air that has come down the windpipe.
-pub fn Trial.air_taken(self) -> Int {
-  var taken = 0, before = 0
-  for held in @trace {
-    taken += max(held - before, 0)
-    before = held
-  }
-
-  taken
-}
-
 pub fn Trial.phase(self) -> Phase {
   at = @tick % ticks_per_breath
   if at < ticks_in { :breathing_in } else if at == ticks_in { :full } else { :breathing_out }

@@ -1,6 +1,6 @@
 // How easily air gets from each sac to each other sac, and to the room.
 import ./air { Link }
-import ./arrangement { Arrangement, Part }
+import ./arrangement { Arrangement, Part, Piece }
 import ./tree { mouth, windpipe }
 
 // The ease of a tube that's one unit long. A peg leaves a fifth, and a straw gives four times.
@@ -29,15 +29,32 @@ pub fn links(arrangement: Arrangement, ends: [Int], windpipe_ease: Int) -> List<
 }
 
 fn tubes(arrangement: Arrangement, windpipe_ease: Int) -> Grid {
+  claim every branch in arrangement.tree.branches() {
+    parent = arrangement.tree.joints()[branch].parent
+    result[parent][branch] == ease_of(arrangement, branch)
+      and result[branch][parent] == ease_of(arrangement, branch)
+  }
+
   joints = arrangement.tree.joints()
   var grid = List.filled(joints.size, List.filled(joints.size, 0))
   connect(edit grid, mouth, windpipe, windpipe_ease)
   for branch in arrangement.tree.branches() {
-    ease = bore(arrangement.fitting_at(branch)) / arrangement.tree.length(branch)
-    connect(edit grid, joints[branch].parent, branch, ease)
+    connect(edit grid, joints[branch].parent, branch, ease_of(arrangement, branch))
   }
 
   grid
+}
+
+fn ease_of(arrangement: Arrangement, tube: Int) -> Int {
+  // A tube is pinched or widened by just the part that's clipped to it.
+  spec length = arrangement.tree.length(tube)
+  spec is_pinched = arrangement.pieces.has(Piece { part: :peg, at: tube })
+  spec is_widened = arrangement.pieces.has(Piece { part: :straw, at: tube })
+  claim result
+    == (if is_pinched { bore(none) / 5 } else if is_widened { bore(none) * 4 } else { bore(none) })
+      / length
+
+  bore(arrangement.fitting_at(tube)) / arrangement.tree.length(tube)
 }
 
 fn connect(edit grid: Grid, a: Int, b: Int, ease: Int) {

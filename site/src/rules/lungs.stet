@@ -1,7 +1,7 @@
 // An arrangement with air in it.
 import ./air { Flow, Link, exchange }
 import ./airways
-import ./arrangement { Arrangement }
+import ./arrangement { Arrangement, Piece, drops_on }
 import ./sac { Sac, capacity }
 import ./tree { mouth }
 
@@ -30,7 +30,38 @@ pub type Lungs {
   claim every amount in @air { amount >= 0 }
   claim @breathed_out >= 0 and @breathed_in == @air[..@sacs.size].sum() + @breathed_out
 
+// There's one sac for each that was clipped on, with its size and its drops, and there's no other.
+pub spec fn Lungs.has_sacs_of(self, arrangement: Arrangement) -> Bool {
+  are_all_clipped_on = every sac in @sacs {
+    arrangement.pieces.has(Piece { part: :sac(sac.size), at: sac.tip })
+      and sac.drops == drops_on(arrangement.pieces, sac.tip)
+  }
+
+  is_none_left_out = every piece in arrangement.pieces {
+    if piece.part.is_sac() and piece.at is some(tip) {
+      any sac in @sacs { sac.tip == tip }
+    }
+  }
+
+  is_none_repeated = every j in 0..@sacs.size {
+    every i in 0..j { @sacs[i].tip < @sacs[j].tip }
+  }
+
+  are_all_clipped_on and is_none_left_out and is_none_repeated
+}
+
+// Only the air and the fluid differ.
+pub spec fn Lungs.is_built_like(self, other: Lungs) -> Bool {
+  @wide_links == other.wide_links
+    and @narrow_links == other.narrow_links
+    and @sacs.size == other.sacs.size
+    and every i, sac in @sacs { sac == Sac { ..other.sacs[i], fluid: sac.fluid } }
+}
+
 pub fn Lungs.new(arrangement: Arrangement) -> Lungs {
+  claim result.has_sacs_of(arrangement)
+  claim result.breathed_in == 0
+
   sacs = arrangement.tree.tips().filter_map(tip => {
     Sac(tip, try arrangement.sac_at(tip), arrangement.drops_at(tip))
   })
@@ -72,7 +103,7 @@ fn Lungs.sacs_at(self, tips: [Int]) -> List<Int> {
 // Lets one tick pass. Pressures are measured against the inside of the chest, so the room's is high
 // while the chest pulls, and below zero while it pushes.
 pub fn Lungs.step(edit self, room_pressure: Int, throat: Throat) {
-  claim @sacs.size == old @sacs.size
+  claim @sacs.size == old @sacs.size and @is_built_like(old self)
 
   // Between sacs, air goes from the one that had the higher pressure, and it moves in no other way.
   claim every flow in @flows {

@@ -39,6 +39,9 @@ fn layout(tree: Tree) -> List<(Int, Int, Int)> {
 }
 
 pub fn Tree.joints(self) -> List<Joint> {
+  claim result.size > windpipe + 1
+  claim every branch in windpipe + 1..result.size { windpipe <= result[branch].parent < branch }
+
   layout(self).map(((parent, x, y)) => Joint { parent, x, y })
 }
 
@@ -49,6 +52,10 @@ pub fn Tree.branches(self) -> List<Int> {
 
 // The ends that a sac can be clipped to.
 pub fn Tree.tips(self) -> List<Int> {
+  claim every j in 0..result.size {
+    every i in 0..j { result[i] < result[j] }
+  }
+
   joints = @joints()
   @branches().filter(branch => not joints.any(joint => joint.parent == branch))
 }

@@ -164,6 +164,12 @@ pub proof fn no_more_drops(before: [Piece], source: Int, after: [Piece], tip: In
   if after.size > 0 { no_more_drops(before[1..], source, after[1..], tip) }
 }
 
+// Claims can't call a function that edits, so they use this.
+pub fn Arrangement.moved(take self, index: Int, to: Int?) -> Arrangement {
+  @move(index, to)
+  self
+}
+
 // Whether `other` has to move when such a part leaves this place, or comes to it.
 pub spec fn goes_with(other: Piece, part: Part, place: Int?) -> Bool {
   place is not none and other.at == place and match part {

@@ -2,7 +2,7 @@
 import ./air { Flow }
 import ./arrangement { Arrangement }
 import ./trays { Tray }
-import ./trial { Trial }
+import ./trial { Trial, play_out, works }
 
 // The worst that can happen is a page crossed out.
 pub type Stage = arranging | breathing | crossed_out | crying
@@ -21,6 +21,16 @@ pub type Leaf {
   // The player always has the tree and the parts that the tray's answer was made with.
   claim @arrangement.tree == @tray.answer.tree and @arrangement.parts() == @tray.answer.parts()
   claim if @trial is not none { @arrangement.sacs_in_tray() == 0 }
+  // A try is always a try of the arrangement that's on the page.
+  claim if @trial is some(trial) { trial.lungs.has_sacs_of(@arrangement) }
+  claim if @trial is some(trial) { trial.ending() == Trial(@arrangement).ending() }
+
+// This holds whatever moves came before, and however the key was timed.
+pub proof fn a_try_ends_as_it_plays_out(leaf: Leaf) {
+  require leaf.is_decided()
+  claim if play_out(leaf.arrangement) returns played { leaf.trial == played }
+  claim if works(leaf.arrangement) returns does_work { (leaf.stage() == :crying) == does_work }
+}
 
 pub fn Leaf.new(tray: Tray) -> Leaf { Leaf { tray, arrangement: tray.unpacked() } }
 
@@ -37,17 +47,42 @@ pub fn Leaf.is_decided(self) -> Bool { @stage() is :crossed_out | :crying }
 
 // Moving a part in the middle of a try rubs that try out.
 pub fn Leaf.move(edit self, index: Int, to: Int?) {
+  claim if old @is_decided() {
+    identical(self, old self)
+  } else {
+    @trial is none and @arrangement == (old @arrangement).moved(index, to)
+  }
+
+  claim identical(@tray, old @tray) and @setbacks == old @setbacks
+
   if @is_decided() { return }
   @trial = none
   @arrangement.move(index, to)
 }
 
 pub fn Leaf.begin(edit self) {
+  spec is_ready = old @stage() == :arranging
+    and every piece in old @arrangement.pieces { piece.part is not :sac(_) or piece.at is not none }
+  claim if is_ready { @trial == Trial(@arrangement) } else { @trial == old @trial }
+  claim @differs_only_in_try_from(old self)
+
   if @trial is none and @arrangement.sacs_in_tray() == 0 { @trial = Trial(@arrangement) }
 }
 
 pub fn Leaf.advance(edit self, is_key_held: Bool) {
+  claim if old @trial is some(before) {
+    @trial == before.advanced(is_key_held)
+  } else {
+    @trial is none
+  }
+
+  claim @differs_only_in_try_from(old self)
+
   if edit @trial is some(trial) { trial.advance(is_key_held) }
+}
+
+pub spec fn Leaf.differs_only_in_try_from(self, other: Leaf) -> Bool {
+  @tray == other.tray and @arrangement == other.arrangement and @setbacks == other.setbacks
 }
 
 // Ends a try, however it went, and keeps a note of it if it failed.

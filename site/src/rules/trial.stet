@@ -61,11 +61,28 @@ pub fn Trial.is_waiting(self, is_key_held: Bool) -> Bool {
 // The key decides when a tick passes, and never what happens in it. So an arrangement that works
 // does so however the key is timed.
 pub fn Trial.advance(edit self, is_key_held: Bool) {
+  spec at = old @tick % ticks_per_breath
+  spec is_let_through = at > ticks_in or is_key_held == (at < ticks_in)
+  claim @ending() == (old self).ending()
+  claim @lungs.is_built_like(old @lungs)
+  claim if is_let_through and old @verdict == :undecided {
+    @tick == old @tick + 1
+  } else {
+    identical(self, old self)
+  }
+
   if not @is_waiting(is_key_held) { @step() }
+}
+
+// Claims can't call a function that edits, so they use this.
+pub fn Trial.advanced(take self, is_key_held: Bool) -> Trial {
+  @advance(is_key_held)
+  self
 }
 
 fn Trial.step(edit self) {
   claim if old @verdict == :undecided { @tick == old @tick + 1 } else { identical(self, old self) }
+  claim @lungs.is_built_like(old @lungs)
 
   if @verdict != :undecided { return }
   at = @tick % ticks_per_breath
@@ -81,6 +98,19 @@ fn Trial.step(edit self) {
   @verdict = judge(@lungs, @tick)
 }
 
+// Where a try gets to if every tick passes. It's none if one of them would panic.
+pub spec fn Trial.ending(self) -> Trial? {
+  decreases last_tick - @tick
+
+  if @verdict != :undecided { return self }
+  (try stepped(self)).ending()
+}
+
+fn stepped(take trial: Trial) -> Trial? {
+  trial.step()
+  trial
+}
+
 fn judge(lungs: Lungs, tick: Int) -> Verdict {
   if tick <= ticks_in { return :undecided }
   for sac in 0..lungs.sacs.size {
@@ -93,9 +123,15 @@ fn judge(lungs: Lungs, tick: Int) -> Verdict {
 // Runs a whole try at once.
 pub fn play_out(arrangement: Arrangement) -> Trial {
   claim result.verdict != :undecided
+  claim Trial(arrangement).ending() == result
 
   var trial = Trial(arrangement)
-  while trial.verdict == :undecided { trial.step() }
+  while trial.verdict == :undecided {
+    invariant trial.ending() == Trial(arrangement).ending()
+
+    trial.step()
+  }
+
   trial
 }
 

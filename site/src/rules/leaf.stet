@@ -32,7 +32,12 @@ pub proof fn a_try_ends_as_it_plays_out(leaf: Leaf) {
   claim if works(leaf.arrangement) returns does_work { (leaf.stage() == :crying) == does_work }
 }
 
-pub fn Leaf.new(tray: Tray) -> Leaf { Leaf { tray, arrangement: tray.unpacked() } }
+pub fn Leaf.new(tray: Tray) -> Leaf {
+  claim result.tray == tray and result.trial is none and result.setbacks.is_empty()
+  claim every piece in result.arrangement.pieces { piece.at is none }
+
+  Leaf { tray, arrangement: tray.unpacked() }
+}
 
 pub fn Leaf.stage(self) -> Stage {
   match @trial?.verdict {

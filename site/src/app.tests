@@ -1,7 +1,8 @@
 import test_tabs { css, open_tab, wait }
 import ./draw/handwriting { can_write }
-import ./playing { breathe_until_crying, open_arranged }
+import ./playing { assemble, breathe_until_crying, open_arranged, turn_to }
 import ./rules/dealer
+import ./rules/arrangement
 
 test "handwriting can be read as text" with test_tabs {
   expect open_tab("/").texts(css("h1")) == ["The First Breath"]
@@ -31,6 +32,37 @@ test "clicking about at random breaks nothing" with test_tabs {
 
 test "a tray's answer can be put together by clicks, and ends in a cry" with test_tabs {
   set_time_limit(240s)
-  number = each(4, 9, 10)
-  breathe_until_crying(open_arranged(number, dealer.tray(number).answer))
+  number = each(1..=10)
+  answer = dealer.tray(number).answer
+  tab = open_arranged(number, answer)
+  expect tab.texts(css(".hollow")).all(words => words.ends_with("none left"))
+  for (part, selector) in [
+    (arrangement.Part.drop, ".drop"),
+    (arrangement.Part.peg, ".peg"),
+    (arrangement.Part.straw, ".straw"),
+  ] {
+    expect tab.count(css(".drawing {selector}")) == answer.parts().count(other => other == part)
+  }
+
+  breathe_until_crying(tab)
+  expect tab.count(css(".cry")) == 1 and tab.count(css(".crossing, .current, .accusation")) == 0
+  expect tab.count(css(".solved")) == 1
+  expect tab.count(css("[role=tab]:nth-child({number}) .solved")) == 1
+}
+
+test "one dealt tray follows another, and each can be solved" with test_tabs {
+  set_time_limit(240s)
+  tab = open_tab("/")
+  tab.set_frame_rate(10)
+  tab.store(:local, "progress", `{"solved":[10,12]}`)
+  turn_to(tab, 10)
+  for number in [11, 13] {
+    expect tab.texts(css("[role=tab][aria-selected=true]")) == ["Tray {number}"]
+    assemble(tab, dealer.tray(number).answer)
+    breathe_until_crying(tab)
+    tab.click("Next tray")
+    wait(1s)
+  }
+
+  expect tab.stored(:local, "progress") == `{"solved":[10,12,11,13]}`
 }

@@ -85,9 +85,20 @@ pub fn Lungs.room(self) -> Int { @sacs.size }
 // The air that's in the sacs.
 pub fn Lungs.held(self) -> Int { @air[..@room()].sum() }
 
-pub fn Lungs.pressure(self, sac: Int) -> Int { @sacs[sac].pressure(@air[sac]) }
+pub fn Lungs.pressure(self, sac: Int) -> Int {
+  // The page writes Sac.pressure in each sac, so the air has to go by that very number.
+  claim result == @sacs[sac].pressure(@air[sac])
 
-pub fn Lungs.is_open(self, sac: Int) -> Bool { @sacs[sac].is_open(@air[sac]) }
+  @sacs[sac].pressure(@air[sac])
+}
+
+pub fn Lungs.is_open(self, sac: Int) -> Bool {
+  // It has drained, and is at least a sixth full.
+  spec radius = @sacs[sac].size.radius
+  claim result == (@sacs[sac].fluid == 0 and @air[sac] >= (radius * radius).ceil_div(6))
+
+  @sacs[sac].is_open(@air[sac])
+}
 
 // What a chamber gained in the latest tick.
 pub fn Lungs.gain(self, chamber: Int) -> Int { @flows.sum(flow => flow.gain(chamber)) }

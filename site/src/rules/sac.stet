@@ -42,6 +42,14 @@ pub fn Sac.pressure(self, air: Int) -> Int {
   lining + tissue
 }
 
+pub proof fn soap_never_raises_the_pressure(sac: Sac, more: Drops, air: Int) {
+  require more >= sac.drops
+  claim if sac.pressure(air) returns bare
+      and Sac { ..sac, drops: more }.pressure(air) returns coated {
+    coated <= bare
+  }
+}
+
 // In thousandths of its capacity.
 pub fn Sac.fullness(self, air: Int) -> Int { (air + @fluid) * 1000 / capacity(@size) }
 

@@ -28,6 +28,8 @@ pub type Trial {
   claim if @verdict is not :lost(_) { (@verdict == :held) == (@tick == 3 * ticks_per_breath) }
   // No try is lost over a sac that's open.
   claim if @verdict is :lost(sac) { 0 <= sac < @lungs.sacs.size and not @lungs.is_open(sac) }
+  // Every sac has the whole of the first breath in to open.
+  claim if @tick <= ticks_in { @verdict == :undecided }
 
 pub fn Trial.new(arrangement: Arrangement) -> Trial { Trial { lungs: Lungs(arrangement) } }
 

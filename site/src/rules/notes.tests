@@ -9,9 +9,26 @@ fn notes_on(cause: Cause) -> List<Text> {
   [1, 2, 3, 4].map(attempt => margin_note(setback, attempt))
 }
 
-expect notes_on(:waterlogged)[2] == "3. B never drained."
-expect notes_on(:emptied_into(5))[2] == "3. B into C, breath 3."
-expect notes_on(:breathed_away)[2] == "3. B out, breath 3."
+expect notes_on(:waterlogged) == [
+  "1. Too little air got through to B, and its fluid never drained.",
+  "2. B got too little air to drain.",
+  "3. B never drained.",
+  "4. B wet.",
+]
+
+expect notes_on(:emptied_into(5)) == [
+  "1. On breath 3, B squeezed harder than C, and emptied itself into it.",
+  "2. B emptied into C on breath 3.",
+  "3. B into C, breath 3.",
+  "4. B into C.",
+]
+
+expect notes_on(:breathed_away) == [
+  "1. On breath 3, B blew its air up the windpipe, and closed.",
+  "2. B blew itself out on breath 3.",
+  "3. B out, breath 3.",
+  "4. B out.",
+]
 
 test "each note is terser than the last, and can be handwritten" {
   written = notes_on(each<Cause>(:waterlogged, :emptied_into(5), :breathed_away))

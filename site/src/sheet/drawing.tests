@@ -1,5 +1,5 @@
 import test_tabs { BrowserTab, becomes_true, css, wait }
-import ../playing { breathe_in, open_arranged, open_coated_pair, open_pair, pressure }
+import ../playing { breathe_in, open_arranged, open_coated_pair, open_pair, pressure, put }
 import ../rules/trays { lessons }
 import ../rules/trial { Trial }
 
@@ -17,6 +17,7 @@ test "breathing in sends air down every tube, and drains the fluid" {
 test "on the way out, the small sac shivers, and its air is drawn going to the lower number" {
   tab = open_pair()
   breathe_in(tab)
+  expect tab.count(css(".shivering")) == 0
   expect becomes_true(5s, () => tab.count(css("[data-letter=B] .stealing")) == 1)
   wait(300ms)
   expect tab.count(css("[data-letter=A] .shivering")) == 1
@@ -116,11 +117,42 @@ test "with seven sacs, each arrow shows what all the sacs beyond it gained or lo
   expect seen.any(picture => picture.arrows[0] == :outward and not picture.thieves.is_empty())
 }
 
-fn scale_of(tab: BrowserTab, selector: Str) -> F64 {
-  transform = tab.attribute(css(selector), "transform") else ""
-  (_, some(rest)) = transform.cut_text("scale(") else panic("it isn't scaled")
-  rest.cut(')').0.to_float() else panic("its scale isn't a number")
+// Beads move toward the sacs as their offset falls.
+fn bead_offset(tab: BrowserTab, tube: Str) -> Int {
+  offset = tab.attribute(css("[data-tube='{tube}'] .beads"), "stroke-dashoffset") else ""
+  offset.to_int() else panic("the offset isn't a number")
 }
+
+test "the beads run the way of the arrows, when the first sac swells and the windpipe breathes out" {
+  tab = open_pair()
+  put(tab, "Tip A: small sac", "Tip B: big sac")
+  breathe_in(tab)
+  expect becomes_true(5s, () => tab.count(css("[data-letter=A] .stealing")) == 1)
+  tubes: List<Text> = ["A", "B", "A and B"]
+  before = tubes.map(tube => bead_offset(tab, tube))
+  wait(300ms)
+  after = tubes.map(tube => bead_offset(tab, tube))
+  expect tubes.map(tube => drawn_arrow(tab, tube)) == [:stolen, :outward, :outward]
+  expect after[0] < before[0] and after[1] > before[1] and after[2] > before[2]
+}
+
+// The windpipe runs straight down, and its branches go down to the left and down to the right.
+test "an arrow is turned to lie along its tube" {
+  tab = open_pair()
+  tab.key_down("space")
+  wait(3s)
+  for (tube, degrees) in [("A and B", 90.0), ("A", 135.0), ("B", 45.0)] {
+    expect transform(tab, "[data-tube='{tube}'] .arrow", "rotate").is_near(degrees, 10.0)
+  }
+}
+
+fn transform(tab: BrowserTab, selector: Str, name: Str) -> F64 {
+  all = tab.attribute(css(selector), "transform") else ""
+  (_, some(rest)) = all.cut_text("{name}(") else panic("it has no such transform")
+  rest.cut(')').0.to_float() else panic("its transform isn't a number")
+}
+
+fn scale_of(tab: BrowserTab, selector: Str) -> F64 { transform(tab, selector, "scale") }
 
 // The coated sac goes from 60% full of fluid to 146% full of air, and 100% is 42 units in radius.
 test "a sac is drawn as large as what it holds, and the wash spreads from nothing" {

@@ -12,6 +12,7 @@ test "a failed try is crossed out, and the page turns with every part where it w
   expect remark(tab) == "No harm done. It's only pencil."
   expect tab.count(css("[data-letter=A] .closed")) == 1 and tab.count(css(".closed")) == 1
   expect becomes_true(4s, () => tab.count(css(".turning")) == 1)
+  expect tab.count(css(".turning .crossing")) == 1 and tab.count(css(".crossing")) == 1
   wait(1s)
   expect tab.count(css(".crossing, .turning")) == 0
   expect pressure(tab, "A") == 30 and tab.is_visible("Soap on B: 1 drop")
@@ -52,6 +53,23 @@ test "the note tells a sac that blew itself out from one that never drained, or 
   tab = open_arranged(3, arrangement)
   fail_a_try(tab)
   expect tab.texts(css(".notes li")) == [note]
+}
+
+test "the ring, the crumpled sac and the note's sketch all pick out the sac that closed" {
+  var arrangement = lessons[6].unpacked()
+  for piece, place in [8, 5, 6, 3, 3, 3, 8] { arrangement.move(piece, place) }
+  tab = open_arranged(7, arrangement)
+  breathe_in(tab)
+  expect becomes_true(10s, () => tab.count(css(".crossing")) == 1)
+  expect tab.texts(css(".notes li"))
+    == ["1. On breath 1, D blew its air up the windpipe, and closed."]
+  expect tab.count(css("[data-letter=D] .closed")) == 1 and tab.count(css(".closed")) == 1
+  expect tab.attribute(css(".crossing .ring"), "transform")
+    == tab.attribute(css(".closed"), "transform")
+
+  // D is the only small sac.
+  expect tab.attribute(css(".notes .lost"), "r") == "{300.0 / 7.0}"
+  expect tab.count(css(".notes .pinch")) == 1 and tab.count(css(".notes .widening")) == 1
 }
 
 test "a key that's still held doesn't start the next try" {

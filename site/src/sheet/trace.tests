@@ -22,6 +22,7 @@ test "three breaths end in a cry" {
   expect tab.texts(css(".ledger")) == ["54 ml in = 14 in the sacs + 40 breathed out"]
   expect tab.count(css(".trace .held")) == 3 and tab.count(css(".cry")) == 1
   expect tab.is_visible(role(:img, "The baby, pink and roaring"))
+  expect tab.name_of(css(".trace > svg")) == "3 of 3 breaths held"
 }
 
 test "the baby sleeps through a failed try" {
@@ -30,4 +31,5 @@ test "the baby sleeps through a failed try" {
   expect becomes_true(5s, () => tab.count(css(".crossing")) == 1)
   expect tab.is_visible(role(:img, "The baby, safe and asleep"))
   expect tab.count(css(".trace .held, .cry")) == 0
+  expect tab.name_of(css(".trace > svg")) == "0 of 3 breaths held"
 }

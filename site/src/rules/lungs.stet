@@ -85,12 +85,7 @@ pub fn Lungs.room(self) -> Int { @sacs.size }
 // The air that's in the sacs.
 pub fn Lungs.held(self) -> Int { @air[..@room()].sum() }
 
-pub fn Lungs.pressure(self, sac: Int) -> Int {
-  // The page writes Sac.pressure in each sac, so the air has to go by that very number.
-  claim result == @sacs[sac].pressure(@air[sac])
-
-  @sacs[sac].pressure(@air[sac])
-}
+pub fn Lungs.pressure(self, sac: Int) -> Int { @sacs[sac].pressure(@air[sac]) }
 
 pub fn Lungs.is_open(self, sac: Int) -> Bool {
   // It has drained, and is at least a sixth full.
@@ -114,13 +109,15 @@ fn Lungs.sacs_at(self, tips: [Int]) -> List<Int> {
 // Lets one tick pass. Pressures are measured against the inside of the chest, so the room's is high
 // while the chest pulls, and below zero while it pushes.
 pub fn Lungs.step(edit self, room_pressure: Int, throat: Throat) {
+  spec sacs = old @sacs
+  spec air = old @air
   claim @sacs.size == old @sacs.size and @is_built_like(old self)
 
   // Between sacs, air goes from the one that had the higher pressure, and it moves in no other way.
   claim every flow in @flows {
     flow.amount > 0
       and if flow.from != @room() and flow.to != @room() {
-        (old self).pressure(flow.from) > (old self).pressure(flow.to)
+        sacs[flow.from].pressure(air[flow.from]) > sacs[flow.to].pressure(air[flow.to])
       }
   }
 

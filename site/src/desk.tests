@@ -1,4 +1,4 @@
-import test_tabs { open_tab, wait }
+import test_tabs { becomes_true, css, open_tab, wait }
 import ./playing {
   breathe_in, breathe_until_crying, open_coated_pair, open_pair, pressure, put, remark,
 }
@@ -68,6 +68,44 @@ test "the drawn key is held by a finger, and let go if the touch is interrupted"
   tab.cancel_touch()
   wait(500ms)
   expect remark(tab) == "Out it goes. This is where the trouble starts."
+}
+
+test "the drawn key is let go with the mouse button, and the click takes no breath of its own" {
+  tab = open_pair()
+  tab.hover("Hold to breathe in")
+  tab.pointer_down()
+  wait(500ms)
+  tab.pointer_up()
+  wait(5s)
+  expect remark(tab) == "Not full yet. Keep the key held down."
+}
+
+test "a key that's still down when the cry comes doesn't stay down" {
+  tab = open_coated_pair()
+  for _ in 0..3 { breathe_in(tab) }
+  tab.key_down("space")
+  expect tab.count(css(".key.down")) == 1
+  wait(10s)
+  tab.click("Keep tinkering")
+  wait(1s)
+  expect tab.count(css(".key")) == 1 and tab.count(css(".key.down")) == 0
+}
+
+test "the drawn key is greyed while a try is crossed out, and is ready when the page has turned" {
+  tab = open_pair()
+  breathe_in(tab)
+  expect becomes_true(5s, () => tab.count(css(".crossing")) == 1)
+  expect tab.is_disabled("Hold to breathe in")
+  wait(5s)
+  expect tab.is_enabled("Hold to breathe in")
+}
+
+test "breathing puts down the part that's in the hand" {
+  tab = open_pair()
+  tab.click("Tray: soap")
+  expect tab.count(css(".offered")) == 2
+  tab.key_down("space")
+  expect tab.count(css(".offered")) == 0
 }
 
 test "Enter on the drawn key takes one whole breath" {

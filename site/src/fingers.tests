@@ -90,6 +90,19 @@ test "an interrupted touch leaves the part where it was" {
   expect tab.is_visible("Tip A: small sac") and tab.count(css(".offered, .carried")) == 0
 }
 
+test "a second finger can't take, move or drop the part that the first is dragging" {
+  tab = open_tab("/")
+  tab.finger_down("Tray: big sac", 30, 30)
+  tab.finger_move("Tip B: bare", 30, 30)
+  carried = tab.bounding_box(css(".carried"))
+  tab.finger_down("Tray: small sac", 30, 30, finger: 2)
+  tab.finger_move("Tip A: bare", 30, 30, finger: 2)
+  tab.finger_up(finger: 2)
+  expect tab.bounding_box(css(".carried")) == carried
+  tab.finger_up()
+  expect tab.is_visible("Tip A: bare") and tab.is_visible("Tip B: big sac")
+}
+
 test "a peg that's dropped between two tubes goes to the nearer" {
   tab = open_tab("/")
   tab.click(css("[role=tab]:nth-child(9)"))

@@ -1,5 +1,5 @@
-import test_tabs { css }
-import ../playing { breathe_until_crying, fail_a_try, open_pair }
+import test_tabs { becomes_true, css, wait }
+import ../playing { breathe_in, breathe_until_crying, fail_a_try, open_pair, put }
 
 test "after two failures, nudges say what they move and lead to a cry" with test_tabs {
   tab = open_pair()
@@ -11,4 +11,18 @@ test "after two failures, nudges say what they move and lead to a cry" with test
   for _ in 0..2 { tab.click("Nudge one part") }
   expect tab.texts(css(".help p")) == ["Nothing to move. Breathe!"]
   breathe_until_crying(tab)
+}
+
+test "a nudge on a crossed-out page moves what it says, and the next move rubs out its note"
+    with test_tabs {
+  tab = open_pair()
+  for _ in 0..2 { fail_a_try(tab) }
+  breathe_in(tab)
+  expect becomes_true(5s, () => tab.count(css(".crossing")) == 1)
+  tab.click("Nudge one part")
+  wait(1s)
+  expect tab.texts(css(".help p")) == ["Moved soap to A."] and tab.is_visible("Soap on A: 1 drop")
+  expect tab.count(css(".notes li")) == 3
+  put(tab, "Tray: soap", "Tip B: big sac")
+  expect not tab.is_visible("Moved soap to A.")
 }

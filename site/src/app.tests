@@ -1,8 +1,8 @@
 import test_tabs { css, open_tab, wait }
 import ./draw/handwriting { can_write }
 import ./playing { assemble, breathe_until_crying, open_arranged, turn_to }
+import ./rules/arrangement { Part }
 import ./rules/dealer
-import ./rules/arrangement
 
 test "handwriting can be read as text" with test_tabs {
   expect open_tab("/").texts(css("h1")) == ["The First Breath"]
@@ -36,11 +36,7 @@ test "a tray's answer can be put together by clicks, and ends in a cry" with tes
   answer = dealer.tray(number).answer
   tab = open_arranged(number, answer)
   expect tab.texts(css(".hollow")).all(words => words.ends_with("none left"))
-  for (part, selector) in [
-    (arrangement.Part.drop, ".drop"),
-    (arrangement.Part.peg, ".peg"),
-    (arrangement.Part.straw, ".straw"),
-  ] {
+  for (part, selector) in [(Part.drop, ".drop"), (Part.peg, ".peg"), (Part.straw, ".straw")] {
     expect tab.count(css(".drawing {selector}")) == answer.parts().count(other => other == part)
   }
 

@@ -140,6 +140,8 @@ pub fn Arrangement.move(edit self, index: Int, to: Int?) {
   moved = copy @pieces[index]
   @pieces = @pieces.map(other => Piece { ..other, at: place_after(other, moved, to) })
   @pieces[index].at = to
+
+  // Either one drop went where there was room, or each tip's drops all came from one place.
   prove every tip: Int { drops_on(@pieces, tip) <= 3 } by {
     if moved.part == :drop {
       prove @pieces == (old @pieces).with_item_at(index, Piece { part: :drop, at: to })

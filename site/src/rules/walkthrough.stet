@@ -17,6 +17,7 @@ pub fn solve(tray: Tray, fumbles: [Bool]) -> Leaf {
     leaf.advance(is_key_held)
   }
 
+  // A try never waits both for the key to be held and for it to be let go, so a press gains a tick.
   for presses in 0..last_tick {
     invariant leaf.arrangement == tray.answer
     invariant leaf.trial is some(trial) and (leaf.is_decided() or trial.tick >= presses)
@@ -57,6 +58,8 @@ fn put_together(tray: Tray) -> Leaf {
     }
 
     if piece.part.is_sac() { continue }
+
+    // A sac has room for this drop, since it will still have no more than it has in the answer.
     proof if piece.at is some(tip) {
       no_more_drops(wanted, tip, leaf.arrangement.pieces.with_item_at(index, piece), tip)
     }

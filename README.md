@@ -28,37 +28,72 @@ The sacs follow Laplace's law, but the numbers are tuned for play. It isn't a me
 
 ## The rules that it keeps
 
-**Air between sacs goes from higher pressure to lower, and none goes missing.** It's proved that in
-each tick, whatever passes between two sacs leaves the one that began the tick with the higher
-pressure, and that a sac's air changes only by its flows to and from the others and the room. It's
-proved that the sacs and the room always add up to the same amount, and that none holds less than
-nothing. The formula for pressure, and how much air flows, are only tested.
+The proofs are about calls that return. That nothing panics is only tested.
 
-**Every tray has an arrangement that works.** This is checked whenever a tray is made, by playing
-its answer through three breaths: for the nine lessons as the page is built, and for the others as
-they're dealt. It's proved that no tray gets past without that check, and that the player always has
-the same tree and parts as the answer. It's only tested that an answer can be put together on the
-page, and that the timing of the key never changes a try.
+**Air between sacs goes from higher pressure to lower, and none goes missing.**
 
-**The cry comes when every sac stays open for three breaths.** It's proved that a try can't begin
-with a sac in the tray, that after the first breath in it goes on only while every sac is open, that
-it's lost only over a sac that isn't, and that otherwise it's won just as the third breath ends. What
-counts as open, and that a try has the sacs that were clipped on, are only tested.
+- Proved: in each tick, whatever passes between two sacs leaves the one that began the tick with the
+  higher pressure, and a sac's air changes only by its flows to and from the others and the room.
+  The sacs and the room always add up to the same amount, and none holds less than nothing. Soap
+  never raises a sac's pressure.
+- Proved: the air breathed in and the air breathed out are each counted as they pass, and differ by
+  just what the sacs hold. The ledger's three figures balance, and each is within 1 ml of the truth.
+- Only tested: the rest of the formula for pressure, how much air flows, and the ledger's wording.
 
-**The baby never comes to harm.** It's proved that ending a try goes back to arranging, with the same
-tray and every part where it was. The crossing out, the turning page and the baby who sleeps through
-it are only tested.
+**Every tray has an arrangement that works.**
 
-Nothing that's drawn is proved. Page tests read back the pressures, sizes, arrows, notes, trace and
-sums of air, and try dragging, touch, keys and interruptions. The nudges are only tested too.
+- Checked whenever a tray is made, by playing its answer through three breaths: for the nine lessons
+  as the page is built, and for the others as they're dealt.
+- Proved: no tray gets past without that check, and the player always has the same tree and parts as
+  the answer. From a full tray, the player's moves can put that answer together, and breathing then
+  ends in a cry.
+- Proved: a part goes where it's put if there's room for it, and otherwise nothing changes. A sac
+  takes its drops along, whatever is in the way changes places with it, and nothing else moves. A
+  tip has at most one sac, a tube one peg or straw, and a sac three drops. No drop is on a bare tip.
+- Only tested: which tubes are tips, that dealing finds a new tray and doesn't fall back on a
+  lesson, and that clicks and drags make the right moves. The answers of trays 1 to 11 and 13 are
+  clicked together on the page, and played to a cry.
+
+**The cry comes when every sac stays open for three breaths.**
+
+- Proved: a try can begin just when no sac is in the tray. It has just the sacs and drops that were
+  clipped on, and each tube is pinched or widened by just the part that's on it. It ends the same way
+  however the key is timed, and waits only for the key to be held on the way in, or let go when full.
+- Proved: a sac is open when it has drained and is at least a sixth full. No try is lost during the
+  first breath in. After that it goes on only while every sac is open, it's lost only over a sac that
+  isn't, and otherwise it's won just as the third breath ends.
+- Proved: the one function that saves a tick is only called with a try that ended in a cry. This
+  rests on Stet's experimental model of a page.
+- Only tested: how the tubes add up to ways between the sacs, which is compared with a plain model;
+  that the right tray is ticked; and that the keyboard, the mouse and a finger hold the key, and
+  losing the focus lets it go.
+
+**The baby never comes to harm.**
+
+- Proved: ending a try goes back to arranging, with the same tray and every part where it was. A
+  failed try adds one note, and no other try adds any. The cause that's found for a closed sac is
+  that it never drained just when it still has fluid. Otherwise it's whichever sac, or the room, took
+  most from it in the last tick.
+- Only tested: which sac and breath a note names, its wording, the crossing out, the turning page
+  and the baby who sleeps through it.
+
+Nothing that's drawn is proved. Page tests read back the pressures, sizes, arrows, beads, notes,
+trace and ledger, including every arrow and number of the seven-sac tray five times a second through
+a breath. They try dragging, touch, two fingers at once, keys and interruptions. The nudges are only
+tested too.
+
+The drawing can seem to show air going uphill for a few ticks, mostly as a breath turns. The arrows
+show the tick that has just passed, and the numbers are those that it left. More rarely, the damping
+of very full sacs lets one lose air to the room while its harder neighbour is still fed by a third.
 
 ## The code
 
-It's in site/src.
+It's in site/src. `stet prove` keeps the proofs that took a long search in proofs/found.
 
 | Where | What |
 |-|-|
 | rules/ | Sacs, air, arrangements, tries and trays, in whole numbers, with no vars or views |
+| rules/walkthrough.stet | A player who solves any tray, for the proof that it can be done |
 | desk.stet, fingers.stet | The open page and the breathing key, and the part that's in the hand |
 | draw/ | The pencil, the handwriting and the drawings |
 | sheet/ | The page's regions and controls |

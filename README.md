@@ -62,10 +62,10 @@ The proofs are about calls that return. That nothing panics is only tested.
 - Proved: a sac is open when it has drained and is at least a sixth full. No try is lost during the
   first breath in. After that it goes on only while every sac is open, it's lost only over a sac that
   isn't, and otherwise it's won just as the third breath ends.
-- Proved: the one function that saves a tick is only called with a try that ended in a cry. This
-  rests on Stet's experimental model of a page.
+- Proved: the one function that marks a tray as solved is only called with a try that ended in a
+  cry. This rests on Stet's experimental model of a page.
 - Only tested: how the tubes add up to ways between the sacs, which is compared with a plain model;
-  that the right tray is ticked; and that the keyboard, the mouse and a finger hold the key, and
+  that the right tray is marked; and that the keyboard, the mouse and a finger hold the key, and
   losing the focus lets it go.
 
 **The baby never comes to harm.**

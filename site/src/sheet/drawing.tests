@@ -30,6 +30,16 @@ test "on the way out, the small sac shivers, and its air is drawn going to the l
   expect (pressure(tab, "A") else 0) > (pressure(tab, "B") else 999)
 }
 
+// The small sac is on a straw, so its pressure falls a long way in one tick.
+test "as a breath turns, air is still drawn going from the higher number to the lower" {
+  var arrangement = lessons[5].unpacked()
+  for (piece, place) in [(0, 5), (1, 2), (2, 4), (4, 5)] { arrangement.move(piece, place) }
+  tab = open_arranged(6, arrangement)
+  breathe_in(tab)
+  expect drawn_arrow(tab, "C") == :outward and drawn_arrow(tab, "B") == :stolen
+  expect (pressure(tab, "C") else 0) > (pressure(tab, "B") else 999)
+}
+
 // The last lesson's tubes, each named for the sacs that it feeds.
 const seven_tubes: List<Text> = [
   "A, B, C, D, E, F and G",

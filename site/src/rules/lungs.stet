@@ -29,6 +29,10 @@ pub type Lungs {
   claim @air.sum() == all_air
   claim every amount in @air { amount >= 0 }
   claim @breathed_out >= 0 and @breathed_in == @air[..@sacs.size].sum() + @breathed_out
+  // What's drawn moving between two sacs goes from the higher number to the lower.
+  claim every flow in @flows {
+    flow.from == @room() or flow.to == @room() or @pressure(flow.from) > @pressure(flow.to)
+  }
 
 // There's one sac for each that was clipped on, with its size and its drops, and there's no other.
 pub spec fn Lungs.has_sacs_of(self, arrangement: Arrangement) -> Bool {

@@ -28,7 +28,7 @@ pub view Sacs(tree: Tree, trial: Trial) {
     <g data-letter={letter}>
       if trial.lungs.sacs.find_where(sac => sac.tip == twig.id) is some(i) {
         (sac, air) = (trial.lungs.sacs[i], trial.lungs.air[i])
-        <AirSac tree={tree} twig={twig} letter={letter} sac={sac} air={air} mood={mood(trial, i)}/>
+        <AirSac tree={tree} twig={twig} letter={letter} sac={sac} air={air} pressure={trial.lungs.pressure(i)} mood={mood(trial, i)}/>
       } else {
         <g class="bare" transform="translate({twig.sac_center(bare_tip_radius).svg()})">
           <path class="dotted" d={pencil.blob(bare_tip_radius - 4.0, twig.id)}/>
@@ -40,7 +40,7 @@ pub view Sacs(tree: Tree, trial: Trial) {
   }
 }
 
-view AirSac(tree: Tree, twig: Tube, letter: Str, sac: Sac, air: Int, mood: Mood) {
+view AirSac(tree: Tree, twig: Tube, letter: Str, sac: Sac, air: Int, pressure: Int, mood: Mood) {
   live radius = anatomy.sac_radius(tree, air + sac.fluid)
   live side = soap_side(twig)
   live letter_at = @side.reflected(twig.direction(1.0)) * (@radius + 15.0)
@@ -57,7 +57,7 @@ view AirSac(tree: Tree, twig: Tube, letter: Str, sac: Sac, air: Int, mood: Mood)
       />
     </g>
     <g class="pressure">
-      <Label text="{(sac.pressure(air) + 50) / 100}" scale={min(0.5 + @radius / 40.0, 1.4)}/>
+      <Label text="{(pressure + 50) / 100}" scale={min(0.5 + @radius / 40.0, 1.4)}/>
     </g>
     if mood == :stealing {
       <g

@@ -22,16 +22,18 @@ pub type Lungs {
   pub readonly flows: List<Flow>,      // What moved in the latest tick.
   pub readonly breathed_in: Int = 0,   // All the air that has come down the windpipe.
   pub readonly breathed_out: Int = 0,  // All that has gone back up it.
+  pressures: List<Int>,                // What drove the latest flows.
   wide_links: List<Link>,
   narrow_links: List<Link>,
 }
-  claim @air.size == @sacs.size + 1
+  claim @air.size == @pressures.size == @sacs.size + 1
   claim @air.sum() == all_air
   claim every amount in @air { amount >= 0 }
   claim @breathed_out >= 0 and @breathed_in == @air[..@sacs.size].sum() + @breathed_out
-  // What's drawn moving between two sacs goes from the higher number to the lower.
+  claim every flow in @flows { 0 <= flow.from < @air.size and 0 <= flow.to < @air.size }
+  // Each flow goes from the higher number to the lower.
   claim every flow in @flows {
-    flow.from == @room() or flow.to == @room() or @pressure(flow.from) > @pressure(flow.to)
+    flow.amount > 0 and @pressure(flow.from) > @pressure(flow.to)
   }
 
 // There's one sac for each that was clipped on, with its size and its drops, and there's no other.
@@ -65,6 +67,7 @@ pub spec fn Lungs.is_built_like(self, other: Lungs) -> Bool {
 pub fn Lungs.new(arrangement: Arrangement) -> Lungs {
   claim result.has_sacs_of(arrangement)
   claim result.breathed_in == 0
+  claim every i, sac in result.sacs { result.pressure(i) == sac.pressure(0) }
 
   sacs = arrangement.tree.tips().filter_map(tip => {
     Sac(tip, try arrangement.sac_at(tip), arrangement.drops_at(tip))
@@ -73,6 +76,7 @@ pub fn Lungs.new(arrangement: Arrangement) -> Lungs {
   Lungs {
     air: List.filled(sacs.size, 0) + [all_air],
     flows: [],
+    pressures: sacs.map(sac => sac.pressure(0)) + [0],
     wide_links: links_for(arrangement, sacs, :wide),
     narrow_links: links_for(arrangement, sacs, :narrow),
     sacs,
@@ -89,7 +93,8 @@ pub fn Lungs.room(self) -> Int { @sacs.size }
 // The air that's in the sacs.
 pub fn Lungs.held(self) -> Int { @air[..@room()].sum() }
 
-pub fn Lungs.pressure(self, sac: Int) -> Int { @sacs[sac].pressure(@air[sac]) }
+// It's taken as the latest tick began, so that it agrees with the flows that are drawn beside it.
+pub fn Lungs.pressure(self, chamber: Int) -> Int { @pressures[chamber] }
 
 pub fn Lungs.is_open(self, sac: Int) -> Bool {
   // It has drained, and is at least a sixth full.
@@ -117,24 +122,19 @@ pub fn Lungs.step(edit self, room_pressure: Int, throat: Throat) {
   spec air = old @air
   claim @sacs.size == old @sacs.size and @is_built_like(old self)
 
-  // Between sacs, air goes from the one that had the higher pressure, and it moves in no other way.
-  claim every flow in @flows {
-    flow.amount > 0
-      and if flow.from != @room() and flow.to != @room() {
-        sacs[flow.from].pressure(air[flow.from]) > sacs[flow.to].pressure(air[flow.to])
-      }
-  }
-
+  // The flows go by the pressures that the tick began with, and air moves in no other way.
+  claim every i, sac in sacs { @pressure(i) == sac.pressure(air[i]) }
+  claim @pressure(@room()) == room_pressure
   claim every i in 0..@air.size { @air[i] == (old @air)[i] + @flows.sum(flow => flow.gain(i)) }
 
   // What the room loses has been breathed in, and what it gains has been breathed out.
   claim @breathed_in == old @breathed_in + max((old @air)[@room()] - @air[@room()], 0)
   claim @breathed_out == old @breathed_out + max(@air[@room()] - (old @air)[@room()], 0)
 
-  pressures = List.filled_by(@sacs.size, i => @pressure(i)) + [room_pressure]
   links = @damped(if throat == :wide { @wide_links } else { @narrow_links })
   room = @room()
-  @flows = exchange(edit @air, pressures, links)
+  @pressures = List.filled_by(@sacs.size, i => @sacs[i].pressure(@air[i])) + [room_pressure]
+  @flows = exchange(edit @air, @pressures, links)
   exhaled = @flows.sum(flow => flow.gain(room))
   if exhaled > 0 { @breathed_out += exhaled } else { @breathed_in -= exhaled }
   for i in 0..@sacs.size { @sacs[i].drain(@air[i]) }

@@ -1,4 +1,5 @@
 import ./arrangement { Part, arrange }
+import ./dealer
 import ./helpers { jumble }
 import ./sac { capacity }
 import ./tree { Tree }
@@ -68,4 +69,38 @@ test "air never sloshes, and no sac swells past its room on the page" (tree: Tre
       gains[i] = (second, third, fourth)
     }
   }
+}
+
+// Follows the air by how each sac's changed, as the drawing's arrows do. Returns the first tick in
+// which it ran through every tube from one sac to another that had a higher pressure.
+fn first_uphill_tick(arrangement: Arrangement) -> Int? {
+  tubes = arrangement.tree.branches().map(tube => arrangement.tree.tips_beyond(tube))
+  var trial = Trial(arrangement)
+  while trial.verdict == :undecided {
+    before = copy trial.lungs
+    trial.step()
+    inflows = tubes.map(tips => trial.lungs.air_at(tips) - before.air_at(tips))
+    for i, from in before.sacs {
+      for j, to in before.sacs {
+        var is_uphill = from.pressure(before.air[i]) < to.pressure(before.air[j])
+        for tube, tips in tubes {
+          way = Int(tips.has(to.tip)) - Int(tips.has(from.tip))
+          if way != 0 and way * inflows[tube] <= 0 { is_uphill = false }
+        }
+
+        if is_uphill { return trial.tick }
+      }
+    }
+  }
+
+  none
+}
+
+test "on two dealt trays, no sac loses air to a neighbour that squeezes harder" {
+  (number, places) =
+    each<(Int, List<Int>)>((16, [3, 6, 9, 5, 6, 3, 6]), (19, [3, 5, 9, 6, 8, 9, 9, 5, 8]))
+
+  var arrangement = dealer.tray(number).unpacked()
+  for piece, place in places { arrangement.move(piece, place) }
+  expect first_uphill_tick(arrangement) is none
 }

@@ -104,3 +104,7 @@ test "on two dealt trays, no sac loses air to a neighbour that squeezes harder" 
   for piece, place in places { arrangement.move(piece, place) }
   expect first_uphill_tick(arrangement) is none
 }
+
+test "no air runs through the tubes to a sac that squeezes harder" (tree: Tree, seed: Int) {
+  expect first_uphill_tick(jumble(tree, seed)) is none
+}

@@ -28,7 +28,15 @@ pub view Sacs(tree: Tree, trial: Trial) {
     <g data-letter={letter}>
       if trial.lungs.sacs.find_where(sac => sac.tip == twig.id) is some(i) {
         (sac, air) = (trial.lungs.sacs[i], trial.lungs.air[i])
-        <AirSac tree={tree} twig={twig} letter={letter} sac={sac} air={air} pressure={trial.lungs.pressure(i)} mood={mood(trial, i)}/>
+        <AirSac
+          tree={tree}
+          twig={twig}
+          letter={letter}
+          sac={sac}
+          air={air}
+          pressure={trial.lungs.pressure(i)}
+          mood={mood(trial, i)}
+        />
       } else {
         <g class="bare" transform="translate({twig.sac_center(bare_tip_radius).svg()})">
           <path class="dotted" d={pencil.blob(bare_tip_radius - 4.0, twig.id)}/>

@@ -1,9 +1,9 @@
 // An arrangement with air in it.
-import ./air { Flow, Link, exchange }
+import ./air { Flow, Link, Passage, exchange, runs_uphill }
 import ./airways
 import ./arrangement { Arrangement, Piece, drops_on }
 import ./sac { Sac, capacity }
-import ./tree { mouth }
+import ./tree { Tree, mouth }
 
 // All the air that there is, which is far more than any lungs can hold.
 pub const all_air = 100_000_000
@@ -25,6 +25,7 @@ pub type Lungs {
   pressures: List<Int>,                // What drove the latest flows.
   wide_links: List<Link>,
   narrow_links: List<Link>,
+  passages: List<Passage>,
 }
   claim @air.size == @pressures.size == @sacs.size + 1
   claim @air.sum() == all_air
@@ -35,22 +36,30 @@ pub type Lungs {
   claim every flow in @flows {
     flow.amount > 0 and @pressure(flow.from) > @pressure(flow.to)
   }
+  // The arrows never lead from one sac to another that has a higher number.
+  claim every from in 0..@air.size {
+    every to in 0..@air.size { not runs_uphill(@flows, @passages, @pressures, from, to) }
+  }
 
 // There's one sac for each that was clipped on, with its size and its drops, and there's no other.
 pub spec fn Lungs.has_sacs_of(self, arrangement: Arrangement) -> Bool {
-  are_all_clipped_on = every sac in @sacs {
+  are_sacs_of(@sacs, arrangement)
+}
+
+spec fn are_sacs_of(sacs: [Sac], arrangement: Arrangement) -> Bool {
+  are_all_clipped_on = every sac in sacs {
     arrangement.pieces.has(Piece { part: :sac(sac.size), at: sac.tip })
       and sac.drops == drops_on(arrangement.pieces, sac.tip)
   }
 
   is_none_left_out = every piece in arrangement.pieces {
     if piece.part.is_sac() and piece.at is some(tip) {
-      any sac in @sacs { sac.tip == tip }
+      any sac in sacs { sac.tip == tip }
     }
   }
 
-  is_none_repeated = every j in 0..@sacs.size {
-    every i in 0..j { @sacs[i].tip < @sacs[j].tip }
+  is_none_repeated = every j in 0..sacs.size {
+    every i in 0..j { sacs[i].tip < sacs[j].tip }
   }
 
   are_all_clipped_on and is_none_left_out and is_none_repeated
@@ -60,6 +69,7 @@ pub spec fn Lungs.has_sacs_of(self, arrangement: Arrangement) -> Bool {
 pub spec fn Lungs.is_built_like(self, other: Lungs) -> Bool {
   @wide_links == other.wide_links
     and @narrow_links == other.narrow_links
+    and @passages == other.passages
     and @sacs.size == other.sacs.size
     and every i, sac in @sacs { sac == Sac { ..other.sacs[i], fluid: sac.fluid } }
 }
@@ -69,23 +79,37 @@ pub fn Lungs.new(arrangement: Arrangement) -> Lungs {
   claim result.breathed_in == 0
   claim every i, sac in result.sacs { result.pressure(i) == sac.pressure(0) }
 
-  sacs = arrangement.tree.tips().filter_map(tip => {
-    Sac(tip, try arrangement.sac_at(tip), arrangement.drops_at(tip))
-  })
-
+  sacs = sacs_for(arrangement)
   Lungs {
     air: List.filled(sacs.size, 0) + [all_air],
     flows: [],
     pressures: sacs.map(sac => sac.pressure(0)) + [0],
     wide_links: links_for(arrangement, sacs, :wide),
     narrow_links: links_for(arrangement, sacs, :narrow),
+    passages: passages_for(arrangement.tree, sacs),
     sacs,
   }
+}
+
+fn sacs_for(arrangement: Arrangement) -> List<Sac> {
+  claim are_sacs_of(result, arrangement)
+
+  arrangement.tree.tips().filter_map(tip => {
+    Sac(tip, try arrangement.sac_at(tip), arrangement.drops_at(tip))
+  })
 }
 
 fn links_for(arrangement: Arrangement, sacs: [Sac], throat: Throat) -> List<Link> {
   windpipe_ease = sacs.sum(sac => capacity(sac.size)) * throat.ease / 10_000
   airways.links(arrangement, sacs.map(sac => sac.tip) + [mouth], windpipe_ease)
+}
+
+fn passages_for(tree: Tree, sacs: [Sac]) -> List<Passage> {
+  tree.branches().map(tube => passage_to(sacs, tree.tips_beyond(tube)))
+}
+
+fn passage_to(sacs: [Sac], tips: [Int]) -> Passage {
+  Passage { beyond: tips.filter_map(tip => sacs.find_where(sac => sac.tip == tip)) }
 }
 
 pub fn Lungs.room(self) -> Int { @sacs.size }
@@ -108,12 +132,11 @@ pub fn Lungs.is_open(self, sac: Int) -> Bool {
 pub fn Lungs.gain(self, chamber: Int) -> Int { @flows.sum(flow => flow.gain(chamber)) }
 
 // The air in the sacs at these tips, and what they gained in the latest tick.
-pub fn Lungs.air_at(self, tips: [Int]) -> Int { @sacs_at(tips).sum(sac => @air[sac]) }
-pub fn Lungs.gain_at(self, tips: [Int]) -> Int { @sacs_at(tips).sum(sac => @gain(sac)) }
-
-fn Lungs.sacs_at(self, tips: [Int]) -> List<Int> {
-  tips.filter_map(tip => @sacs.find_where(sac => sac.tip == tip))
+pub fn Lungs.air_at(self, tips: [Int]) -> Int {
+  passage_to(@sacs, tips).beyond.sum(sac => @air[sac])
 }
+
+pub fn Lungs.gain_at(self, tips: [Int]) -> Int { passage_to(@sacs, tips).inflow(@flows) }
 
 // Lets one tick pass. Pressures are measured against the inside of the chest, so the room's is high
 // while the chest pulls, and below zero while it pushes.
@@ -134,7 +157,7 @@ pub fn Lungs.step(edit self, room_pressure: Int, throat: Throat) {
   links = @damped(if throat == :wide { @wide_links } else { @narrow_links })
   room = @room()
   @pressures = List.filled_by(@sacs.size, i => @sacs[i].pressure(@air[i])) + [room_pressure]
-  @flows = exchange(edit @air, @pressures, links)
+  @flows = exchange(edit @air, @pressures, links, @passages)
   exhaled = @flows.sum(flow => flow.gain(room))
   if exhaled > 0 { @breathed_out += exhaled } else { @breathed_in -= exhaled }
   for i in 0..@sacs.size { @sacs[i].drain(@air[i]) }

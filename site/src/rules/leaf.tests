@@ -57,6 +57,15 @@ test "a sac that's cut off from its neighbours by a peg blows its air up the win
   expect leaf.setback() is some(Setback { tip: 2, breath: 1, cause: :breathed_away, .. })
 }
 
+// In the last tick A loses 3323. The room gains 2666 and B gains 817, while C loses 160.
+test "a sac that only ever shrank on the way out isn't blamed" {
+  var leaf = Leaf(lessons[5])
+  for piece, place in [2, 5, 4, 2] { leaf.move(piece, place) }
+  finish(edit leaf)
+  expect leaf.setback()
+    is some(Setback { tip: 2, breath: 3, cause: :emptied_into(4) | :breathed_away, .. })
+}
+
 test "a sac that closes on the very last tick is still a failure, on the third breath" {
   var leaf = Leaf(lessons[1])
   for piece, place in [4, 5, 2, 4, 4, 4] { leaf.move(piece, place) }

@@ -133,6 +133,11 @@ fn cause(trial: Trial, sac: Int) -> Cause {
     }
   }
 
+  // A sac is only blamed if it was swelling.
+  claim if result is :emptied_into(tip) {
+    any i, thief in trial.lungs.sacs { thief.tip == tip and trial.lungs.gain(i) > 0 }
+  }
+
   lungs = trial.lungs
   if lungs.sacs[sac].fluid > 0 { return :waterlogged }
   match lungs.flows.filter(flow => flow.from == sac).max_by(flow => flow.amount) {

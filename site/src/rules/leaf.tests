@@ -81,3 +81,9 @@ test "the sac that's blamed has the lower pressure" (tree: Tree, seed: Int) {
   thief = trial.lungs.sacs.find_where(sac => sac.tip == tip) else panic("no such sac")
   expect trial.lungs.pressure(victim) > trial.lungs.pressure(thief)
 }
+
+test "air is going up the windpipe when a note says that it did" (tree: Tree, seed: Int) {
+  trial = play_out(jumble(tree, seed))
+  :lost(victim) = trial.verdict else return
+  expect cause(trial, victim) != :breathed_away or trial.lungs.gain(trial.lungs.room()) > 0
+}

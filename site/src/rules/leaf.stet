@@ -118,10 +118,10 @@ fn Leaf.setback(self) -> Setback? {
   Setback { arrangement: @arrangement, tip, breath: trial.breath(), cause: cause(trial, sac) }
 }
 
-// The blame goes to whatever was taking most of the sac's air when it closed.
+// The blame goes to whatever was drawing hardest on the sac when it closed, and keeping the air.
 fn cause(trial: Trial, sac: Int) -> Cause {
   require 0 <= sac < trial.lungs.sacs.size
-  spec losses = trial.lungs.flows.filter(flow => flow.from == sac)
+  spec losses = trial.lungs.losses(sac)
   claim (result == :waterlogged) == (trial.lungs.sacs[sac].fluid > 0)
   claim if result == :breathed_away and not losses.is_empty() {
     any loss in losses { is_largest(loss, losses) and loss.to == trial.lungs.room() }
@@ -135,12 +135,14 @@ fn cause(trial: Trial, sac: Int) -> Cause {
 
   // A sac is only blamed if it was swelling.
   claim if result is :emptied_into(tip) {
-    any i, thief in trial.lungs.sacs { thief.tip == tip and trial.lungs.gain(i) > 0 }
+    any i, thief in trial.lungs.sacs {
+      thief.tip == tip and trial.lungs.flows.sum(flow => flow.gain(i)) > 0
+    }
   }
 
   lungs = trial.lungs
   if lungs.sacs[sac].fluid > 0 { return :waterlogged }
-  match lungs.flows.filter(flow => flow.from == sac).max_by(flow => flow.amount) {
+  match lungs.losses(sac).max_by(flow => flow.amount) {
     some(flow) if flow.to != lungs.room() => :emptied_into(lungs.sacs[flow.to].tip)
     else => :breathed_away
   }

@@ -1,5 +1,6 @@
 import test_tabs { css, open_tab, wait }
-import ./playing { open_pair, pressure, put }
+import ./playing { open_arranged, open_pair, pressure, put, turn_to }
+import ./rules/trays { lessons }
 
 with test_tabs
 
@@ -112,4 +113,23 @@ test "a peg that's dropped between two tubes goes to the nearer" {
   tab.point_at(css(".drawing > svg"), 150, 190)
   tab.pointer_up()
   expect tab.is_visible("Tube to A: pinched")
+}
+
+// These points are on the pencilled tubes, a fifth of the way from an end.
+test "a straw that's dropped on a tube goes on that tube, however far from its middle" {
+  (x, y, widened) = each((226.0, 349.0, "Tube to A: widened"), (466.0, 206.0, "Tube to B: widened"))
+  tab = open_tab("/")
+  turn_to(tab, 6)
+  tab.hover("Tray: straw")
+  tab.pointer_down()
+  tab.point_at(css(".drawing > svg"), x, y)
+  tab.pointer_up()
+  expect tab.is_visible(widened)
+}
+
+test "soap that's dragged to a sac with no room for it stays where it was" {
+  tab = open_arranged(9, lessons[8].answer)
+  put(tab, "Soap on C: 1 drop", "Tip B: small sac")
+  tab.drag("Soap on E: 1 drop", "Tip B: small sac")
+  expect tab.is_visible("Soap on B: 3 drops") and tab.is_visible("Soap on E: 1 drop")
 }

@@ -3,13 +3,10 @@ import page
 import ./desk
 import ./draw/anatomy
 import ./draw/point { Point }
-import ./draw/spots { Spot, spots }
+import ./draw/spots { Spot, place_under }
 
 // A press that moves fewer pixels than this is a click.
 const drag_threshold = 7.0
-
-// How far outside a spot a part can be dropped, in the drawing's units.
-const reach = 55.0
 
 // A pointer that went down on a piece. Its points are in the window.
 data Press { pointer: Int, piece: Int, from: Point }
@@ -32,8 +29,7 @@ pub live held_piece = @held.map(index => @arrangement.pieces[index])
 // Whether the held piece could be put down there.
 pub fn is_offered(spot: Spot) -> Bool {
   index = @held else return false
-  is_right_kind = @arrangement.pieces[index].part.is_for_tube() == (spot.kind == :tube)
-  is_right_kind and @arrangement.places_for(index).has(spot.place)
+  spot.is_for(@arrangement.pieces[index].part) and @arrangement.places_for(index).has(spot.place)
 }
 
 pub fn let_go() {
@@ -88,13 +84,11 @@ pub fn pointer_move(event: PointerEvent) {
 pub fn pointer_up(event: PointerEvent) {
   if @press?.pointer != event.id { return }
   @press = none
-  if @dragged_to is not none { put_down(nearest_offer(position(event))?.place) }
+  if @dragged_to is not none { put_down(place_at(position(event))) }
 }
 
-fn nearest_offer(in_window: Point) -> Spot? {
+fn place_at(in_window: Point) -> Int? {
   box = try page.rect(".drawing")
   point = (in_window - Point(box.x, box.y)) * (anatomy.width / box.width)
-  spots(@arrangement)
-    .filter(spot => is_offered(spot) and spot.distance_to(point) <= reach)
-    .min_by(spot => spot.distance_to(point))
+  place_under(@arrangement, try @held, point)
 }

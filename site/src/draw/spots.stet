@@ -1,5 +1,5 @@
 // The places in the drawing where a part can be picked up or put down.
-import ../rules/arrangement { Arrangement }
+import ../rules/arrangement { Arrangement, Part }
 import ../rules/names
 import ../rules/sac { fluid_at_birth }
 import ./anatomy
@@ -7,11 +7,16 @@ import ./point { Point }
 
 pub const bare_tip_radius = 30.0
 
+// How far outside a spot a part can be dropped, in the drawing's units.
+const reach = 55.0
+
 pub type Kind = tip | soap | tube
 
 pub data Spot { kind: Kind, place: Int, piece: Int?, name: Text, center: Point, radius: F64 }
 
-pub fn Spot.distance_to(self, point: Point) -> F64 { (point - @center).length() - @radius }
+pub fn Spot.is_for(self, part: Part) -> Bool { part.is_for_tube() == (@kind == :tube) }
+
+fn Spot.distance_to(self, point: Point) -> F64 { (point - @center).length() - @radius }
 
 pub fn spots(arrangement: Arrangement) -> List<Spot> {
   tips = arrangement.tree.tips().flat_map(tip => {
@@ -20,6 +25,16 @@ pub fn spots(arrangement: Arrangement) -> List<Spot> {
   })
 
   tips + arrangement.tree.branches().map(tube => tube_spot(arrangement, tube))
+}
+
+// The place that's meant when a piece is dropped at this point, if any is near.
+pub fn place_under(arrangement: Arrangement, piece: Int, point: Point) -> Int? {
+  spots(arrangement)
+    .filter(
+      spot => spot.is_for(arrangement.pieces[piece].part) and spot.distance_to(point) <= reach
+    )
+    .filter(spot => arrangement.places_for(piece).has(spot.place))
+    .min_by(spot => spot.distance_to(point))?.place
 }
 
 // Drops sit on the side of their sac that faces up, clear of its number and its tube.

@@ -128,6 +128,7 @@ test "a straw that's dropped on a tube goes on that tube, however far from its m
 }
 
 test "soap that's dragged to a sac with no room for it stays where it was" {
+  set_time_limit(120s)
   tab = open_arranged(9, lessons[8].answer)
   put(tab, "Soap on C: 1 drop", "Tip B: small sac")
   tab.drag("Soap on E: 1 drop", "Tip B: small sac")

@@ -35,6 +35,12 @@ pub fn Tube.at(self, t: F64) -> Point {
 
 pub fn Tube.direction(self, t: F64) -> Point { (@at(t + 0.01) - @at(t - 0.01)).unit() }
 
+// The point of its middle line that's nearest, to within a few units.
+pub fn Tube.nearest_to(self, point: Point) -> Point {
+  along = List.filled_by(41, i => @at(F64(i) / 40.0))
+  along.min_by(other => (point - other).length()) else panic("a tube has points")
+}
+
 // An SVG transform that puts the origin on the tube, with x pointing along it.
 pub fn Tube.placement(self, t: F64) -> Text {
   "translate({@at(t).svg()}) rotate({@direction(t).angle().to_degrees().to_fixed(0)})"

@@ -4,6 +4,7 @@ import ../rules/names
 import ../rules/sac { fluid_at_birth }
 import ./anatomy
 import ./point { Point }
+import ../rules/tree { Tree }
 
 pub const bare_tip_radius = 30.0
 
@@ -16,8 +17,6 @@ pub data Spot { kind: Kind, place: Int, piece: Int?, name: Text, center: Point, 
 
 pub fn Spot.is_for(self, part: Part) -> Bool { part.is_for_tube() == (@kind == :tube) }
 
-fn Spot.distance_to(self, point: Point) -> F64 { (point - @center).length() - @radius }
-
 pub fn spots(arrangement: Arrangement) -> List<Spot> {
   tips = arrangement.tree.tips().flat_map(tip => {
     spot = tip_spot(arrangement, tip)
@@ -27,14 +26,18 @@ pub fn spots(arrangement: Arrangement) -> List<Spot> {
   tips + arrangement.tree.branches().map(tube => tube_spot(arrangement, tube))
 }
 
-// The place that's meant when a piece is dropped at this point, if any is near.
+// The place that's meant when a piece is dropped at this point, even if it has no room.
 pub fn place_under(arrangement: Arrangement, piece: Int, point: Point) -> Int? {
-  spots(arrangement)
-    .filter(
-      spot => spot.is_for(arrangement.pieces[piece].part) and spot.distance_to(point) <= reach
-    )
-    .filter(spot => arrangement.places_for(piece).has(spot.place))
-    .min_by(spot => spot.distance_to(point))?.place
+  tree = arrangement.tree
+  suited = spots(arrangement).filter(spot => spot.is_for(arrangement.pieces[piece].part))
+  nearest = try suited.min_by(spot => spot.distance_to(point, tree))
+  if nearest.distance_to(point, tree) <= reach { nearest.place } else { none }
+}
+
+// A tube's spot is at its middle, but a part can be dropped anywhere along it.
+fn Spot.distance_to(self, point: Point, tree: Tree) -> F64 {
+  nearest = if @kind == :tube { anatomy.tube(tree, @place).nearest_to(point) } else { @center }
+  (point - nearest).length() - @radius
 }
 
 // Drops sit on the side of their sac that faces up, clear of its number and its tube.

@@ -123,3 +123,9 @@ test "Escape, or reaching for a part, rubs out a try" {
   wait(5s)
   expect pressure(tab, "A") == 30
 }
+
+test "a half-made arrangement is still there after a reload" {
+  tab = open_coated_pair()
+  tab.reload()
+  expect tab.is_visible("Soap on A: 2 drops") and tab.is_visible("Tip B: big sac")
+}

@@ -1,6 +1,7 @@
-import test_tabs { becomes_true, css, open_tab, wait }
+import random
+import test_tabs { BrowserTab, becomes_true, css, open_tab, wait }
 import ./playing {
-  breathe_in, breathe_until_crying, open_coated_pair, open_pair, pressure, put, remark,
+  breathe_in, breathe_until_crying, open_coated_pair, open_pair, pressure, put, remark, turn_to,
 }
 
 with test_tabs
@@ -128,4 +129,31 @@ test "a half-made arrangement is still there after a reload" {
   tab = open_coated_pair()
   tab.reload()
   expect tab.is_visible("Soap on A: 2 drops") and tab.is_visible("Tip B: big sac")
+}
+
+// What each of the drawing's buttons says is there.
+fn parts_shown(tab: BrowserTab) -> List<Text> {
+  List.filled_by(tab.count(css(".spot")), i => tab.name_of(css(".spot:nth-of-type({i + 1})")))
+}
+
+test "whatever two windows do to their trays, a later visit finds both as they were left" {
+  set_time_limit(120s)
+  var rng = random.new(each(0..2))
+  windows = [(open_tab("/"), 7), (open_tab("/"), 10)]
+  for (tab, number) in windows { turn_to(tab, number) }
+  for _ in 0..30 {
+    for (tab, _) in windows {
+      kind = if rng.chance(0.4) { ".hollow" } else { ".spot" }
+      tab.click(css("{kind}:nth-of-type({rng.between(1, tab.count(css(kind)))})"))
+    }
+  }
+
+  later = open_tab("/")
+  for (tab, number) in windows {
+    tab.press("escape")
+    turn_to(later, number)
+    expect tab.count(css(".spot.filled")) > 0 and parts_shown(later) == parts_shown(tab)
+  }
+
+  expect later.count(css(".solved")) == 0
 }

@@ -5,9 +5,10 @@ import ./sheet/breath_key { breathe_in }
 import ./sheet/index_tabs { IndexTabs }
 import ./sheet/sheet { Sheet }
 import ./sheet/tray { Carried }
+import ./shelf
 
-// There's no other way to tick a tray.
-claim never uses Storage.set except [desk.mark_solved]
+// Only `mark_solved` ticks a tray. The shelf saves arrangements, under another key.
+claim never uses Storage.set except [desk.mark_solved, shelf.keep]
 
 // Space always breathes, whatever has the focus, so buttons are pressed with Enter.
 fn key_down(event: KeyEvent) {

@@ -5,6 +5,7 @@ import ./rules/dealer { TrayNumber }
 import ./rules/progress { Progress }
 import ./fingers
 import ./rules/trial { Trial }
+import ./shelf
 
 const time_to_see_why = 3200ms
 const time_to_turn = 900ms  // The turn in style.css takes this long.
@@ -13,7 +14,7 @@ live saved = storage.slot("progress", Progress {})
 pub live progress = @saved.value
 
 pub var number: Int = @progress.first_unsolved(1)
-pub var leaf = Leaf(dealer.tray(@number))
+pub var leaf = shelf.open(@number)
 pub var is_key_held = false
 
 // The page that's being turned over, as it was left.
@@ -24,7 +25,10 @@ var set_aside = Map<Int, Leaf>()
 
 pub live stage = @leaf.stage()
 
-pub fn move(piece: Int, to: Int?) { @leaf.move(piece, to) }
+pub fn move(piece: Int, to: Int?) {
+  @leaf.move(piece, to)
+  shelf.keep(@number, @leaf.arrangement)
+}
 
 pub fn start_over() {
   if @leaf.is_decided() { turn_page() }
@@ -37,7 +41,7 @@ pub fn open_tray(wanted: TrayNumber) {
   turn_page()
   @leaf.start_over()
   @set_aside[@number] = @leaf
-  @leaf = @set_aside.swap_remove(wanted) else Leaf(dealer.tray(wanted))
+  @leaf = @set_aside.swap_remove(wanted) else shelf.open(wanted)
   @number = wanted
 }
 

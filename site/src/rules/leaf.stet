@@ -2,7 +2,7 @@
 import ./air { Flow }
 import ./arrangement { Arrangement }
 import ./trays { Tray }
-import ./trial { Trial, play_out, works }
+import ./trial { Trial, play_out, ticks_per_breath, works }
 
 // The worst that can happen is a page crossed out.
 pub type Stage = arranging | breathing | crossed_out | crying
@@ -111,6 +111,13 @@ pub fn Leaf.setbacks_so_far(self) -> List<Setback> {
 
 fn Leaf.setback(self) -> Setback? {
   claim (result is not none) == (@stage() == :crossed_out)
+
+  // It's about this arrangement, a sac that isn't open, and the breath that the try ended in.
+  claim if result is some(noted) and @trial is some(lost) {
+    noted.arrangement == @arrangement
+      and (noted.breath - 1) * ticks_per_breath < lost.tick <= noted.breath * ticks_per_breath
+      and any i, closed in lost.lungs.sacs { closed.tip == noted.tip and not lost.lungs.is_open(i) }
+  }
 
   trial = try @trial
   :lost(sac) = trial.verdict else return none

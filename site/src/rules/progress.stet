@@ -6,6 +6,11 @@ pub data Progress { solved: List<Int> = [] }
 pub Progress is Json
 
 pub fn Progress.add(edit self, number: TrayNumber) {
+  // No other tray gains a tick, or loses one.
+  claim every tray: Int {
+    @solved.has(tray) == (tray == number or (old @solved).has(tray))
+  }
+
   if not @solved.has(number) { @solved.push(number) }
 }
 

@@ -52,6 +52,11 @@ pub fn Tree.branches(self) -> List<Int> {
 
 // The ends that a sac can be clipped to.
 pub fn Tree.tips(self) -> List<Int> {
+  claim every tube: Int {
+    result.has(tube)
+      == (@branches().has(tube) and every joint in @joints() { joint.parent != tube })
+  }
+
   claim every j in 0..result.size {
     every i in 0..j { result[i] < result[j] }
   }

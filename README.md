@@ -10,6 +10,17 @@ experimental, and this one has only been tried in Chromium.
     stet run --watch    # serves the page, and needs Node 22.15 or later
     stet prove && stet test
 
+## Questions for the owner
+
+The spec is silent on these.
+
+- Should a dealt tray be reachable once it's solved? The last tab moves on to the next as soon as
+  you leave it. The alternative is a way to page back through them.
+- Should the margin notes outlast a reload? Only the solved trays and the arrangements do, so the
+  nudge has to be earned again, and the page opens at the first tray that isn't solved.
+- With a clipped-on part in the hand, a click on any hollow of the tray puts it back, and a sac's
+  soap with it. Should a click on another kind's hollow pick up that kind instead?
+
 ## How to play
 
 1. Drag each **sac** from the tray to a tip. Or click it and then the tip, or use Tab and Enter.
@@ -21,8 +32,8 @@ experimental, and this one has only been tried in Chromium.
 
 A breath that's let go too soon just waits for you. Escape, or picking up a part, rubs out a try.
 A try fails if a sac still has fluid in it after the first breath in, or later falls below a sixth
-full. After two failures you can ask for a nudge. The browser remembers which trays are solved, but
-not a half-made arrangement.
+full. After two failures you can ask for a nudge. The browser remembers which trays are solved, and
+where you left each tray's parts. If two windows change one tray, it keeps the later arrangement.
 
 The sacs follow Laplace's law, but the numbers are tuned for play. It isn't a medical model.
 
@@ -36,9 +47,13 @@ The proofs are about calls that return. That nothing panics is only tested.
   higher pressure, and a sac's air changes only by its flows to and from the others and the room.
   The sacs and the room always add up to the same amount, and none holds less than nothing. Soap
   never raises a sac's pressure.
+- Proved: when a tick's flows are added up along the tubes, as the arrows show them, they never lead
+  from a sac to one with a higher pressure. They may join two whose pressures are exactly equal. The
+  pressures that are kept for the drawing are those that the tick began with.
 - Proved: the air breathed in and the air breathed out are each counted as they pass, and differ by
   just what the sacs hold. The ledger's three figures balance, and each is within 1 ml of the truth.
-- Only tested: the rest of the formula for pressure, how much air flows, and the ledger's wording.
+- Only tested: the rest of the formula for pressure, that any air flows and how much, which sacs lie
+  past each tube, and the ledger's wording.
 
 **Every tray has an arrangement that works.**
 
@@ -50,9 +65,9 @@ The proofs are about calls that return. That nothing panics is only tested.
 - Proved: a part goes where it's put if there's room for it, and otherwise nothing changes. A sac
   takes its drops along, whatever is in the way changes places with it, and nothing else moves. A
   tip has at most one sac, a tube one peg or straw, and a sac three drops. No drop is on a bare tip.
-- Only tested: which tubes are tips, that dealing finds a new tray and doesn't fall back on a
-  lesson, and that clicks and drags make the right moves. The answers of trays 1 to 11 and 13 are
-  clicked together on the page, and played to a cry.
+- Only tested: that dealing finds a new tray and doesn't fall back on a lesson, that clicks and drags
+  make the right moves, and that an arrangement comes back after a reload. The answers of trays 1 to
+  11 and 13 are clicked together on the page, and played to a cry.
 
 **The cry comes when every sac stays open for three breaths.**
 
@@ -63,28 +78,26 @@ The proofs are about calls that return. That nothing panics is only tested.
   first breath in. After that it goes on only while every sac is open, it's lost only over a sac that
   isn't, and otherwise it's won just as the third breath ends.
 - Proved: the one function that marks a tray as solved is only called with a try that ended in a
-  cry. This rests on Stet's experimental model of a page.
+  cry. This rests on Stet's experimental model of a page. Adding a tray's mark changes no other's.
 - Only tested: how the tubes add up to ways between the sacs, which is compared with a plain model;
-  that the right tray is marked; and that the keyboard, the mouse and a finger hold the key, and
-  losing the focus lets it go.
+  that the right tray is marked, and saving an arrangement marks none; and that the keyboard, the
+  mouse and a finger hold the key, and losing the focus lets it go.
 
 **The baby never comes to harm.**
 
 - Proved: ending a try goes back to arranging, with the same tray and every part where it was. A
-  failed try adds one note, and no other try adds any. The cause that's found for a closed sac is
-  that it never drained just when it still has fluid. Otherwise it's whichever sac, or the room, took
-  most from it in the last tick.
-- Only tested: which sac and breath a note names, its wording, the crossing out, the turning page
-  and the baby who sleeps through it.
+  failed try adds one note, and no other try adds any.
+- Proved: what's recorded of a failure is a sac that isn't open, and the breath that the try ended
+  in. The cause that's found for a closed sac is that it never drained just when it still has fluid.
+  Otherwise it's wherever the last tick's largest flow went, among the places that its air reached
+  and stayed in. So a sac is only blamed if it was swelling.
+- Only tested: that air is going up the windpipe when a note says so, a note's wording, the crossing
+  out, the turning page and the baby who sleeps through it.
 
 Nothing that's drawn is proved. Page tests read back the pressures, sizes, arrows, beads, notes,
 trace and ledger, including every arrow and number of the seven-sac tray five times a second through
 a breath. They try dragging, touch, two fingers at once, keys and interruptions. The nudges are only
 tested too.
-
-The drawing can seem to show air going uphill for a few ticks, mostly as a breath turns. The arrows
-show the tick that has just passed, and the numbers are those that it left. More rarely, the damping
-of very full sacs lets one lose air to the room while its harder neighbour is still fed by a third.
 
 ## The code
 
@@ -95,6 +108,7 @@ It's in site/src. `stet prove` keeps the proofs that took a long search in proof
 | rules/ | Sacs, air, arrangements, tries and trays, in whole numbers, with no vars or views |
 | rules/walkthrough.stet | A player who solves any tray, for the proof that it can be done |
 | desk.stet, fingers.stet | The open page and the breathing key, and the part that's in the hand |
+| shelf.stet | The arrangements that are kept between visits |
 | draw/ | The pencil, the handwriting and the drawings |
 | sheet/ | The page's regions and controls |
 

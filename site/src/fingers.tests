@@ -1,4 +1,4 @@
-import test_tabs { css, open_tab, wait }
+import test_tabs { BrowserTab, css, open_tab, wait }
 import ./playing { open_arranged, open_pair, pressure, put, turn_to }
 import ./rules/trays { lessons }
 
@@ -133,4 +133,25 @@ test "soap that's dragged to a sac with no room for it stays where it was" {
   put(tab, "Soap on C: 1 drop", "Tip B: small sac")
   tab.drag("Soap on E: 1 drop", "Tip B: small sac")
   expect tab.is_visible("Soap on B: 3 drops") and tab.is_visible("Soap on E: 1 drop")
+}
+
+test "reaching for soap with a clipped-on sac in the hand leaves the sac on" {
+  tab = open_tab("/")
+  turn_to(tab, 2)
+  put(tab, "Tray: small sac", "Tip C: bare")
+  for _ in 0..2 { put(tab, "Tray: soap", "Tip C: small sac") }
+  put(tab, "Tip C: small sac", "Tray: soap")
+  expect tab.is_visible("Soap on C: 2 drops") and in_hand(tab) == "Tray: soap"
+  tab.click("Tip C: small sac")
+  expect tab.is_visible("Soap on C: 3 drops")
+  put(tab, "Tip C: small sac", "Tray: soap")
+  expect tab.is_visible("Soap on C: 3 drops") and in_hand(tab) is none
+  put(tab, "Tip C: small sac", "Tray: small sac")
+  expect tab.is_visible("Tip C: bare") and tab.count(css(".tray .drop")) == 3
+}
+
+// The name of the button whose part has been picked up.
+fn in_hand(tab: BrowserTab) -> Text? {
+  pressed = css(".handle[aria-pressed=true]")
+  if tab.count(pressed) == 0 { none } else { tab.name_of(pressed) }
 }

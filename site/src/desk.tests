@@ -1,7 +1,7 @@
 import random
 import test_tabs { BrowserTab, becomes_true, css, open_tab, wait }
 import ./playing {
-  breathe_in, breathe_until_crying, open_coated_pair, open_pair, pressure, put, remark, turn_to,
+  breathe_in, breathe_until_crying, open_coated_pair, open_pair, parts_shown, pressure, put, remark, turn_to,
 }
 
 with test_tabs
@@ -129,11 +129,6 @@ test "a half-made arrangement is still there after a reload" {
   tab = open_coated_pair()
   tab.reload()
   expect tab.is_visible("Soap on A: 2 drops") and tab.is_visible("Tip B: big sac")
-}
-
-// What each of the drawing's buttons says is there.
-fn parts_shown(tab: BrowserTab) -> List<Text> {
-  List.filled_by(tab.count(css(".spot")), i => tab.name_of(css(".spot:nth-of-type({i + 1})")))
 }
 
 test "whatever two windows do to their trays, a later visit finds both as they were left" {

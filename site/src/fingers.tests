@@ -1,5 +1,5 @@
 import test_tabs { BrowserTab, css, open_tab, wait }
-import ./playing { open_arranged, open_pair, pressure, put, turn_to }
+import ./playing { open_arranged, open_pair, parts_shown, pressure, put, turn_to }
 import ./rules/trays { lessons }
 
 with test_tabs
@@ -154,4 +154,45 @@ test "reaching for soap with a clipped-on sac in the hand leaves the sac on" {
 fn in_hand(tab: BrowserTab) -> Text? {
   pressed = css(".handle[aria-pressed=true]")
   if tab.count(pressed) == 0 { none } else { tab.name_of(pressed) }
+}
+
+// The last lesson has every kind of part. Its answer leaves every hollow empty.
+test "a clipped-on part goes back by its own hollow, and any other hollow moves nothing" {
+  set_time_limit(120s)
+  (is_by_enter, has_spares) = (each(false, true), each(false, true))
+  clipped_on = [
+    ("Tube to A and B: pinched", "Tray: peg"),
+    ("Tube to E, F and G: widened", "Tray: straw"),
+    ("Soap on B: 2 drops", "Tray: soap"),
+    ("Tip B: small sac", "Tray: small sac"),
+    ("Tip C: middling sac", "Tray: middling sac"),
+    ("Tip F: big sac", "Tray: big sac"),
+  ]
+
+  var start = copy lessons[8].answer
+  if has_spares {
+    for piece in [0, 3, 6, 13] { start.move(piece, none) }
+  }
+
+  tab = open_arranged(9, start)
+  for (part, own_hollow) in clipped_on {
+    before = parts_shown(tab)
+    for (_, hollow) in clipped_on {
+      if hollow == own_hollow { continue }
+      activate(tab, [part, hollow], is_by_enter)
+      is_empty = tab.attribute(hollow, "aria-description") == "0 left"
+      expect if is_empty { in_hand(tab) is none } else { in_hand(tab) == hollow }
+      tab.press("escape")
+      expect parts_shown(tab) == before
+    }
+
+    activate(tab, [part, own_hollow], is_by_enter)
+    expect not tab.is_visible(part) and in_hand(tab) is none
+  }
+}
+
+fn activate(tab: BrowserTab, buttons: [Str], is_by_enter: Bool) {
+  for button in buttons {
+    if is_by_enter { tab.press_in(button, "enter") } else { tab.click(button) }
+  }
 }

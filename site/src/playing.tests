@@ -42,6 +42,11 @@ pub fn open_pair() -> BrowserTab {
   tab
 }
 
+// What each of the drawing's buttons says is there.
+pub fn parts_shown(tab: BrowserTab) -> List<Text> {
+  List.filled_by(tab.count(css(".spot")), i => tab.name_of(css(".spot:nth-of-type({i + 1})")))
+}
+
 // The number that's written in a sac.
 pub fn pressure(tab: BrowserTab, letter: Str) -> Int? {
   (try tab.attribute(css("[data-letter={letter}] .pressure .label"), "data-text")).to_int()

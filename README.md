@@ -18,8 +18,6 @@ The spec is silent on these.
   you leave it. The alternative is a way to page back through them.
 - Should the margin notes outlast a reload? Only the solved trays and the arrangements do, so the
   nudge has to be earned again, and the page opens at the first tray that isn't solved.
-- With a clipped-on part in the hand, a click on any hollow of the tray puts it back, and a sac's
-  soap with it. Should a click on another kind's hollow pick up that kind instead?
 
 ## How to play
 
@@ -29,6 +27,9 @@ The spec is silent on these.
    widens one. A long tube is slower than a short one. Only the sacs have to be used.
 3. Hold **Space**, or the drawn key, until the lungs are full, and let go. Do that three times.
    Each breath is pushed out harder than the last. Enter on the drawn key takes a whole breath.
+
+To take a part off, drag it away, or click it and then its own hollow in the tray. A click on any
+other hollow moves nothing, and picks up that kind if there's one left.
 
 A breath that's let go too soon just waits for you. Escape, or picking up a part, rubs out a try.
 A try fails if a sac still has fluid in it after the first breath in, or later falls below a sixth

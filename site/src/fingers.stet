@@ -4,9 +4,13 @@ import ./desk
 import ./draw/anatomy
 import ./draw/point { Point }
 import ./draw/spots { Spot, place_under }
+import ./rules/arrangement { Part }
 
 // A press that moves fewer pixels than this is a click.
 const drag_threshold = 7.0
+
+// What can be clicked: a spot in the drawing, or the tray's hollow for one kind of part.
+pub type Target = drawn(Spot) | hollow(Part)
 
 // A pointer that went down on a piece. Its points are in the window.
 data Press { pointer: Int, piece: Int, from: Point }
@@ -49,12 +53,13 @@ fn put_down(place: Int?) {
   let_go()
 }
 
-// A click on a spot, or on the tray if that's none. `found` is the piece that's lying there.
-pub fn click(event: PointerEvent, spot: Spot?, found: Int?) {
+// `found` is the piece that's lying there.
+pub fn click(event: PointerEvent, target: Target, found: Int?) {
   if @has_dragged and event.click_count > 0 { return }
-  is_destination = if spot is some(there) { is_offered(there) } else { @held_piece?.at is not none }
-  if is_destination {
-    put_down(spot?.place)
+  if target is :drawn(spot) and is_offered(spot) {
+    put_down(spot.place)
+  } else if target is :hollow(kind) and @held_piece?.part == kind and @held_piece?.at is not none {
+    put_down(none)
   } else if found is some(piece) and found != @held {
     pick_up(piece)
   } else {

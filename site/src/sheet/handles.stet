@@ -1,7 +1,7 @@
 // The buttons by which parts are moved. Those in the drawing are invisible, and lie over it.
 import ../draw/anatomy
-import ../draw/spots { Spot, spots }
-import ../fingers
+import ../draw/spots { spots }
+import ../fingers { Target }
 import ../rules/arrangement { Arrangement }
 
 pub view Handles(arrangement: Arrangement) {
@@ -11,7 +11,7 @@ pub view Handles(arrangement: Arrangement) {
     is_offered = fingers.is_offered(spot)
     if spot.kind == :tube and spot.piece is none and not is_offered { continue }
     <Handle
-      spot={spot}
+      target={:drawn(spot)}
       piece={spot.piece}
       class="spot"
       class.offered={is_offered and spot.kind != :soap}
@@ -23,14 +23,13 @@ pub view Handles(arrangement: Arrangement) {
   }
 }
 
-// `spot` is none in the tray.
-pub view Handle(spot: Spot?, piece: Int?, children: view(), ...button) {
+pub view Handle(target: Target, piece: Int?, children: view(), ...button) {
   <button
     type="button"
     class="plain handle"
     class.filled={piece is not none}
     aria-pressed={piece is not none and piece == fingers.held}
-    on.click={fingers.click(event, spot, piece)}
+    on.click={fingers.click(event, target, piece)}
     on.pointerdown={fingers.pointer_down(event, piece)}
     on.pointermove={fingers.pointer_move(event)}
     on.pointerup={fingers.pointer_up(event)}

@@ -21,7 +21,7 @@ pub view Tray(arrangement: Arrangement) {
     for part in kinds.filter(kind => arrangement.parts().has(kind)) key part {
       count = arrangement.count(part, none)
       <Handle
-        spot={none}
+        target={:hollow(part)}
         piece={arrangement.find(part, none)}
         class="hollow"
         class.used-up={count == 0}

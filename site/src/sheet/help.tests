@@ -1,5 +1,6 @@
 import test_tabs { becomes_true, css, wait }
-import ../playing { breathe_in, breathe_until_crying, fail_a_try, open_pair, put }
+import ../playing { breathe_in, breathe_until_crying, fail_a_try, open_arranged, open_pair, put }
+import ../rules/arrangement { arrange }
 
 test "after two failures, nudges say what they move and lead to a cry" with test_tabs {
   tab = open_pair()
@@ -25,4 +26,14 @@ test "a nudge on a crossed-out page moves what it says, and the next move rubs o
   expect tab.count(css(".notes li")) == 3
   put(tab, "Tray: soap", "Tip B: big sac")
   expect not tab.is_visible("Moved soap to A.")
+}
+
+test "a nudge that makes two sacs change places names both" with test_tabs {
+  tab = open_arranged(2, arrange(:three, [
+    (:sac(:small), 2), (:sac(:middling), 4), (:sac(:big), 5),
+  ]))
+  for _ in 0..2 { fail_a_try(tab) }
+  tab.click("Nudge one part")
+  expect tab.is_visible("Tip A: big sac") and tab.is_visible("Tip C: small sac")
+  expect tab.texts(css(".help p")) == ["Moved a small sac to C, and a big sac to A."]
 }

@@ -47,6 +47,41 @@ test "a nudge's note names the part and the place" {
   expect nudge_note(before, Move { piece: 1, to: none }) == "Moved a peg back to the tray."
 }
 
+test "a nudge's note accounts for every part that moves, but for drops that go with a sac" (
+  tree: Tree,
+  seed: Int,
+  choice: u8,
+) {
+  var before = jumble(tree, seed)
+  before.move(0, none)
+  for piece, chosen in before.pieces {
+    places = before.places_for(piece)
+    to = places.get(Int(choice) % (places.size + 1))
+    if to == chosen.at { continue }
+    after = before.moved(piece, to).pieces
+    var clauses: List<Text> = [due_clause(after[piece], tree)]
+    for i, other in after {
+      if i != piece and other.part != :drop and other != before.pieces[i] {
+        clauses.push(due_clause(other, tree))
+      }
+    }
+
+    note = nudge_note(before, Move { piece, to })
+    expect note == "Moved {clauses.join(", and ")}." and can_write(note)
+  }
+}
+
+fn due_clause(piece: Piece, tree: Tree) -> Text {
+  (name, way) = match piece.part {
+    :sac(size) => ("a {size.name} sac", "to")
+    :drop => ("soap", "to")
+    :peg => ("a peg", "to the tube for")
+    :straw => ("a straw", "to the tube for")
+  }
+
+  "{name} {way} {tree.letters(piece.at else return "{name} back to the tray")}"
+}
+
 test "the ledger balances in spite of rounding, but wouldn't if air went missing" {
   expect rounded(100_000, 50_000, 50_000) == Sums { taken: 5, held: 2, out: 3 }
   expect rounded(100_000, 30_000, 50_000) == Sums { taken: 5, held: 1, out: 3 }

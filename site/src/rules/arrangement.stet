@@ -166,7 +166,7 @@ pub proof fn no_more_drops(before: [Piece], source: Int, after: [Piece], tip: In
   if after.size > 0 { no_more_drops(before[1..], source, after[1..], tip) }
 }
 
-// Claims can't call a function that edits, so they use this.
+// As it would be after a move. Claims use this too, since they can't call a function that edits.
 pub fn Arrangement.moved(take self, index: Int, to: Int?) -> Arrangement {
   @move(index, to)
   self

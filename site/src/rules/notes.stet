@@ -1,9 +1,10 @@
 // What gets written on the page. The longer things go on, the fewer words it takes.
-import ./arrangement { Arrangement, Piece }
+import ./arrangement { Arrangement, Part, Piece }
 import ./leaf { Leaf, Setback }
 import ./lungs { Lungs }
 import ./names { part_name }
 import ./nudge { Move }
+import ./tree { Tree }
 import ./trial { Phase, Trial }
 
 const air_per_ml = 20_000
@@ -104,14 +105,26 @@ fn rounded(taken: Int, held: Int, out: Int) -> Sums {
   }
 }
 
+// It names the part that was moved, and then any that had to make way for it.
 pub fn nudge_note(before: Arrangement, move: Move?) -> Text {
   Move { piece, to } = move else return "Nothing to move. Breathe!"
-  part = before.pieces[piece].part
-  place = match to {
-    none => "back to the tray"
-    some(tube) if part.is_for_tube() => "to the tube for {before.tree.letters(tube)}"
-    some(tip) => "to {before.tree.letters(tip)}"
+  var note = "Moved {journey(before.pieces[piece].part, to, before.tree)}"
+  for i, other in before.moved(piece, to).pieces {
+    is_displaced = i != piece and other.part != :drop and other.at != before.pieces[i].at
+    if is_displaced {
+      note.add(", and {journey(other.part, other.at, before.tree)}")
+    }
   }
 
-  "Moved {if part == :drop { "" } else { "a " }}{part_name(part)} {place}."
+  note + "."
+}
+
+fn journey(part: Part, to: Int?, tree: Tree) -> Text {
+  place = match to {
+    none => "back to the tray"
+    some(tube) if part.is_for_tube() => "to the tube for {tree.letters(tube)}"
+    some(tip) => "to {tree.letters(tip)}"
+  }
+
+  "{if part == :drop { "" } else { "a " }}{part_name(part)} {place}"
 }

@@ -2,7 +2,6 @@ import ../draw/handwriting { can_write }
 import ./arrangement { arrange }
 import ./helpers { jumble }
 import ./leaf { Cause }
-import ./tree { Tree }
 
 fn notes_on(cause: Cause) -> List<Text> {
   setback = Setback { arrangement: arrange(:three, []), tip: 4, breath: 3, cause }

@@ -60,9 +60,11 @@ pub fn open_coated_pair() -> BrowserTab {
 
 pub fn remark(tab: BrowserTab) -> Text { tab.texts(css(".remark"))[0] }
 
+fn says(tab: BrowserTab, words: Str) -> Bool { remark(tab).lower_ascii().contains(words) }
+
 pub fn breathe_in(tab: BrowserTab) {
   tab.key_down("space")
-  expect becomes_true(10s, () => remark(tab).lower_ascii().contains("let go"))
+  expect becomes_true(10s, () => says(tab, "let go"))
   tab.key_up("space")
 }
 
@@ -71,12 +73,17 @@ pub fn breathe_until_crying(tab: BrowserTab) {
   expect becomes_true(10s, () => remark(tab).starts_with("Three breaths"))
 }
 
-// Breathes until the try is crossed out, and waits for the page to turn.
-pub fn fail_a_try(tab: BrowserTab) {
+pub fn breathe_until_crossed_out(tab: BrowserTab) {
   while tab.count(css(".crossing")) == 0 {
-    breathe_in(tab)
-    expect becomes_true(10s, () => remark(tab).contains("Hold") or remark(tab).contains("No harm"))
+    tab.key_down("space")
+    expect becomes_true(10s, () => says(tab, "let go") or says(tab, "no harm"))
+    tab.key_up("space")
+    expect becomes_true(10s, () => says(tab, "hold") or says(tab, "no harm"))
   }
+}
 
+// This waits for the page to turn too.
+pub fn fail_a_try(tab: BrowserTab) {
+  breathe_until_crossed_out(tab)
   wait(5s)
 }

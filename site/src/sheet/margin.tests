@@ -1,5 +1,8 @@
 import test_tabs { becomes_true, css, wait }
-import ../playing { breathe_in, fail_a_try, open_arranged, open_pair, pressure, put, remark }
+import ../playing {
+  breathe_in, breathe_until_crossed_out, fail_a_try, open_arranged, open_pair, pressure, put,
+  remark,
+}
 import ../rules/trays { lessons }
 
 with test_tabs
@@ -90,4 +93,14 @@ test "a page that's turned early doesn't turn again in the next try" {
   tab.key_down("space")
   wait(6s)
   expect remark(tab).starts_with("Full.") and tab.count(css(".notes li")) == 1
+}
+
+test "a sac that's blamed as a breath goes in is marked as the thief" {
+  var arrangement = lessons[1].unpacked()
+  for piece, place in [5, 4, 2, 4, 4, 5] { arrangement.move(piece, place) }
+  tab = open_arranged(2, arrangement)
+  breathe_until_crossed_out(tab)
+  expect tab.texts(css(".notes li"))
+    == ["1. On breath 2, C squeezed harder than B, and emptied itself into it."]
+  expect tab.count(css("[data-letter=B] .accusation")) == 1 and tab.count(css(".accusation")) == 1
 }

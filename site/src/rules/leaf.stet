@@ -126,7 +126,7 @@ fn Leaf.setback(self) -> Setback? {
 }
 
 // The blame goes to whatever was drawing hardest on the sac when it closed, and keeping the air.
-fn cause(trial: Trial, sac: Int) -> Cause {
+pub fn cause(trial: Trial, sac: Int) -> Cause {
   require 0 <= sac < trial.lungs.sacs.size
   spec losses = trial.lungs.losses(sac)
   claim (result == :waterlogged) == (trial.lungs.sacs[sac].fluid > 0)

@@ -1,4 +1,5 @@
 // The sacs on their tips, each with its letter, its drops and its pressure.
+import ../rules/leaf { cause }
 import ../rules/sac { Sac }
 import ../rules/tree { Tree }
 import ../rules/trial { Trial }
@@ -14,6 +15,10 @@ type Mood = calm | stealing | shivering | closed
 
 fn mood(trial: Trial, i: Int) -> Mood {
   (sac, gain) = (trial.lungs.sacs[i], trial.lungs.gain(i))
+  if trial.verdict is :lost(victim) and cause(trial, victim) == :emptied_into(sac.tip) {
+    return :stealing
+  }
+
   if sac.fluid > 0 or trial.verdict == :held { return :calm }
   if trial.verdict == :lost(i) { return :closed }
   if not trial.is_going_out() { return :calm }

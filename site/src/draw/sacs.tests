@@ -1,5 +1,4 @@
 import ../rules/helpers { jumble }
-import ../rules/leaf { cause }
 import ../rules/trial { play_out }
 
 test "the sac that a note blames is drawn as a thief" (tree: Tree, seed: Int) {

@@ -1,7 +1,12 @@
 // Steps that the page's tests share.
-import test_tabs { BrowserTab, css, open_tab, becomes_true, wait }
+import json
+import random
+import test_tabs { BoundingBox, BrowserTab, css, open_blank_tab, open_tab, becomes_true, wait }
 import ./rules/arrangement { Arrangement }
+import ./rules/dealer
+import ./rules/drafts { Drafts }
 import ./rules/names { part_name, tip_name, tube_name }
+import ./rules/trial { works }
 
 pub fn put(tab: BrowserTab, from: Str, to: Str) {
   tab.click(from)
@@ -31,6 +36,33 @@ pub fn open_arranged(number: Int, wanted: Arrangement) -> BrowserTab {
   turn_to(tab, number)
   assemble(tab, wanted)
   tab
+}
+
+// The same, but as an earlier visit left it, which is quicker.
+pub fn open_draft(number: Int, wanted: Arrangement) -> BrowserTab {
+  var drafts = Drafts {}
+  drafts.keep(number, wanted)
+  tab = open_saved([("drafts", json.encode(drafts))])
+  turn_to(tab, number)
+  tab
+}
+
+// A first visit to a browser that has these texts under these keys.
+pub fn open_saved(saved: [(Text, Text)]) -> BrowserTab {
+  tab = open_blank_tab()
+  for (key, text) in saved { tab.store(:local, key, text) }
+  tab.visit("/")
+  tab.set_frame_rate(10)
+  tab
+}
+
+// Throws a tray's parts at its tree until every sac is on, and they don't work.
+pub fn botch(number: Int, seed: Int = 0) -> Arrangement {
+  var rng = random.new(seed), thrown = dealer.tray(number).unpacked()
+  loop {
+    for index in 0..thrown.pieces.size { thrown.move(index, rng.choice(thrown.places_for(index))) }
+    if thrown.sacs_in_tray() == 0 and not works(thrown) { return thrown }
+  }
 }
 
 // The first tray, with the small sac at A and the big one at B.
@@ -86,4 +118,13 @@ pub fn breathe_until_crossed_out(tab: BrowserTab) {
 pub fn fail_a_try(tab: BrowserTab) {
   breathe_until_crossed_out(tab)
   wait(5s)
+}
+
+pub fn is_inside(inner: BoundingBox, outer: BoundingBox) -> Bool {
+  outer.x <= inner.x <= outer.x + outer.width - inner.width
+    and outer.y <= inner.y <= outer.y + outer.height - inner.height
+}
+
+pub fn are_apart(a: BoundingBox, b: BoundingBox) -> Bool {
+  not (-a.width < a.x - b.x < b.width and -a.height < a.y - b.y < b.height)
 }

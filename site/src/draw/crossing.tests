@@ -1,5 +1,8 @@
 import test_tabs { BrowserTab, css }
-import ../playing { breathe_until_crossed_out, open_pair, pressure }
+import ../playing {
+  are_apart, botch, breathe_until_crossed_out, is_inside, open_draft, open_pair, pressure,
+}
+import ../rules/trial { play_out }
 
 with test_tabs
 
@@ -17,4 +20,34 @@ test "the first tray's crossing is behind its words, and the closed sac's number
 fn size_of(tab: BrowserTab, writing: Str) -> Text {
   placement = tab.attribute(css("{writing} .label"), "transform") else panic("it isn't placed")
   placement.cut(' ').0
+}
+
+// These lessons have one each of the seven trees.
+test "on any tree, each word is clear of the crossing and of the other words" {
+  set_time_limit(120s)
+  number = each(1, 2, 4, 6, 7, 8, 9)
+  arrangement = botch(number)
+  tab = open_draft(number, arrangement)
+  breathe_until_crossed_out(tab)
+
+  // It's drawn after the crossing, on a patch or on its sac.
+  expect tab.count(css(".crossing ~ g .label")) == tab.count(css(".drawing .label"))
+  for tip in arrangement.tree.tips() {
+    twig = "[data-letter={arrangement.tree.letters(tip)}]"
+    for kind in [".bare", ".letter", ".pressure", ".accusation"] {
+      label = "{twig} {kind} .label"
+      if tab.count(css("{label} .patch")) == tab.count(css(label)) { continue }
+      expect is_inside(tab.bounding_box(css(label)), tab.bounding_box(css("{twig} .skin")))
+    }
+  }
+
+  words = tab.bounding_boxes(css(".drawing .label"))
+  for strokes in tab.bounding_boxes(css(".drawing .label path")) {
+    expect words.count(word => not are_apart(word, strokes)) == 1
+  }
+
+  trial = play_out(arrangement)
+  :lost(sac) = trial.verdict else panic("the try wasn't lost")
+  closed = "[data-letter={arrangement.tree.letters(trial.lungs.sacs[sac].tip)}]"
+  expect size_of(tab, "{closed} .pressure") == size_of(tab, "{closed} .letter")
 }

@@ -14,7 +14,7 @@ pub view Crossing(tree: Tree, trial: Trial) {
     <path
       class="ring"
       pathLength="1"
-      d={pencil.ring(radius + 28.0, sac.tip)}
+      d={pencil.ring(radius + 42.0, sac.tip)}
       transform="translate({center.svg()})"
     />
     <path class="first" pathLength="1" d="M70 60Q400 215 660 510Q390 235 110 92Q400 250 630 505"/>

@@ -6,6 +6,8 @@ path {
   stroke-linejoin: round;
 }
 
+.patch { fill: var(--paper) }
+
 .hand { position: relative }
 
 .hand svg {

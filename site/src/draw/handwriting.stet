@@ -57,11 +57,12 @@ pub view Hand(text: Str) {
   </span>
 }
 
-// One word in a drawing, centered on the origin.
-pub view Label(text: Str, scale: F64 = 1.0) {
+// One word in a drawing, centered on the origin. A patch rubs out whatever is behind it.
+pub view Label(text: Str, scale: F64 = 1.0, has_patch: Bool = false) {
   live word = spell(text, 0)
 
   <g class="label" data-text={text} transform="scale({scale}) translate({-@word.width / 2.0} -9.5)">
+    if has_patch { <rect class="patch" x="-4" y="-1.5" width={@word.width + 8.0} height="21" rx="9"/> }
     <Strokes word={@word}/>
   </g>
 }

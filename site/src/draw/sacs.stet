@@ -11,6 +11,8 @@ import ./pencil
 import ./point { heading }
 import ./spots { bare_tip_radius, soap_side }
 
+const letter_scale = 1.2
+
 type Mood = calm | stealing | shivering | closed
 
 fn mood(trial: Trial, i: Int) -> Mood {
@@ -29,6 +31,9 @@ fn mood(trial: Trial, i: Int) -> Mood {
 pub view Sacs(tree: Tree, trial: Trial) {
   live twigs = tree.tips().map(tip => (anatomy.tube(tree, tip), tree.letters(tip)))
 
+  // The crossing runs behind the sacs, so only what's written outside one needs a patch.
+  live is_crossed_out = trial.verdict is :lost(_)
+
   for (twig, letter) in @twigs key letter {
     <g data-letter={letter}>
       if trial.lungs.sacs.find_where(sac => sac.tip == twig.id) is some(i) {
@@ -41,11 +46,13 @@ pub view Sacs(tree: Tree, trial: Trial) {
           air={air}
           pressure={trial.lungs.pressure(i)}
           mood={mood(trial, i)}
+          is_crossed_out={@is_crossed_out}
+          gave_way={trial.verdict == :lost(i)}
         />
       } else {
         <g class="bare" transform="translate({twig.sac_center(bare_tip_radius).svg()})">
           <path class="dotted" d={pencil.blob(bare_tip_radius - 4.0, twig.id)}/>
-          <Label text={letter} scale={1.2}/>
+          <Label text={letter} scale={letter_scale} has_patch={@is_crossed_out}/>
         </g>
       }
       <g transform={twig.placement(1.0)}><Clip/></g>
@@ -53,10 +60,14 @@ pub view Sacs(tree: Tree, trial: Trial) {
   }
 }
 
-view AirSac(tree: Tree, twig: Tube, letter: Str, sac: Sac, air: Int, pressure: Int, mood: Mood) {
+view AirSac(tree: Tree, twig: Tube, letter: Str, sac: Sac, air: Int, pressure: Int, mood: Mood, is_crossed_out: Bool, gave_way: Bool) {
   live radius = anatomy.sac_radius(tree, air + sac.fluid)
-  live side = soap_side(twig)
-  live letter_at = @side.reflected(twig.direction(1.0)) * (@radius + 15.0)
+  live ahead = twig.direction(1.0)
+
+  // A sac that gave way may be too small for its number, so that's written ahead of it, and the
+  // drops and the letter stand back.
+  live side = if gave_way { soap_side(twig, lean: 0.0) } else { soap_side(twig) }
+  live letter_at = @side.reflected(@ahead) * (@radius + 15.0)
   live wetness = F64(sac.fluid) / F64(max(air + sac.fluid, 1))
 
   <g class="sac {mood.name}" transform="translate({twig.sac_center(@radius).svg()})">
@@ -70,7 +81,14 @@ view AirSac(tree: Tree, twig: Tube, letter: Str, sac: Sac, air: Int, pressure: I
       />
     </g>
     <g class="pressure">
-      <Label text="{(pressure + 50) / 100}" scale={min(0.5 + @radius / 40.0, 1.4)}/>
+      number = "{(pressure + 50) / 100}"
+      if gave_way {
+        <g transform="translate({(@ahead * (@radius + 19.0)).svg()})">
+          <Label text={number} scale={letter_scale} has_patch/>
+        </g>
+      } else {
+        <Label text={number} scale={min(0.5 + @radius / 40.0, 1.4)}/>
+      }
     </g>
     if mood == :stealing {
       <g
@@ -81,7 +99,7 @@ view AirSac(tree: Tree, twig: Tube, letter: Str, sac: Sac, air: Int, pressure: I
       </g>
     }
     <g class="letter" transform="translate({@letter_at.svg()})">
-      <Label text={letter} scale={1.2}/>
+      <Label text={letter} scale={letter_scale} has_patch={is_crossed_out}/>
     </g>
     for drop in 0..sac.drops {
       turn = (F64(drop) - F64(sac.drops - 1) / 2.0) * 17.0 / (@radius + 9.0)

@@ -40,10 +40,11 @@ fn Spot.distance_to(self, point: Point, tree: Tree) -> F64 {
   (point - nearest).length() - @radius
 }
 
-// Drops sit on the side of their sac that faces up, clear of its number and its tube.
-pub fn soap_side(tube: anatomy.Tube) -> Point {
+// Drops sit on the side of their sac that faces up, clear of its number and its tube. `lean` is
+// how far they lean away from the tube.
+pub fn soap_side(tube: anatomy.Tube, lean: F64 = 0.6) -> Point {
   side = tube.direction(1.0).across()
-  (side * (if side.y > 0.0 { -1.0 } else { 1.0 }) + tube.direction(1.0) * 0.6).unit()
+  (side * (if side.y > 0.0 { -1.0 } else { 1.0 }) + tube.direction(1.0) * lean).unit()
 }
 
 fn tip_spot(arrangement: Arrangement, tip: Int) -> Spot {

@@ -21,8 +21,8 @@ pub view Drawing(leaf: Leaf) {
       <Chest/>
       <Branches arrangement={@arrangement}/>
       if @trial.verdict != :held { <Currents tree={@tree} trial={@trial}/> }
-      <Sacs tree={@tree} trial={@trial}/>
       <Crossing tree={@tree} trial={@trial}/>
+      <Sacs tree={@tree} trial={@trial}/>
     </svg>
     <Handles arrangement={@arrangement}/>
   </div>

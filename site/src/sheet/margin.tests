@@ -1,7 +1,7 @@
-import test_tabs { becomes_true, css, wait }
+import test_tabs { BoundingBox, becomes_true, css, wait }
 import ../playing {
-  breathe_in, breathe_until_crossed_out, fail_a_try, open_arranged, open_pair, pressure, put,
-  remark,
+  breathe_in, breathe_until_crossed_out, fail_a_try, is_inside, open_arranged, open_pair, pressure,
+  put, remark,
 }
 import ../rules/trays { lessons }
 
@@ -103,4 +103,22 @@ test "a sac that's blamed as a breath goes in is marked as the thief" {
   expect tab.texts(css(".notes li"))
     == ["1. On breath 2, C squeezed harder than B, and emptied itself into it."]
   expect tab.count(css("[data-letter=B] .accusation")) == 1 and tab.count(css(".accusation")) == 1
+}
+
+const phone = BoundingBox { x: 0.0, y: 0.0, width: 390.0, height: 700.0 }
+
+test "on a phone, the newest note is in view while its try is crossed out, and then goes back" {
+  set_time_limit(120s)
+  tab = open_pair()
+  tab.resize(390, 700)
+  fail_a_try(tab)
+  breathe_until_crossed_out(tab)
+  for part in [".notes li:last-child .hand", ".drawing", ".key"] {
+    expect is_inside(tab.bounding_box(css(part)), phone)
+  }
+
+  wait(5s)
+  sketches = tab.bounding_boxes(css(".notes li > svg"))
+  margin = tab.bounding_box(css(".notes"))
+  expect sketches.size == 2 and sketches.all(sketch => is_inside(sketch, margin))
 }

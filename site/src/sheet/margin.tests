@@ -1,7 +1,7 @@
 import test_tabs { BoundingBox, becomes_true, css, wait }
 import ../playing {
-  breathe_in, breathe_until_crossed_out, fail_a_try, is_inside, open_arranged, open_pair, pressure,
-  put, remark,
+  are_apart, botch, breathe_in, breathe_until_crossed_out, fail_a_try, is_inside, open_arranged,
+  open_draft, open_pair, pressure, put, remark,
 }
 import ../rules/trays { lessons }
 
@@ -121,4 +121,19 @@ test "on a phone, the newest note is in view while its try is crossed out, and t
   sketches = tab.bounding_boxes(css(".notes li > svg"))
   margin = tab.bounding_box(css(".notes"))
   expect sketches.size == 2 and sketches.all(sketch => is_inside(sketch, margin))
+}
+
+// A tray's first note is its longest.
+test "on a phone, all that tells of a failure is in view and uncovered, on any tray" {
+  set_time_limit(120s)
+  number = each(1..=10)
+  tab = open_draft(number, botch(number))
+  tab.resize(390, 700)
+  key = tab.bounding_box(css(".key"))
+  breathe_until_crossed_out(tab)
+  expect tab.bounding_box(css(".key")) == key
+  others = tab.bounding_boxes(css(".drawing, .remark .hand svg, .tray, .key"))
+  words = tab.bounding_boxes(css(".notes .hand svg"))
+  expect (others + words).all(box => is_inside(box, phone))
+  for word in words { expect others.all(other => are_apart(word, other)) }
 }

@@ -124,9 +124,9 @@ svg { stroke-linecap: round; stroke-linejoin: round }
     grid-template:
       "header header"
       "drawing drawing"
-      "remark remark" 3.2em
+      "remark remark" 3.6em
       "tray tray"
-      "baby key" 6em
+      "baby key" 5.6em
       "trace trace"
       "help help"
       "notes notes" / minmax(0, 2fr) minmax(0, 3fr);
@@ -141,4 +141,5 @@ svg { stroke-linecap: round; stroke-linejoin: round }
   .sheet h1 { font-size: 1.5em }
   .sheet h2 { margin-top: 0.3em }
   .remark { padding-inline: 0.6em; font-size: 1.15em }
+  .crossed_out .remark { align-self: end; font-size: 0.9em; line-height: 1 }
 }

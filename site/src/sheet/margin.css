@@ -14,4 +14,16 @@ li:last-child { color: var(--red-pencil) }
 /* The notes are at the bottom of a narrow page, so the newest comes first. */
 @media (width < 880px) {
   .notes { display: flex; flex-direction: column-reverse }
+
+  /* That's off a phone's screen, so while its try is crossed out, it shares the remark's row. */
+  :global(.crossed_out) li:last-child {
+    position: absolute;
+    inset: 0 0.4em 1.1em 1em;
+    grid-area: remark;
+    justify-content: center;
+    line-height: 1;
+    text-align: center;
+  }
+
+  :global(.crossed_out) li:last-child > :global(svg) { display: none }
 }

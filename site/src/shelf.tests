@@ -1,5 +1,8 @@
-import test_tabs { BrowserTab, css, wait }
-import ./playing { breathe_until_crossed_out, fail_a_try, open_pair, turn_to }
+import test_tabs { BrowserTab, becomes_true, css, open_tab, wait }
+import ./playing {
+  botch, breathe_until_crossed_out, fail_a_try, open_arranged, open_draft, open_pair, put, turn_to,
+}
+import ./rules/trays { lessons }
 
 with test_tabs
 
@@ -27,4 +30,76 @@ test "a margin and its nudge outlast a reload, and only a crossed-out try adds t
   expect margin_of(tab) == first_two + ["3. A into B, breath 1."]
   turn_to(tab, 2)
   expect margin_of(tab).is_empty() and not tab.is_visible("Nudge one part")
+}
+
+// Each note's words, and the color, size and drops of each sac in its sketch.
+fn margin_in_full(tab: BrowserTab) -> List<Text> {
+  var shown = margin_of(tab)
+  for note in 1..=shown.size {
+    sketch = ".notes li:nth-child({note}) > svg"
+    for sac in 1..=tab.count(css("{sketch} > g")) {
+      group = "{sketch} > g:nth-of-type({sac})"
+      for name in ["class", "r"] {
+        shown.push(tab.attribute(css("{group} > :first-child"), name) else "")
+      }
+
+      shown.push("{tab.count(css("{group} .dot"))} drops")
+    }
+  }
+
+  shown
+}
+
+// A sac that never drains is lost as the key is let go, and the others between keystrokes.
+test "however a try fails, and whenever the visit ends, its note comes back once, as it was" {
+  set_time_limit(120s)
+  places = each([2, 4, 5, 4, 3], [4, 2, 5, 2, 3], [5, 4, 2, 5, 3])
+  var failing = lessons[2].unpacked()
+  for piece, place in places { failing.move(piece, place) }
+  tab = open_draft(3, failing)
+  breathe_until_crossed_out(tab)
+  written = margin_in_full(tab)
+  expect margin_of(tab).size == 1 and margin_on_a_later_visit(3) == written
+  wait(5s)
+  expect margin_on_a_later_visit(3) == written
+  put(tab, "Tube to B and C: pinched", "Tray: peg")
+  put(tab, css(".spot:first-of-type"), css(".spot[aria-label^='Tip C']"))
+  turn_to(tab, 1)
+  expect margin_on_a_later_visit(3) == written
+}
+
+fn margin_on_a_later_visit(number: Int) -> List<Text> {
+  later = open_tab("/")
+  turn_to(later, number)
+  shown = margin_in_full(later)
+  later.close()
+  shown
+}
+
+test "of two windows that fail on one tray, the later keeps its margin, whichever page turns last" {
+  set_time_limit(120s)
+  earlier = open_pair()
+  elsewhere = open_arranged(2, botch(2))
+  later = open_tab("/")
+  later.set_frame_rate(10)
+  turn_to(later, 1)
+  put(later, "Tip A: small sac", "Tip B: big sac")
+  fail_a_try(earlier)
+
+  // Both breathe at once, and one is let go a little before the other.
+  for tab in [earlier, later] { tab.key_down("space") }
+  wait(3s)
+  earlier.key_up("space")
+  wait(500ms)
+  later.key_up("space")
+  expect becomes_true(5s, () => later.count(css(".crossing")) == 1)
+  later.press("escape")
+  expect earlier.count(css(".crossed_out")) == 1
+  fail_a_try(elsewhere)
+  turn_to(earlier, 3)
+
+  expect margin_of(later)
+    == ["1. On breath 1, B squeezed harder than A, and emptied itself into it."]
+  expect margin_on_a_later_visit(1) == margin_in_full(later)
+  expect margin_on_a_later_visit(2) == margin_in_full(elsewhere)
 }

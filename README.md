@@ -33,8 +33,13 @@ other hollow moves nothing, and picks up that kind if there's one left.
 
 A breath that's let go too soon just waits for you. Escape, or picking up a part, rubs out a try.
 A try fails if a sac still has fluid in it after the first breath in, or later falls below a sixth
-full. After two failures you can ask for a nudge. The browser remembers which trays are solved, and
-where you left each tray's parts. If two windows change one tray, it keeps the later arrangement.
+full. That sac is ringed, and any sac that the note blames is marked "thief!". After two failures you
+can ask for a nudge, which says what it moved, and what had to make way.
+
+The browser remembers which trays are solved, and each tray's arrangement and margin. A note is
+saved as soon as its try is crossed out. If two windows change one tray, the later move's
+arrangement is kept, and the later failure's margin. A damaged note is left out, and the rest are
+counted as if that try had never been made.
 
 The sacs follow Laplace's law, but the numbers are tuned for play. It isn't a medical model.
 

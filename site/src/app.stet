@@ -7,8 +7,8 @@ import ./sheet/sheet { Sheet }
 import ./sheet/tray { Carried }
 import ./shelf
 
-// Only `mark_solved` ticks a tray. The shelf saves arrangements, under another key.
-claim never uses Storage.set except [desk.mark_solved, shelf.keep]
+// Only `mark_solved` ticks a tray. The shelf saves the rest, under other keys.
+claim never uses Storage.set except [desk.mark_solved, shelf.keep, shelf.keep_margin]
 
 // Space always breathes, whatever has the focus, so buttons are pressed with Enter.
 fn key_down(event: KeyEvent) {

@@ -58,6 +58,8 @@ action turn_page() {
 task move_on_from_failure {
   run while @stage == :crossed_out
 
+  // The visit may end before the page turns, so the note is saved at once.
+  shelf.keep_margin(@number, @leaf.setbacks_so_far())
   await sleep(time_to_see_why)
   start_over()
 }

@@ -1,15 +1,25 @@
-// Keeps each tray's arrangement for a later visit. It has a file to itself so that it can't reach
-// the desk's record of which trays are solved.
+// Keeps each tray's arrangement and margin for a later visit. It has a file to itself so that it
+// can't reach the desk's record of which trays are solved.
 import storage
 import ./rules/arrangement { Arrangement }
 import ./rules/dealer { TrayNumber }
 import ./rules/drafts { Drafts }
-import ./rules/leaf { Leaf }
+import ./rules/leaf { Leaf, Setback }
+import ./rules/margins { Margins }
 
 live drafts = storage.slot("drafts", Drafts {})
+live margins = storage.slot("margins", Margins {})
 
 pub fn keep(number: TrayNumber, arrangement: Arrangement) {
   @drafts.change(it => it.keep(number, arrangement))
 }
 
-pub fn open(number: TrayNumber) -> Leaf { @drafts.value.open(number) }
+pub fn keep_margin(number: TrayNumber, setbacks: [Setback]) {
+  @margins.change(it => it.keep(number, setbacks))
+}
+
+pub fn open(number: TrayNumber) -> Leaf {
+  var opened = @drafts.value.open(number)
+  opened.recall(@margins.value.open(number, opened.tray))
+  opened
+}

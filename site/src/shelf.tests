@@ -1,6 +1,7 @@
 import test_tabs { BrowserTab, becomes_true, css, open_tab, wait }
 import ./playing {
-  botch, breathe_until_crossed_out, fail_a_try, open_arranged, open_draft, open_pair, put, turn_to,
+  botch, breathe_until_crossed_out, fail_a_try, open_arranged, open_draft, open_pair, open_saved,
+  parts_shown, put, turn_to,
 }
 import ./rules/trays { lessons }
 
@@ -102,4 +103,24 @@ test "of two windows that fail on one tray, the later keeps its margin, whicheve
     == ["1. On breath 1, B squeezed harder than A, and emptied itself into it."]
   expect margin_on_a_later_visit(1) == margin_in_full(later)
   expect margin_on_a_later_visit(2) == margin_in_full(elsewhere)
+}
+
+// The first two keys are as the page wrote them before it kept margins.
+test "with no notes saved, or damaged ones, every tick and arrangement is still there" {
+  var saved: List<(Text, Text)> = [
+    ("progress", `{"solved":[1,2]}`),
+    ("drafts", `{"places":[[1,[2,3,null,null]],[3,[2,null,5,2,null]]]}`),
+  ]
+
+  damaged = each<Text?>(none, `{"notes":[[3,[{"pla`, `{"notes":[[3,[{"tip":99}]]]}`)
+  if damaged is some(text) { saved.push(("margins", text)) }
+  tab = open_saved(saved)
+  expect tab.texts(css("h2")) == ["The peg"] and margin_of(tab).is_empty()
+  expect parts_shown(tab)
+    == ["Tip A: small sac", "Soap on A: 1 drop", "Tip B: bare", "Tip C: big sac"]
+  turn_to(tab, 1)
+  fail_a_try(tab)
+  expect margin_on_a_later_visit(1) == margin_in_full(tab)
+  for (key, text) in saved[..2] { expect tab.stored(:local, key) == text }
+  expect tab.count(css(".solved")) == 2
 }

@@ -63,6 +63,8 @@ pub fn Arrangement.new(tree: Tree, parts: [Part]) -> Arrangement {
 
 pub fn Arrangement.parts(self) -> List<Part> { @pieces.map(piece => piece.part) }
 
+pub fn Arrangement.places(self) -> List<Int?> { @pieces.map(piece => piece.at) }
+
 pub fn Arrangement.cleared(self) -> Arrangement { Arrangement(@tree, @parts()) }
 
 pub fn Arrangement.count(self, part: Part, at: Int?) -> Int {

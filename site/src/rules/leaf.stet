@@ -39,6 +39,9 @@ pub fn Leaf.new(tray: Tray) -> Leaf {
   Leaf { tray, arrangement: tray.unpacked() }
 }
 
+// Takes up the margin that an earlier visit left.
+pub fn Leaf.recall(edit self, take setbacks: List<Setback>) { @setbacks = setbacks }
+
 pub fn Leaf.stage(self) -> Stage {
   match @trial?.verdict {
     none => :arranging

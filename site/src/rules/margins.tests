@@ -1,0 +1,58 @@
+import random
+import ./helpers { finish }
+import ./leaf { Leaf }
+import ./trays { lessons }
+
+test "any margin is read back as it was kept, and on no other tray" (lesson: u8, seed: Int) {
+  number = Int(lesson) % 9 + 1
+  var rng = random.new(seed), played = Leaf(lessons[number - 1]), margins = Margins {}
+  for _ in 0..3 {
+    for index in 0..played.arrangement.pieces.size {
+      if rng.chance(0.8) {
+        played.move(index, rng.choice(played.arrangement.places_for(index)))
+      }
+    }
+
+    finish(edit played)
+    played.start_over()
+    margins.keep(number, played.setbacks)
+  }
+
+  saved = json.decode<Margins>(json.encode(margins))
+  expect saved.open(number, played.tray) == played.setbacks
+  expect saved.open(number + 1, played.tray).is_empty()
+}
+
+// The first tray has a small sac, a big one and two drops, and its tips are 2 and 3.
+const sound = `{"places":[2,3,null,null],"tip":2,"breath":1,"cause":{"emptied_into":3}}`
+
+fn first_margin(entries: Str) -> List<Setback> {
+  json.decode<Margins>(`{"notes":[` + entries + "]}").open(1, lessons[0])
+}
+
+test "a damaged note is left out, and those beside it stay" {
+  (whole, broken) = each(
+    (sound, "null"),
+    (`"tip":2,`, ""),
+    (`"tip":2`, `"tip":"A"`),
+    (`"tip":2`, `"tip":1`),
+    (`"tip":2`, `"tip":99`),
+    (`"breath":1`, `"breath":0`),
+    (`"breath":1`, `"breath":4`),
+    (`into":3`, `into":2`),
+    (`into":3`, `into":-1`),
+    ("emptied_into", "burst"),
+    ("null,null", "null"),
+    ("null,null", "null,7"),
+    ("[2,3,", "[2,2,"),
+    (sound, `{"places":[2,null,null,null],"tip":2,"breath":1,"cause":"breathed_away"}`),
+  )
+
+  found = first_margin("[1,[{sound},{sound.replace(whole, broken)},{sound}]]")
+  expect found.size == 2 and found == first_margin("[1,[{sound},{sound}]]")
+}
+
+test "a damaged margin costs no other tray its own" {
+  expect first_margin("[1,7],[2,[{sound}]]").is_empty()
+  expect first_margin("[2,7],[1,[{sound}]]").size == 1
+}

@@ -18,6 +18,11 @@ pub fn turn_to(tab: BrowserTab, number: Int) {
   wait(1s)
 }
 
+// What the open tray's tab says, such as "Tray 2" or "Tray 1, solved".
+pub fn selected_tray(tab: BrowserTab) -> Text {
+  tab.texts(css("[role=tab][aria-selected=true]"))[0].replace(" ,", ",")
+}
+
 // Clicks each part from the tray to its place, in order.
 pub fn assemble(tab: BrowserTab, wanted: Arrangement) {
   var so_far = wanted.cleared()

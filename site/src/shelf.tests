@@ -1,7 +1,7 @@
 import test_tabs { BrowserTab, becomes_true, css, open_tab, wait }
 import ./playing {
   botch, breathe_until_crossed_out, fail_a_try, open_arranged, open_draft, open_pair, open_saved,
-  parts_shown, put, turn_to,
+  parts_shown, put, selected_tray, turn_to,
 }
 import ./rules/trays { lessons }
 
@@ -123,4 +123,11 @@ test "with no notes saved, or damaged ones, every tick and arrangement is still 
   expect margin_on_a_later_visit(1) == margin_in_full(tab)
   for (key, text) in saved[..2] { expect tab.stored(:local, key) == text }
   expect tab.count(css(".solved")) == 2
+}
+
+test "a reload stays on the tray that was turned to" {
+  tab = open_tab("/")
+  turn_to(tab, 7)
+  tab.reload()
+  expect selected_tray(tab) == "Tray 7"
 }

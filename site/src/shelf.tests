@@ -131,3 +131,15 @@ test "a reload stays on the tray that was turned to" {
   tab.reload()
   expect selected_tray(tab) == "Tray 7"
 }
+
+test "a visit opens on whichever tray was last turned to, or the first unsolved if that's solved" {
+  set_time_limit(120s)
+  solved = [1, 2, 5, 9, 10]
+  tab = open_saved([("progress", `{"solved":[1,2,5,9,10]}`)])
+  for position in reverse 1..=10 {
+    turn_to(tab, position)
+    tab.reload()
+    number = if position == 10 { 11 } else { position }
+    expect selected_tray(tab) == "Tray {if solved.has(number) { 3 } else { number }}"
+  }
+}

@@ -16,8 +16,6 @@ The spec is silent on these.
 
 - Should a dealt tray be reachable once it's solved? The last tab moves on to the next as soon as
   you leave it. The alternative is a way to page back through them.
-- Should the margin notes outlast a reload? Only the solved trays and the arrangements do, so the
-  nudge has to be earned again, and the page opens at the first tray that isn't solved.
 
 ## How to play
 
@@ -39,7 +37,8 @@ can ask for a nudge, which says what it moved, and what had to make way.
 The browser remembers which trays are solved, and each tray's arrangement and margin. A note is
 saved as soon as its try is crossed out. If two windows change one tray, the later move's
 arrangement is kept, and the later failure's margin. A damaged note is left out, and the rest are
-counted as if that try had never been made.
+counted as if that try had never been made. A visit opens on the tray that was last turned to. If
+there's none, or it's solved, or no tab leads to it, the visit opens on the first that isn't solved.
 
 The sacs follow Laplace's law, but the numbers are tuned for play. It isn't a medical model.
 

@@ -8,7 +8,7 @@ import ./sheet/tray { Carried }
 import ./shelf
 
 // Only `mark_solved` ticks a tray. The shelf saves the rest, under other keys.
-claim never uses Storage.set except [desk.mark_solved, shelf.keep, shelf.keep_margin]
+claim never uses Storage.set except [desk.mark_solved, shelf.keep, shelf.keep_margin, shelf.keep_bookmark]
 
 // Space always breathes, whatever has the focus, so buttons are pressed with Enter.
 fn key_down(event: KeyEvent) {

@@ -13,7 +13,7 @@ const time_to_turn = 900ms  // The turn in style.css takes this long.
 live saved = storage.slot("progress", Progress {})
 pub live progress = @saved.value
 
-pub var number: Int = @progress.first_unsolved(1)
+pub var number: Int = @progress.opening_tray(shelf.last_turned_to)
 pub var leaf = shelf.open(@number)
 pub var is_key_held = false
 
@@ -43,6 +43,7 @@ pub fn open_tray(wanted: TrayNumber) {
   @set_aside[@number] = @leaf
   @leaf = @set_aside.swap_remove(wanted) else shelf.open(wanted)
   @number = wanted
+  shelf.keep_bookmark(wanted)
 }
 
 pub fn open_next_tray() { open_tray(@progress.first_unsolved(@number + 1)) }

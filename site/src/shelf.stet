@@ -1,5 +1,5 @@
-// Keeps each tray's arrangement and margin for a later visit. It has a file to itself so that it
-// can't reach the desk's record of which trays are solved.
+// Keeps each tray's arrangement and margin for a later visit, and a bookmark. It has a file to
+// itself so that it can't reach the desk's record of which trays are solved.
 import storage
 import ./rules/arrangement { Arrangement }
 import ./rules/dealer { TrayNumber }
@@ -9,6 +9,9 @@ import ./rules/margins { Margins }
 
 live drafts = storage.slot("drafts", Drafts {})
 live margins = storage.slot("margins", Margins {})
+live bookmark = storage.slot<TrayNumber?>("bookmark", none)
+
+pub live last_turned_to = @bookmark.value
 
 pub fn keep(number: TrayNumber, arrangement: Arrangement) {
   @drafts.change(it => it.keep(number, arrangement))
@@ -17,6 +20,8 @@ pub fn keep(number: TrayNumber, arrangement: Arrangement) {
 pub fn keep_margin(number: TrayNumber, setbacks: [Setback]) {
   @margins.change(it => it.keep(number, setbacks))
 }
+
+pub fn keep_bookmark(number: TrayNumber) { @bookmark.set(number) }
 
 pub fn open(number: TrayNumber) -> Leaf {
   var opened = @drafts.value.open(number)

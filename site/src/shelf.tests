@@ -143,3 +143,8 @@ test "a visit opens on whichever tray was last turned to, or the first unsolved 
     expect selected_tray(tab) == "Tray {if solved.has(number) { 3 } else { number }}"
   }
 }
+
+test "a bookmark that no player could have left is ignored" {
+  tab = open_saved([("progress", `{"solved":[1]}`), ("bookmark", each("0", "11", "seven"))])
+  expect selected_tray(tab) == "Tray 2"
+}

@@ -1,6 +1,7 @@
 // Which trays have ended in a cry. The browser keeps this between visits.
 import json { Json }
 import ./dealer { TrayNumber }
+import ./trays { lessons }
 
 pub data Progress { solved: List<Int> = [] }
 pub Progress is Json
@@ -18,6 +19,17 @@ pub fn Progress.first_unsolved(self, from: TrayNumber) -> TrayNumber {
   var number = from
   while @solved.has(number) { number += 1 }
   number
+}
+
+// The first dealt tray that isn't solved. None past it can be turned to.
+pub fn Progress.furthest_tray(self) -> TrayNumber { @first_unsolved(lessons.size + 1) }
+
+// The tray that a visit opens on.
+pub fn Progress.opening_tray(self, last_turned_to: TrayNumber?) -> TrayNumber {
+  match last_turned_to {
+    some(number) if not @solved.has(number) and number <= @furthest_tray() => number
+    else => @first_unsolved(1)
+  }
 }
 
 expect Progress { solved: [4, 1, 2] }.first_unsolved(1) == 3

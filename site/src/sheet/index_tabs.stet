@@ -6,11 +6,7 @@ import ../draw/handwriting { Hand }
 import ../rules/trays { lessons }
 
 pub view IndexTabs() {
-  live dealt = if desk.number > lessons.size {
-    desk.number
-  } else {
-    desk.progress.first_unsolved(lessons.size + 1)
-  }
+  live dealt = if desk.number > lessons.size { desk.number } else { desk.progress.furthest_tray() }
 
   live numbers: List<Int> = List.filled_by(lessons.size, i => i + 1) + [@dealt]
 

@@ -1,7 +1,9 @@
-import test_tabs { css, open_tab, role, wait }
+import test_tabs { BrowserTab, css, open_tab, role, wait }
 import ../playing {
-  breathe_in, breathe_until_crying, fail_a_try, open_coated_pair, open_pair, pressure, put, turn_to,
+  breathe_in, breathe_until_crying, fail_a_try, open_arranged, open_coated_pair, open_pair,
+  parts_shown, pressure, put, selected_tray, turn_to,
 }
+import ../rules/dealer
 
 with test_tabs
 
@@ -83,4 +85,28 @@ test "the last tab is the first dealt tray that isn't solved" {
   tab.store(:local, "progress", `{"solved":[10,11]}`)
   turn_to(tab, 10)
   expect tab.texts(css("h2")) == ["Odds and ends"] and tab.texts(role(:tab)).last() == "Tray 12"
+}
+
+fn steps_offered(tab: BrowserTab) -> List<Text> {
+  labels: List<Text> = ["Earlier tray", "Later tray"]
+  labels.filter(label => tab.is_visible(label))
+}
+
+test "a dealt tray that's solved can be turned back to, and is as it was left" {
+  set_time_limit(120s)
+  tab = open_arranged(10, dealer.tray(10).answer)
+  expect steps_offered(tab).is_empty()
+  breathe_until_crying(tab)
+  tab.click("Next tray")
+  wait(1s)
+  expect selected_tray(tab) == "Tray 11" and steps_offered(tab) == ["Earlier tray"]
+  tab.reload()
+  expect selected_tray(tab) == "Tray 11" and steps_offered(tab) == ["Earlier tray"]
+  tab.click("Earlier tray")
+  wait(1s)
+  expect selected_tray(tab) == "Tray 10, solved" and steps_offered(tab) == ["Later tray"]
+  expect parts_shown(tab) == [
+    "Tip A: middling sac", "Tip B: small sac", "Soap on B: 1 drop", "Tip C: small sac",
+    "Soap on C: 1 drop", "Tip D: small sac", "Soap on D: 1 drop", "Tip E: middling sac",
+  ]
 }

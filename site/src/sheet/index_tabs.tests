@@ -1,7 +1,7 @@
 import test_tabs { BrowserTab, css, open_tab, role, wait }
 import ../playing {
   breathe_in, breathe_until_crying, fail_a_try, open_arranged, open_coated_pair, open_pair,
-  parts_shown, pressure, put, selected_tray, turn_to,
+  open_saved, parts_shown, pressure, put, selected_tray, turn_to,
 }
 import ../rules/dealer
 
@@ -109,4 +109,42 @@ test "a dealt tray that's solved can be turned back to, and is as it was left" {
     "Tip A: middling sac", "Tip B: small sac", "Soap on B: 1 drop", "Tip C: small sac",
     "Soap on C: 1 drop", "Tip D: small sac", "Soap on D: 1 drop", "Tip E: middling sac",
   ]
+}
+
+// Tray 14 is past the first dealt tray that isn't solved.
+test "steps reach each dealt tray up to the first unsolved, and go no further either way" {
+  set_time_limit(120s)
+  tab = open_saved([("progress", `{"solved":[9,10,11,12,14]}`)])
+  turn_to(tab, 9)
+  expect steps_offered(tab).is_empty()
+  turn_to(tab, 10)
+  for (step, numbers) in [("Earlier tray", [12, 11, 10]), ("Later tray", [11, 12, 13])] {
+    for number in numbers {
+      tab.click(step)
+      wait(1s)
+      expect selected_tray(tab) == "Tray {number}{if number < 13 { ", solved" } else { "" }}"
+    }
+
+    expect not tab.is_visible(step)
+  }
+}
+
+test "a step turns the page as a tab does, by mouse, keyboard or finger" {
+  set_time_limit(120s)
+  tab = open_saved([("progress", `{"solved":[10]}`), ("bookmark", "11")])
+  means = each("mouse", "keyboard", "finger")
+  if means == "finger" { tab.resize(390, 700) }
+  for (step, arrival) in [("Earlier tray", "Tray 10, solved"), ("Later tray", "Tray 11")] {
+    tab.click(css(".hollow:first-child"))
+    expect tab.count(css(".offered")) > 0
+    match means {
+      "mouse" => tab.click(step)
+      "keyboard" => tab.press_in(step, "enter")
+      else => tab.tap(step)
+    }
+
+    expect tab.count(css(".turning .steps button", text: step)) == 1
+    wait(1s)
+    expect selected_tray(tab) == arrival and tab.count(css(".offered, .turning")) == 0
+  }
 }

@@ -10,13 +10,6 @@ experimental, and this one has only been tried in Chromium.
     stet run --watch    # serves the page, and needs Node 22.15 or later
     stet prove && stet test
 
-## Questions for the owner
-
-The spec is silent on these.
-
-- Should a dealt tray be reachable once it's solved? The last tab moves on to the next as soon as
-  you leave it. The alternative is a way to page back through them.
-
 ## How to play
 
 1. Drag each **sac** from the tray to a tip. Or click it and then the tip, or use Tab and Enter.
@@ -33,6 +26,9 @@ A breath that's let go too soon just waits for you. Escape, or picking up a part
 A try fails if a sac still has fluid in it after the first breath in, or later falls below a sixth
 full. That sac is ringed, and any sac that the note blames is marked "thief!". After two failures you
 can ask for a nudge, which says what it moved, and what had to make way.
+
+On a dealt tray, "Earlier tray" and "Later tray" step between tray 10 and the first dealt tray that
+isn't solved.
 
 The browser remembers which trays are solved, and each tray's arrangement and margin. A note is
 saved as soon as its try is crossed out. If two windows change one tray, the later move's

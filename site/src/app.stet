@@ -33,9 +33,9 @@ view Page() {
   <main class="notebook light" on.keydown={key_down(event)} on.keyup={key_up(event)}>
     <IndexTabs/>
     <tabs.Panel id="trays" class="pages">
-      <Sheet leaf={desk.leaf}/>
-      if desk.turning is some(leaf) {
-        <div class="turning" inert><Sheet leaf={leaf}/></div>
+      <Sheet number={desk.number} leaf={desk.leaf}/>
+      if desk.turning is some((leaf, number)) {
+        <div class="turning" inert><Sheet number={number} leaf={leaf}/></div>
       }
     </tabs.Panel>
     <Carried/>

@@ -17,8 +17,8 @@ pub var number: Int = @progress.opening_tray(shelf.last_turned_to)
 pub var leaf = shelf.open(@number)
 pub var is_key_held = false
 
-// The page that's being turned over, as it was left.
-pub var turning: Leaf? = none
+// The page that's being turned over, as it was left, and its tray's number.
+pub var turning: (Leaf, Int)? = none
 
 // The other trays that have been opened on this visit, as they were left.
 var set_aside = Map<Int, Leaf>()
@@ -51,7 +51,7 @@ pub fn open_next_tray() { open_tray(@progress.first_unsolved(@number + 1)) }
 action turn_page() {
   restart if running
 
-  @turning = @leaf
+  @turning = (@leaf, @number)
   await sleep(time_to_turn)
   @turning = none
 }

@@ -1,5 +1,5 @@
 // The tabs on the notebook's edge: one for each lesson, and a last one for the trays that are
-// dealt.
+// dealt. Those are reached from each other by steps.
 import widgets/tabs
 import ../desk
 import ../draw/handwriting { Hand }
@@ -25,4 +25,22 @@ pub view IndexTabs() {
       if desk.progress.solved.has(number) { <span class="sr-only solved">", solved"</span> }
     }
   </tabs.Tabs>
+}
+
+// The ways on from this tray, if it's a dealt one.
+pub view Steps(number: Int) {
+  if number <= lessons.size { return }
+
+  <div class="steps">
+    if number > lessons.size + 1 {
+      <button class="pencilled" on.click={desk.open_tray(number - 1)}>
+        <Hand text="Earlier tray"/>
+      </button>
+    }
+    if number < desk.progress.furthest_tray() {
+      <button class="pencilled later" on.click={desk.open_tray(number + 1)}>
+        <Hand text="Later tray"/>
+      </button>
+    }
+  </div>
 }

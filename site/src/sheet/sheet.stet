@@ -7,13 +7,14 @@ import ../draw/handwriting { Hand }
 import ../rules/leaf { Leaf }
 import ./drawing { Drawing }
 import ./help { Help, failures_before_help }
+import ./index_tabs { Steps }
 import ./margin { Margin }
 import ../draw/baby { Baby }
 import ../draw/cry { Cry }
 import ./trace { Trace }
 import ./tray { Tray }
 
-pub view Sheet(leaf: Leaf) {
+pub view Sheet(number: Int, leaf: Leaf) {
   live arrangement = leaf.arrangement
   live stage = leaf.stage()
   live setbacks = leaf.setbacks_so_far()
@@ -25,6 +26,7 @@ pub view Sheet(leaf: Leaf) {
       <p class="aim"><Hand text="Keep every sac open for three breaths."/></p>
       <h2><Hand text={leaf.tray.title}/></h2>
       <p class="advice"><Hand text={leaf.tray.advice}/></p>
+      <Steps number={number}/>
     </header>
     <Drawing leaf={leaf}/>
     <aside>

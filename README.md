@@ -78,11 +78,19 @@ The proofs are about calls that return. That nothing panics is only tested.
 - Proved: a sac is open when it has drained and is at least a sixth full. No try is lost during the
   first breath in. After that it goes on only while every sac is open, it's lost only over a sac that
   isn't, and otherwise it's won just as the third breath ends.
-- Proved: the one function that marks a tray as solved is only called with a try that ended in a
-  cry. This rests on Stet's experimental model of a page. Adding a tray's mark changes no other's.
-- Only tested: how the tubes add up to ways between the sacs, which is compared with a plain model;
-  that the right tray is marked, and saving an arrangement marks none; and that the keyboard, the
-  mouse and a finger hold the key, and losing the focus lets it go.
+- Only tested: how the tubes add up to ways between the sacs, which is compared with a plain model,
+  and that the keyboard, the mouse and a finger hold the key, and losing the focus lets it go.
+
+**Only a cry ticks a tray.**
+
+- Proved: the one function that ticks a tray is only called with a try that ended in a cry, and no
+  storage slot but the desk's is on the ticks' key. These rest on Stet's experimental model of a
+  page. Adding a tray's tick changes no other's.
+- Checked by the compiler: all else that's saved goes through the shelf's three functions, for
+  arrangements, margins and the bookmark, and the shelf can't call the desk (package.stet).
+- Only tested: that the shelf saves by slots alone. Stet can't follow a slot's key down to the write,
+  so no claim rules out a direct write to the ticks' key. A test reads shelf.stet for one instead.
+  It's also only tested that the right tray is ticked, and that nothing read back shows a false tick.
 
 **The baby never comes to harm.**
 

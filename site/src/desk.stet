@@ -10,7 +10,10 @@ import ./shelf
 const time_to_see_why = 3200ms
 const time_to_turn = 900ms  // The turn in style.css takes this long.
 
-live saved = storage.slot("progress", Progress {})
+// The claim in app.stet knows the slot by this.
+fn no_ticks() -> Progress { Progress {} }
+
+live saved = storage.slot("progress", no_ticks())
 pub live progress = @saved.value
 
 pub var number: Int = @progress.opening_tray(shelf.last_turned_to)

@@ -1,7 +1,8 @@
+import json
 import test_tabs { BrowserTab, becomes_true, css, open_tab, wait }
 import ./playing {
-  botch, breathe_until_crossed_out, fail_a_try, open_arranged, open_draft, open_pair, open_saved,
-  parts_shown, put, selected_tray, turn_to,
+  assemble, botch, breathe_until_crossed_out, fail_a_try, open_arranged, open_draft, open_pair,
+  open_saved, parts_shown, put, selected_tray, turn_to,
 }
 import ./rules/trays { lessons }
 
@@ -148,3 +149,33 @@ test "a bookmark that no player could have left is ignored" {
   tab = open_saved([("progress", `{"solved":[1]}`), ("bookmark", each("0", "11", "seven"))])
   expect selected_tray(tab) == "Tray 2"
 }
+
+fn solved_before(number: Int) -> Text {
+  json.fill(`{"solved":?}`, List.filled_by(number - 1, i => i + 1))
+}
+
+test "a tray that's half arranged, and left for a solved one, opens again unticked" {
+  tab = open_saved([("progress", solved_before(14))])
+  put(tab, css(".hollow:first-child"), "Tip A: bare")
+  turn_to(tab, 1)
+  tab.reload()
+  expect selected_tray(tab) == "Tray 14" and tab.count(css(".spot.filled")) == 1
+}
+
+test "nothing that's shelved or read back touches the ticks" {
+  set_time_limit(120s)
+  number = each(2, 9, 14, 100)
+  tab = open_saved([("progress", solved_before(number))])
+  assemble(tab, botch(number))
+  fail_a_try(tab)
+  for position in [1, min(number, 10)] { turn_to(tab, position) }
+  tab.reload()
+  expect selected_tray(tab) == "Tray {number}" and margin_of(tab).size == 1
+  expect tab.stored_keys(:local) == ["bookmark", "drafts", "margins", "progress"]
+  expect tab.stored(:local, "progress") == solved_before(number)
+}
+
+const source: [u8] = embed "shelf.stet"
+
+// The claim in app.stet covers slots, and Stet can't tell a slot's writes from direct ones.
+test "the shelf saves only by slots" { expect not source.contains("Storage") }

@@ -24,8 +24,9 @@ other hollow moves nothing, and picks up that kind if there's one left.
 
 A breath that's let go too soon just waits for you. Escape, or picking up a part, rubs out a try.
 A try fails if a sac still has fluid in it after the first breath in, or later falls below a sixth
-full. That sac is ringed, and any sac that the note blames is marked "thief!". After two failures you
-can ask for a nudge, which says what it moved, and what had to make way.
+full. That sac is ringed, with its number beside it, and any sac that the note blames is marked
+"thief!". On a narrow screen, the note is under the drawing until the page turns. After two failures
+you can ask for a nudge, which says what it moved, and what had to make way.
 
 On a dealt tray, "Earlier tray" and "Later tray" step between tray 10 and the first dealt tray that
 isn't solved.
@@ -67,8 +68,9 @@ The proofs are about calls that return. That nothing panics is only tested.
   takes its drops along, whatever is in the way changes places with it, and nothing else moves. A
   tip has at most one sac, a tube one peg or straw, and a sac three drops. No drop is on a bare tip.
 - Only tested: that dealing finds a new tray and doesn't fall back on a lesson, that clicks and drags
-  make the right moves, and that an arrangement comes back after a reload. The answers of trays 1 to
-  11 and 13 are clicked together on the page, and played to a cry.
+  make the right moves, that an arrangement comes back after a reload, and which tray a visit or a
+  step opens. The answers of trays 1 to 11 and 13 are clicked together on the page, and played to a
+  cry.
 
 **The cry comes when every sac stays open for three breaths.**
 
@@ -100,13 +102,15 @@ The proofs are about calls that return. That nothing panics is only tested.
   in. The cause that's found for a closed sac is that it never drained just when it still has fluid.
   Otherwise it's wherever the last tick's largest flow went, among the places that its air reached
   and stayed in. So a sac is only blamed if it was swelling.
-- Only tested: that air is going up the windpipe when a note says so, a note's wording, the crossing
-  out, the turning page and the baby who sleeps through it.
+- Only tested: that air is going up the windpipe when a note says so, a note's wording, that a
+  margin comes back after a reload, that a blamed sac is marked, the crossing out, the turning page
+  and the baby who sleeps through it.
 
 Nothing that's drawn is proved. Page tests read back the pressures, sizes, arrows, beads, notes,
 trace and ledger, including every arrow and number of the seven-sac tray five times a second through
-a breath. They try dragging, touch, two fingers at once, keys and interruptions. The nudges are only
-tested too.
+a breath. They try dragging, touch, two fingers at once, keys and interruptions. They measure a
+crossed-out page too: that its words are clear of the crossing on each tree, and that its note, the
+drawing and the key fit a phone of 390 by 700 on trays 1 to 10. The nudges are only tested too.
 
 ## The code
 
@@ -117,7 +121,7 @@ It's in site/src. `stet prove` keeps the proofs that took a long search in proof
 | rules/ | Sacs, air, arrangements, tries and trays, in whole numbers, with no vars or views |
 | rules/walkthrough.stet | A player who solves any tray, for the proof that it can be done |
 | desk.stet, fingers.stet | The open page and the breathing key, and the part that's in the hand |
-| shelf.stet | The arrangements that are kept between visits |
+| shelf.stet | The arrangements, margins and bookmark that are kept between visits |
 | draw/ | The pencil, the handwriting and the drawings |
 | sheet/ | The page's regions and controls |
 

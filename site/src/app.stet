@@ -8,10 +8,17 @@ import ./sheet/sheet { Sheet }
 import ./sheet/tray { Carried }
 import ./shelf
 
-// Only `mark_solved` ticks a tray. The shelf saves the rest, and can't have a slot on the ticks' key.
-// A claim can't ask whose a slot is, so it knows the desk's by a default that only the desk can make.
+// Only `mark_solved` ticks a tray. The shelf saves the rest, and can't have a slot on the ticks'
+// key. A claim can't ask whose a slot is, so it knows the desk's by a default that only the desk
+// can make.
 claim before storage.slot(key) { key != "progress" or desk.no_ticks called }
-claim never uses Storage.set except [desk.mark_solved, shelf.keep, shelf.keep_margin, shelf.keep_bookmark]
+
+claim never uses Storage.set except [
+  desk.mark_solved,
+  shelf.keep,
+  shelf.keep_margin,
+  shelf.keep_bookmark,
+]
 
 // Space always breathes, whatever has the focus, so buttons are pressed with Enter.
 fn key_down(event: KeyEvent) {

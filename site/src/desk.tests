@@ -1,7 +1,8 @@
 import random
 import test_tabs { BrowserTab, becomes_true, css, open_tab, wait }
 import ./playing {
-  breathe_in, breathe_until_crying, open_coated_pair, open_pair, parts_shown, pressure, put, remark, turn_to,
+  breathe_in, breathe_until_crying, open_coated_pair, open_pair, parts_shown, pressure, put, remark,
+  turn_to,
 }
 
 with test_tabs

@@ -62,7 +62,9 @@ pub view Label(text: Str, scale: F64 = 1.0, has_patch: Bool = false) {
   live word = spell(text, 0)
 
   <g class="label" data-text={text} transform="scale({scale}) translate({-@word.width / 2.0} -9.5)">
-    if has_patch { <rect class="patch" x="-4" y="-1.5" width={@word.width + 8.0} height="21" rx="9"/> }
+    if has_patch {
+      <rect class="patch" x="-4" y="-1.5" width={@word.width + 8.0} height="21" rx="9"/>
+    }
     <Strokes word={@word}/>
   </g>
 }

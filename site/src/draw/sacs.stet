@@ -60,7 +60,17 @@ pub view Sacs(tree: Tree, trial: Trial) {
   }
 }
 
-view AirSac(tree: Tree, twig: Tube, letter: Str, sac: Sac, air: Int, pressure: Int, mood: Mood, is_crossed_out: Bool, gave_way: Bool) {
+view AirSac(
+  tree: Tree,
+  twig: Tube,
+  letter: Str,
+  sac: Sac,
+  air: Int,
+  pressure: Int,
+  mood: Mood,
+  is_crossed_out: Bool,
+  gave_way: Bool,
+) {
   live radius = anatomy.sac_radius(tree, air + sac.fluid)
   live ahead = twig.direction(1.0)
 

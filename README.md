@@ -24,9 +24,13 @@ other hollow moves nothing, and picks up that kind if there's one left.
 
 A breath that's let go too soon just waits for you. Escape, or picking up a part, rubs out a try.
 A try fails if a sac still has fluid in it after the first breath in, or later falls below a sixth
-full. That sac is ringed, with its number beside it, and any sac that the note blames is marked
-"thief!". On a narrow screen, the note is under the drawing until the page turns. After two failures
-you can ask for a nudge, which says what it moved, and what had to make way.
+full. That sac is ringed, with its number beside it, and only the sac that the note blames, if any,
+is marked "thief!". On a narrow screen, the note is under the drawing until the page turns. After
+two failures you can ask for a nudge, which says what it moved, and what had to make way.
+
+The margin shows the latest four notes. Once there are two, the try that lasted the most steps is
+marked "furthest", and the earliest wins a tie. If it's older than those four, it takes the place of
+the oldest.
 
 On a dealt tray, "Earlier tray" and "Later tray" step between tray 10 and the first dealt tray that
 isn't solved.
@@ -34,10 +38,28 @@ isn't solved.
 The browser remembers which trays are solved, and each tray's arrangement and margin. A note is
 saved as soon as its try is crossed out. If two windows change one tray, the later move's
 arrangement is kept, and the later failure's margin. A damaged note is left out, and the rest are
-counted as if that try had never been made. A visit opens on the tray that was last turned to. If
-there's none, or it's solved, or no tab leads to it, the visit opens on the first that isn't solved.
+counted as if that try had never been made. A note is damaged if it can't be read, or if its
+arrangement doesn't fail as it says. A visit opens on the tray that was last turned to. If there's
+none, or it's solved, or no tab leads to it, the visit opens on the first that isn't solved.
 
 The sacs follow Laplace's law, but the numbers are tuned for play. It isn't a medical model.
+
+### Looking back
+
+Click or tap a note, or press Enter on it, to look back at that try. That empties the hand and ends
+any try. It opens at the last step, and has no timer. "Earlier try" and "Later try" go through all
+of the tray's notes.
+
+- A breath is 250 steps, 110 in and 140 out. The trace becomes a slider over the whole try, and
+  takes the focus. Drag it, or use Right and Left for one step, Page Up and Page Down for 25, and
+  Home and End.
+- The drawing and the ledger are as they were just after that step. The crossing and the ring are
+  on the last step alone.
+- A line gives each sac as "wet", as "closed", or by its air as a percentage of full, rounded down.
+  A chart draws each sac's air through the whole try.
+- "Start from this" puts every part where that try had it, and is saved as any move is. "Back",
+  Escape, another tray or a reload leaves your arrangement as it was.
+- Until then no part can be moved, no nudge is offered, and Space starts nothing.
 
 ## The rules that it keeps
 

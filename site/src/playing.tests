@@ -4,7 +4,7 @@ import random
 import test_tabs { BoundingBox, BrowserTab, css, open_blank_tab, open_tab, becomes_true, wait }
 import ./rules/arrangement { Arrangement }
 import ./rules/dealer
-import ./rules/drafts { Drafts }
+import ./rules/drafts { Drafts, laid_out }
 import ./rules/names { part_name, tip_name, tube_name }
 import ./rules/trial { works }
 
@@ -68,6 +68,22 @@ pub fn botch(number: Int, seed: Int = 0) -> Arrangement {
     for index in 0..thrown.pieces.size { thrown.move(index, rng.choice(thrown.places_for(index))) }
     if thrown.sacs_in_tray() == 0 and not works(thrown) { return thrown }
   }
+}
+
+// A lesson's parts, each in its place.
+pub fn placed(number: Int, places: [Int?]) -> Arrangement {
+  laid_out(dealer.tray(number), places).arrangement
+}
+
+// The last lesson with no pegs. A closes on the second breath, while five other sacs swell.
+pub fn unpegged_seven() -> Arrangement {
+  placed(9, [4, 5, 7, 8, 11, 12, 13, 4, 5, 5, 7, none, none, none, 9])
+}
+
+// The letters of the sacs that are marked "thief!".
+pub fn thieves(tab: BrowserTab) -> List<Text> {
+  letters: List<Text> = ["A", "B", "C", "D", "E", "F", "G"]
+  letters.filter(letter => tab.count(css("[data-letter={letter}] .accusation")) > 0)
 }
 
 // The first tray, with the small sac at A and the big one at B.

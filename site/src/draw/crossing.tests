@@ -1,6 +1,7 @@
 import test_tabs { BrowserTab, css }
 import ../playing {
-  are_apart, botch, breathe_until_crossed_out, is_inside, open_draft, open_pair, pressure,
+  are_apart, botch, breathe_until_crossed_out, is_inside, open_draft, open_pair, pressure, thieves,
+  unpegged_seven,
 }
 import ../rules/trial { play_out }
 
@@ -50,4 +51,11 @@ test "on any tree, each word is clear of the crossing and of the other words" {
   :lost(sac) = trial.verdict else panic("the try wasn't lost")
   closed = "[data-letter={arrangement.tree.letters(trial.lungs.sacs[sac].tip)}]"
   expect size_of(tab, "{closed} .pressure") == size_of(tab, "{closed} .letter")
+}
+
+test "of five sacs that are swelling as a try is crossed out, only the one that's blamed is marked" {
+  set_time_limit(120s)
+  tab = open_draft(9, unpegged_seven())
+  breathe_until_crossed_out(tab)
+  expect thieves(tab) == ["B"]
 }

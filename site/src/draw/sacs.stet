@@ -24,7 +24,9 @@ fn mood(trial: Trial, i: Int) -> Mood {
   if sac.fluid > 0 or trial.verdict == :held { return :calm }
   if trial.verdict == :lost(i) { return :closed }
   if not trial.is_going_out() { return :calm }
-  if gain >= faintest_flow { return :stealing }
+
+  // Once a try is lost, the only thief is the one that its note blames.
+  if gain >= faintest_flow and trial.verdict == :undecided { return :stealing }
   if gain < 0 and sac.fullness(trial.lungs.air[i]) < 700 { :shivering } else { :calm }
 }
 

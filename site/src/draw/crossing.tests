@@ -58,4 +58,7 @@ test "of five sacs that are swelling as a try is crossed out, only the one that'
   tab = open_draft(9, unpegged_seven())
   breathe_until_crossed_out(tab)
   expect thieves(tab) == ["B"]
+
+  // No stroke of the crossing runs over an arrow.
+  expect tab.count(css(".arrow")) == 13 and tab.count(css(".crossing ~ g .arrow")) == 13
 }

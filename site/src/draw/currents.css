@@ -2,4 +2,6 @@
 .stolen { stroke: var(--red-pencil) }
 .beads { stroke-width: 5; stroke-dasharray: 0.1 21 }
 .stolen .beads { stroke-width: 7 }
-.arrow { stroke-width: 3 }
+
+/* No bead is an arrowhead's color, and its edge of paper rubs out those that pass under it. */
+.arrow { fill: var(--blue-pencil); stroke: var(--paper); stroke-width: 5; paint-order: stroke }

@@ -31,8 +31,8 @@ view Current(tree: Tree, tube: Tube, trial: Trial) {
     />
     <path
       class="arrow"
-      d={if @flow > 0 { "M-5-7L4 0-5 7" } else { "M5-7L-4 0 5 7" }}
-      transform={tube.placement(0.8)}
+      d={if @flow > 0 { "M-11-7L11 0-11 7-7 0Z" } else { "M11-7L-11 0 11 7 7 0Z" }}
+      transform={tube.placement(0.77)}
     />
   </g>
 }

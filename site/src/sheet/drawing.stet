@@ -20,8 +20,8 @@ pub view Drawing(leaf: Leaf) {
       <Wash tree={@tree} trial={@trial}/>
       <Chest/>
       <Branches arrangement={@arrangement}/>
-      if @trial.verdict != :held { <Currents tree={@tree} trial={@trial}/> }
       <Crossing tree={@tree} trial={@trial}/>
+      if @trial.verdict != :held { <Currents tree={@tree} trial={@trial}/> }
       <Sacs tree={@tree} trial={@trial}/>
     </svg>
     <Handles arrangement={@arrangement}/>

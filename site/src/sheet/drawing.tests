@@ -25,8 +25,8 @@ test "on the way out, the small sac shivers, and its air is drawn going to the l
   expect tab.count(css("[data-tube=B].inward.stolen")) == 1
 
   // An arrow's x runs along its tube, toward the sac.
-  expect tab.attribute(css("[data-tube=A] .arrow"), "d") == "M5-7L-4 0 5 7"
-  expect tab.attribute(css("[data-tube=B] .arrow"), "d") == "M-5-7L4 0-5 7"
+  expect tab.attribute(css("[data-tube=A] .arrow"), "d") == "M11-7L-11 0 11 7 7 0Z"
+  expect tab.attribute(css("[data-tube=B] .arrow"), "d") == "M-11-7L11 0-11 7-7 0Z"
   expect (pressure(tab, "A") else 0) > (pressure(tab, "B") else 999)
 }
 
@@ -65,7 +65,7 @@ data Picture { arrows: List<Arrow>, pressures: List<Int?>, thieves: List<Text> }
 fn drawn_arrow(tab: BrowserTab, tube: Str) -> Arrow {
   current = "[data-tube='{tube}']"
   if tab.count(css(current)) == 0 { return :still }
-  if tab.attribute(css("{current} .arrow"), "d") == "M5-7L-4 0 5 7" { return :outward }
+  if tab.attribute(css("{current} .arrow"), "d") == "M11-7L-11 0 11 7 7 0Z" { return :outward }
   if tab.count(css("{current}.stolen")) == 1 { :stolen } else { :inward }
 }
 

@@ -68,6 +68,16 @@ task move_on_from_failure {
   start_over()
 }
 
+// The older notes of a long margin are checked a few at a time, so that the page never stalls.
+task check_older_notes {
+  run while @leaf.has_unchecked_notes()
+
+  loop {
+    await sleep(1ms)
+    @leaf.check_notes(8)
+  }
+}
+
 pub fn hold_key() {
   @leaf.begin()
   @is_key_held = true

@@ -61,6 +61,17 @@ pub fn open_saved(saved: [(Text, Text)]) -> BrowserTab {
   tab
 }
 
+// Notes on the first tray, as the page has always saved them. A is small and B is big. With a drop
+// on A the try lasts 489 steps, with no soap it lasts 232, and with both drops on A it works.
+pub const one_drop = `{"places":[2,3,2,null],"tip":2,"breath":2,"cause":{"emptied_into":3}}`
+pub const no_soap = `{"places":[2,3,null,null],"tip":2,"breath":1,"cause":{"emptied_into":3}}`
+pub const untrue = `{"places":[2,3,2,2],"tip":2,"breath":2,"cause":{"emptied_into":3}}`
+
+// A visit to the first tray, with these notes saved.
+pub fn open_noted(notes: [Str]) -> BrowserTab {
+  open_saved([("margins", `{"notes":[[1,[` + notes.join(",") + "]]]}")])
+}
+
 // Throws a tray's parts at its tree until every sac is on, and they don't work.
 pub fn botch(number: Int, seed: Int = 0) -> Arrangement {
   var rng = random.new(seed), thrown = dealer.tray(number).unpacked()

@@ -7,6 +7,10 @@ import ./rules/drafts { Drafts }
 import ./rules/leaf { Leaf, Setback }
 import ./rules/margins { Margins }
 
+// To check a note is to play its try again, which takes some milliseconds. This many are checked
+// as a tray opens, which is more than its margin shows, and the desk checks any others afterward.
+const checked_at_once = 12
+
 live drafts = storage.slot("drafts", Drafts {})
 live margins = storage.slot("margins", Margins {})
 live bookmark = storage.slot<TrayNumber?>("bookmark", none)
@@ -26,5 +30,6 @@ pub fn keep_bookmark(number: TrayNumber) { @bookmark.set(number) }
 pub fn open(number: TrayNumber) -> Leaf {
   var opened = @drafts.value.open(number)
   opened.recall(@margins.value.open(number, opened.tray))
+  opened.check_notes(checked_at_once)
   opened
 }

@@ -2,7 +2,7 @@ import json
 import test_tabs { BrowserTab, becomes_true, css, open_tab, wait }
 import ./playing {
   assemble, botch, breathe_until_crossed_out, fail_a_try, open_arranged, open_draft, open_pair,
-  open_saved, parts_shown, put, selected_tray, turn_to,
+  no_soap, one_drop, untrue, open_noted, open_saved, parts_shown, put, selected_tray, turn_to,
 }
 import ./rules/trays { lessons }
 
@@ -124,6 +124,24 @@ test "with no notes saved, or damaged ones, every tick and arrangement is still 
   expect margin_on_a_later_visit(1) == margin_in_full(tab)
   for (key, text) in saved[..2] { expect tab.stored(:local, key) == text }
   expect tab.count(css(".solved")) == 2
+}
+
+test "a saved note whose arrangement works is left out, and ticks nothing" {
+  tab = open_noted([untrue, no_soap])
+  expect margin_of(tab) == ["1. On breath 1, A squeezed harder than B, and emptied itself into it."]
+  expect tab.count(css(".solved")) == 0 and not tab.is_visible("Nudge one part")
+}
+
+test "a long margin opens on sound notes, and its older ones are checked even if it's left" {
+  tab = open_noted([untrue] + List.filled(199, no_soap) + List.filled(30, untrue))
+  expect margin_of(tab).size == 4 and margin_of(tab).all(note => note.ends_with(". A into B."))
+  if each(false, true) {
+    turn_to(tab, 2)
+    turn_to(tab, 1)
+  }
+
+  wait(100ms)
+  expect margin_of(tab).last() == "199. A into B."
 }
 
 test "a reload stays on the tray that was turned to" {

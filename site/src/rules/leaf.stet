@@ -9,8 +9,15 @@ pub type Stage = arranging | breathing | crossed_out | crying
 
 pub type Cause = waterlogged | emptied_into(tip: Int) | breathed_away
 
-// What went wrong in a try.
-pub data Setback { arrangement: Arrangement, tip: Int, breath: Int, cause: Cause }
+// What went wrong in a try. `steps` is how many ticks it lasted. That isn't saved, so it's none for
+// a note from an earlier visit, until the note has been checked.
+pub data Setback {
+  arrangement: Arrangement,
+  tip: Int,
+  breath: Int,
+  cause: Cause,
+  steps: Int? = none,
+}
 
 pub type Leaf {
   pub readonly tray: Tray,
@@ -41,6 +48,30 @@ pub fn Leaf.new(tray: Tray) -> Leaf {
 
 // Takes up the margin that an earlier visit left.
 pub fn Leaf.recall(edit self, take setbacks: List<Setback>) { @setbacks = setbacks }
+
+pub fn Leaf.has_unchecked_notes(self) -> Bool { @setbacks.any(noted => noted.steps is none) }
+
+// Checks recalled notes, newest first, until this many have proved sound or there are no more.
+pub fn Leaf.check_notes(edit self, count: Int) {
+  var sound = 0
+  for index in reverse 0..@setbacks.size {
+    if sound == count { return }
+    if @setbacks[index].steps is none and @check_note(index) { sound += 1 }
+  }
+}
+
+// Plays a note's try again, and leaves the note out if the try doesn't fail as it says.
+fn Leaf.check_note(edit self, index: Int) -> Bool {
+  noted = copy @setbacks[index]
+  if setback_in(play_out(noted.arrangement), noted.arrangement) is some(found)
+      and found == Setback { ..noted, steps: found.steps } {
+    @setbacks[index] = found
+    return true
+  }
+
+  _ = @setbacks.remove(index)
+  false
+}
 
 pub fn Leaf.stage(self) -> Stage {
   match @trial?.verdict {
@@ -122,10 +153,13 @@ fn Leaf.setback(self) -> Setback? {
       and any i, closed in lost.lungs.sacs { closed.tip == noted.tip and not lost.lungs.is_open(i) }
   }
 
-  trial = try @trial
+  setback_in(try @trial, @arrangement)
+}
+
+fn setback_in(trial: Trial, arrangement: Arrangement) -> Setback? {
   :lost(sac) = trial.verdict else return none
   tip = trial.lungs.sacs[sac].tip
-  Setback { arrangement: @arrangement, tip, breath: trial.breath(), cause: cause(trial, sac) }
+  Setback { arrangement, tip, breath: trial.breath(), cause: cause(trial, sac), steps: trial.tick }
 }
 
 // The blame goes to whatever was drawing hardest on the sac when it closed, and keeping the air.

@@ -19,7 +19,8 @@ test "a failed try names the sac and the thief, and is noted once" {
   leaf.start_over()
   arrangement = bare_pair().arrangement
   expect leaf.arrangement == arrangement
-  expect leaf.setbacks == [Setback { arrangement, tip: 2, breath: 1, cause: :emptied_into(3) }]
+  expect leaf.setbacks
+    == [Setback { arrangement, tip: 2, breath: 1, cause: :emptied_into(3), steps: 232 }]
 }
 
 test "a move rubs out a try without counting it" {

@@ -17,7 +17,7 @@ Note is Json { is_saved = true }
 
 pub fn Margins.keep(edit self, number: TrayNumber, setbacks: [Setback]) {
   @notes[number] = json.encode_raw(setbacks.map(setback => {
-    Setback { arrangement, tip, breath, cause } = setback
+    Setback { arrangement, tip, breath, cause, .. } = setback
     Note { places: arrangement.places(), tip, breath, cause }
   }))
 }
@@ -28,7 +28,7 @@ pub fn Margins.open(self, number: TrayNumber, tray: Tray) -> List<Setback> {
   notes.filter_map(note => (try json.try_decode<Note>(note.text())).setback(tray))
 }
 
-// It's none if the note is damaged.
+// It's none if the note makes no sense on this tray. Whether it's true is for the leaf to check.
 fn Note.setback(self, tray: Tray) -> Setback? {
   arrangement = laid_out(tray, @places).arrangement
   if arrangement.places() != @places or arrangement.sacs_in_tray() > 0 { return none }

@@ -3,6 +3,14 @@ import ./helpers { finish }
 import ./leaf { Leaf }
 import ./trays { lessons }
 
+// The notes that are left once they've all been checked.
+fn recalled(margins: Margins, number: Int, tray: Tray) -> List<Setback> {
+  var opened = Leaf(tray)
+  opened.recall(margins.open(number, tray))
+  while opened.has_unchecked_notes() { opened.check_notes(2) }
+  opened.setbacks
+}
+
 test "any margin is read back as it was kept, and on no other tray" (lesson: u8, seed: Int) {
   number = Int(lesson) % 9 + 1
   var rng = random.new(seed), played = Leaf(lessons[number - 1]), margins = Margins {}
@@ -19,7 +27,7 @@ test "any margin is read back as it was kept, and on no other tray" (lesson: u8,
   }
 
   saved = json.decode<Margins>(json.encode(margins))
-  expect saved.open(number, played.tray) == played.setbacks
+  expect recalled(saved, number, played.tray) == played.setbacks
   expect saved.open(number + 1, played.tray).is_empty()
 }
 
@@ -27,7 +35,7 @@ test "any margin is read back as it was kept, and on no other tray" (lesson: u8,
 const sound = `{"places":[2,3,null,null],"tip":2,"breath":1,"cause":{"emptied_into":3}}`
 
 fn first_margin(entries: Str) -> List<Setback> {
-  json.decode<Margins>(`{"notes":[` + entries + "]}").open(1, lessons[0])
+  recalled(json.decode<Margins>(`{"notes":[` + entries + "]}"), 1, lessons[0])
 }
 
 test "a damaged note is left out, and those beside it stay" {
@@ -46,6 +54,14 @@ test "a damaged note is left out, and those beside it stay" {
     ("null,null", "null,7"),
     ("[2,3,", "[2,2,"),
     (sound, `{"places":[2,null,null,null],"tip":2,"breath":1,"cause":"breathed_away"}`),
+    // These make sense, but aren't what happens.
+    ("null,null", "2,2"),
+    ("null,null", "2,null"),
+    ("[2,3,", "[3,2,"),
+    (`"breath":1`, `"breath":2`),
+    (`{"emptied_into":3}`, `"breathed_away"`),
+    (`{"emptied_into":3}`, `"waterlogged"`),
+    (sound, `{"places":[2,3,null,null],"tip":3,"breath":1,"cause":{"emptied_into":2}}`),
   )
 
   found = first_margin("[1,[{sound},{sound.replace(whole, broken)},{sound}]]")
@@ -55,4 +71,12 @@ test "a damaged note is left out, and those beside it stay" {
 test "a damaged margin costs no other tray its own" {
   expect first_margin("[1,7],[2,[{sound}]]").is_empty()
   expect first_margin("[2,7],[1,[{sound}]]").size == 1
+}
+
+test "a note that blames the wrong sac, or names the wrong one, is left out" {
+  note = `{"places":[4,5,7,8,11,12,13,4,5,5,7,null,null,null,9],"tip":4,"breath":2,`
+    + `"cause":{"emptied_into":5}}`
+  wrong = each(note.replace(`into":5`, `into":7`), note.replace(`"tip":4`, `"tip":11`))
+  saved = json.decode<Margins>(`{"notes":[` + "[9,[{wrong},{note}]]]\}")
+  expect recalled(saved, 9, lessons[8]).map(noted => noted.steps) == [some(490)]
 }

@@ -8,7 +8,7 @@ import ./rules/trays { lessons }
 
 with test_tabs
 
-fn margin_of(tab: BrowserTab) -> List<Text> { tab.texts(css(".notes li")) }
+fn margin_of(tab: BrowserTab) -> List<Text> { tab.texts(css(".notes .wording")) }
 
 test "a margin and its nudge outlast a reload, and only a crossed-out try adds to it" {
   set_time_limit(120s)
@@ -142,6 +142,7 @@ test "a long margin opens on sound notes, and its older ones are checked even if
 
   wait(100ms)
   expect margin_of(tab).last() == "199. A into B."
+  expect margin_of(tab)[0].starts_with("1. ") and tab.count(css("li:first-child .furthest")) == 1
 }
 
 test "a reload stays on the tray that was turned to" {

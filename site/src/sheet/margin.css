@@ -10,6 +10,7 @@
 
 li { display: flex; align-items: center; gap: 0.6em; margin: 0; color: var(--faint); line-height: 1.15 }
 li:last-child { color: var(--red-pencil) }
+.furthest { padding-inline: 0.3em; border-radius: 0.5em 0.2em; background: rgb(245 200 66 / 0.5); color: var(--graphite) }
 
 /* The notes are at the bottom of a narrow page, so the newest comes first. */
 @media (width < 880px) {

@@ -1,17 +1,21 @@
-// Notes on the latest tries that failed.
+// Notes on the latest tries that failed, and on the one that got furthest.
 import ../draw/handwriting { Hand }
 import ../draw/thumbnail { Thumbnail }
 import ../rules/leaf { Setback }
 import ../rules/notes
-
-const room_for = 4
+import ../rules/shown
 
 pub view Margin(setbacks: [Setback]) {
+  live furthest = shown.furthest(setbacks)
+
   <ol class="notes" aria-label="Margin notes" aria-live="polite">
-    for i in max(setbacks.size - room_for, 0)..setbacks.size {
+    for i in shown.in_margin(setbacks) {
       <li>
         <Thumbnail setback={setbacks[i]}/>
-        <Hand text={notes.margin_note(setbacks[i], i + 1)}/>
+        <span>
+          <span class="wording"><Hand text={notes.margin_note(setbacks[i], i + 1)}/></span>
+          if i == @furthest { " " <span class="furthest"><Hand text="furthest"/></span> }
+        </span>
       </li>
     }
   </ol>

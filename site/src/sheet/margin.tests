@@ -1,7 +1,7 @@
 import test_tabs { BoundingBox, becomes_true, css, wait }
 import ../playing {
   are_apart, botch, breathe_in, breathe_until_crossed_out, fail_a_try, is_inside, open_arranged,
-  open_draft, open_pair, pressure, put, remark,
+  no_soap, one_drop, open_draft, open_noted, open_pair, pressure, put, remark,
 }
 import ../rules/trays { lessons }
 
@@ -37,9 +37,17 @@ test "the notes grow terse, and follow what happened" {
   fail_a_try(tab)
   expect tab.texts(css(".notes li")) == [
     "2. A emptied into B on breath 1.",
-    "3. A into B, breath 2.",
+    "3. A into B, breath 2. furthest",
     "4. A into B.",
     "5. B into A.",
+  ]
+}
+
+test "a note is marked as the furthest once there are two, if an earlier visit saved them too" {
+  expect open_noted([one_drop]).count(css(".furthest")) == 0
+  expect open_noted([one_drop, no_soap]).texts(css(".notes li")) == [
+    "1. On breath 2, A squeezed harder than B, and emptied itself into it. furthest",
+    "2. A emptied into B on breath 1.",
   ]
 }
 

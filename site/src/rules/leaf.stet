@@ -2,10 +2,10 @@
 import ./air { Flow }
 import ./arrangement { Arrangement }
 import ./trays { Tray }
-import ./trial { Trial, play_out, ticks_per_breath, works }
+import ./trial { Trial, play_out, play_to, ticks_per_breath, works }
 
 // The worst that can happen is a page crossed out.
-pub type Stage = arranging | breathing | crossed_out | crying
+pub type Stage = arranging | breathing | crossed_out | crying | looking_back
 
 pub type Cause = waterlogged | emptied_into(tip: Int) | breathed_away
 
@@ -19,11 +19,15 @@ pub data Setback {
   steps: Int? = none,
 }
 
+// A look back at the try of the note that has this index, just after one of its ticks.
+pub data Look { note: Int, step: Int }
+
 pub type Leaf {
   pub readonly tray: Tray,
   pub readonly arrangement: Arrangement,
   pub readonly trial: Trial? = none,
   pub readonly setbacks: List<Setback> = [],
+  pub readonly look: Look? = none,
 }
   // The player always has the tree and the parts that the tray's answer was made with.
   claim @arrangement.tree == @tray.answer.tree and @arrangement.parts() == @tray.answer.parts()
@@ -47,7 +51,10 @@ pub fn Leaf.new(tray: Tray) -> Leaf {
 }
 
 // Takes up the margin that an earlier visit left.
-pub fn Leaf.recall(edit self, take setbacks: List<Setback>) { @setbacks = setbacks }
+pub fn Leaf.recall(edit self, take setbacks: List<Setback>) {
+  @setbacks = setbacks
+  @look = none
+}
 
 pub fn Leaf.has_unchecked_notes(self) -> Bool { @setbacks.any(noted => noted.steps is none) }
 
@@ -70,11 +77,13 @@ fn Leaf.check_note(edit self, index: Int) -> Bool {
   }
 
   _ = @setbacks.remove(index)
+  if edit @look is some(look) and look.note > index { look.note -= 1 }
   false
 }
 
 pub fn Leaf.stage(self) -> Stage {
   match @trial?.verdict {
+    none if @look is not none => :looking_back
     none => :arranging
     some(:undecided) => :breathing
     some(:lost(_)) => :crossed_out
@@ -86,7 +95,7 @@ pub fn Leaf.is_decided(self) -> Bool { @stage() is :crossed_out | :crying }
 
 // Moving a part in the middle of a try rubs that try out.
 pub fn Leaf.move(edit self, index: Int, to: Int?) {
-  claim if old @is_decided() {
+  claim if old @is_decided() or old @stage() == :looking_back {
     identical(self, old self)
   } else {
     @trial is none and @arrangement == (old @arrangement).moved(index, to)
@@ -94,7 +103,7 @@ pub fn Leaf.move(edit self, index: Int, to: Int?) {
 
   claim identical(@tray, old @tray) and @setbacks == old @setbacks
 
-  if @is_decided() { return }
+  if @is_decided() or @stage() == :looking_back { return }
   @trial = none
   @arrangement.move(index, to)
 }
@@ -105,7 +114,7 @@ pub fn Leaf.begin(edit self) {
   claim if is_ready { @trial == Trial(@arrangement) } else { @trial == old @trial }
   claim @differs_only_in_try_from(old self)
 
-  if @trial is none and @arrangement.sacs_in_tray() == 0 { @trial = Trial(@arrangement) }
+  if @stage() == :arranging and @arrangement.sacs_in_tray() == 0 { @trial = Trial(@arrangement) }
 }
 
 pub fn Leaf.advance(edit self, is_key_held: Bool) {
@@ -124,7 +133,7 @@ pub spec fn Leaf.differs_only_in_try_from(self, other: Leaf) -> Bool {
   @tray == other.tray and @arrangement == other.arrangement and @setbacks == other.setbacks
 }
 
-// Ends a try, however it went, and keeps a note of it if it failed.
+// Ends a look back or a try, however it went, and keeps a note of a try that failed.
 pub fn Leaf.start_over(edit self) {
   // A failed try costs nothing. The same parts are in the same places, ready to be tried again.
   claim @stage() == :arranging
@@ -136,6 +145,41 @@ pub fn Leaf.start_over(edit self) {
 
   @setbacks = @setbacks_so_far()
   @trial = none
+  @look = none
+}
+
+// Whether there's such a note, and it has been checked.
+pub fn Leaf.can_look_at(self, note: Int) -> Bool { @setbacks.get(note)?.steps is not none }
+
+// Ends any try, and opens a look back at a note's last step.
+pub fn Leaf.look_back(edit self, note: Int) {
+  @start_over()
+  if @setbacks.get(note)?.steps is some(last) { @look = Look { note, step: last } }
+}
+
+// Moves a look back to this step, or as near to it as its try went.
+pub fn Leaf.look_at_step(edit self, step: Int) {
+  look = @look else return
+  @look = Look { ..look, step: step.clamp(1, @steps_of(look)) }
+}
+
+pub fn Leaf.steps_of(self, look: Look) -> Int {
+  @setbacks[look.note].steps else panic("only a note that's been checked is looked at")
+}
+
+// Closes a look back, with every part where its try had it.
+pub fn Leaf.start_from_look(edit self) {
+  @arrangement = @shown_arrangement()
+  @look = none
+}
+
+// What's drawn is the player's own arrangement and try, unless a look back is open.
+pub fn Leaf.shown_arrangement(self) -> Arrangement {
+  if @look is some(look) { @setbacks[look.note].arrangement } else { @arrangement }
+}
+
+pub fn Leaf.shown_trial(self) -> Trial? {
+  if @look is some(look) { play_to(@shown_arrangement(), look.step) } else { @trial }
 }
 
 // This includes a try that has been crossed out, and whose page is yet to turn.

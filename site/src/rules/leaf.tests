@@ -1,3 +1,4 @@
+import random
 import ./helpers { bare_pair, finish, jumble }
 import ./tree { Tree }
 import ./trial { play_out }
@@ -87,4 +88,61 @@ test "air is going up the windpipe when a note says that it did" (tree: Tree, se
   trial = play_out(jumble(tree, seed))
   :lost(victim) = trial.verdict else return
   expect cause(trial, victim) != :breathed_away or trial.lungs.gain(trial.lungs.room()) > 0
+}
+
+test "each step of a look back is just what the try showed, in any order" (lesson: u8, seed: Int) {
+  var rng = random.new(seed), leaf = Leaf(lessons[Int(lesson) % 9]), seen = List<Trial?>()
+  while leaf.arrangement.sacs_in_tray() > 0 or works(leaf.arrangement) {
+    for index in 0..leaf.arrangement.pieces.size {
+      leaf.move(index, rng.choice(leaf.arrangement.places_for(index)))
+    }
+  }
+
+  tried = copy leaf.arrangement
+  leaf.begin()
+  while leaf.stage() == :breathing {
+    leaf.advance(rng.chance(0.5))
+    if (leaf.trial?.tick else 0) > seen.size { seen.push(leaf.trial) }
+  }
+
+  leaf.start_over()
+  leaf.move(0, none)
+  leaf.look_back(0)
+  expect leaf.shown_arrangement() == tried and leaf.shown_trial() == seen[seen.size - 1]
+  for _ in 0..5 {
+    step = rng.between(-20, seen.size + 20)
+    leaf.look_at_step(step)
+    expect leaf.shown_trial() == seen[min(max(step, 1), seen.size) - 1]
+  }
+}
+
+test "while a look back is open nothing moves or begins, and only starting from it moves a part" {
+  var leaf = bare_pair()
+  finish(edit leaf)
+  leaf.start_over()
+  leaf.move(2, 3)
+  before = copy leaf
+  leaf.look_back(0)
+  leaf.move(3, 2)
+  leaf.begin()
+  expect leaf.stage() == :looking_back
+  leaf.start_over()
+  expect leaf == before
+  leaf.look_back(0)
+  leaf.start_from_look()
+  expect leaf.arrangement == bare_pair().arrangement and leaf.setbacks == before.setbacks
+  expect leaf.stage() == :arranging
+}
+
+test "a look back stays on its try when an older note turns out to be damaged" {
+  var leaf = bare_pair()
+  finish(edit leaf)
+  leaf.start_over()
+  sound = Setback { ..leaf.setbacks[0], steps: none }
+  leaf.recall([sound, Setback { ..sound, breath: 3 }, sound, sound])
+  leaf.check_notes(2)
+  leaf.look_back(2)
+  expect leaf.can_look_at(3) and not leaf.can_look_at(1)
+  leaf.check_notes(2)
+  expect leaf.setbacks.size == 3 and leaf.look == Look { note: 1, step: 232 }
 }

@@ -137,6 +137,13 @@ pub fn play_out(arrangement: Arrangement) -> Trial {
   trial
 }
 
+// A try as it is just after this tick.
+pub fn play_to(arrangement: Arrangement, tick: Int) -> Trial {
+  var trial = Trial(arrangement)
+  for _ in 0..tick { trial.step() }
+  trial
+}
+
 pub fn works(arrangement: Arrangement) -> Bool {
   arrangement.sacs_in_tray() == 0 and play_out(arrangement).verdict == :held
 }

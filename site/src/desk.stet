@@ -38,6 +38,20 @@ pub fn start_over() {
   @leaf.start_over()
 }
 
+// The page doesn't turn, since what's crossed out on it may be just what's wanted.
+pub fn look_back(note: Int) {
+  fingers.let_go()
+  @leaf.look_back(note)
+
+  // The drawn key is about to go, and wouldn't hear a finger lift.
+  release_key()
+}
+
+pub fn start_from_look() {
+  @leaf.start_from_look()
+  shelf.keep(@number, @leaf.arrangement)
+}
+
 pub fn open_tray(wanted: TrayNumber) {
   if wanted == @number { return }
   fingers.let_go()

@@ -5,6 +5,8 @@ import test_tabs { BoundingBox, BrowserTab, css, open_blank_tab, open_tab, becom
 import ./rules/arrangement { Arrangement }
 import ./rules/dealer
 import ./rules/drafts { Drafts, laid_out }
+import ./rules/helpers { finish }
+import ./rules/margins { Margins }
 import ./rules/names { part_name, tip_name, tube_name }
 import ./rules/trial { works }
 
@@ -160,3 +162,17 @@ pub fn is_inside(inner: BoundingBox, outer: BoundingBox) -> Bool {
 pub fn are_apart(a: BoundingBox, b: BoundingBox) -> Bool {
   not (-a.width < a.x - b.x < b.width and -a.height < a.y - b.y < b.height)
 }
+
+// A visit to a lesson, with one note saved, which is of this arrangement.
+pub fn open_failed(number: Int, failing: Arrangement) -> BrowserTab {
+  var played = laid_out(dealer.tray(number), failing.places()), margins = Margins {}
+  finish(edit played)
+  margins.keep(number, played.setbacks_so_far())
+  open_saved([("margins", json.encode(margins)), ("bookmark", "{number}")])
+}
+
+// The note that's at this place in the margin, counting from 1.
+pub fn note(place: Int) -> Text { css(".notes li:nth-child({place}) button") }
+
+// A look back's caption, and its line of sacs.
+pub fn readings(tab: BrowserTab) -> List<Text> { tab.texts(css(".caption, .nearness")) }

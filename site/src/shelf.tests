@@ -38,7 +38,7 @@ test "a margin and its nudge outlast a reload, and only a crossed-out try adds t
 fn margin_in_full(tab: BrowserTab) -> List<Text> {
   var shown = margin_of(tab)
   for note in 1..=shown.size {
-    sketch = ".notes li:nth-child({note}) > svg"
+    sketch = ".notes li:nth-child({note}) .note > svg"
     for sac in 1..=tab.count(css("{sketch} > g")) {
       group = "{sketch} > g:nth-of-type({sac})"
       for name in ["class", "r"] {

@@ -10,3 +10,6 @@ path {
 .ring { stroke: var(--red-pencil); opacity: 1 }
 .first { animation-delay: 1100ms }
 .second { animation-delay: 1500ms }
+
+/* In a look back, it was drawn long ago. */
+:global(.looking_back) path { animation: none }

@@ -73,5 +73,6 @@ pub table glyph(letter: Char) -> (F64, Str)? {
   '-'  => (6.4, "M.8 11.6L5.4 11.2")
   '+'  => (9, "M.8 10.7L8 10.3M4.5 6.8L4.3 14.2")
   '='  => (9, "M1 9L7.8 8.7M.8 12.8L7.8 12.6")
+  '%'  => (12, "M9.6 2.8L2 16.2M3 3C0 3 0 8 2.6 8S5.6 3 2.6 3.2M9 11C6 11 6 16 8.6 16S11.6 11 8.6 11.2")
   else => none
 }

@@ -1,9 +1,10 @@
 // What gets written on the page. The longer things go on, the fewer words it takes.
 import ./arrangement { Arrangement, Part, Piece }
-import ./leaf { Leaf, Setback }
+import ./leaf { Leaf, Look, Setback }
 import ./lungs { Lungs }
 import ./names { part_name }
 import ./nudge { Move }
+import ./sac { Sac, capacity }
 import ./tree { Tree }
 import ./trial { Phase, Trial }
 
@@ -70,6 +71,32 @@ pub fn margin_note(setback: Setback, attempt: Int) -> Text {
   }
 
   "{attempt}. {wordings[min(attempt, wordings.size) - 1]}"
+}
+
+// Where a look back has got to. `trial` is its try at that step.
+pub fn caption(leaf: Leaf, look: Look, trial: Trial) -> Text {
+  way = if trial.is_going_out() { "out" } else { "in" }
+  "Try {look.note + 1}, breath {trial.breath()} {way}, step {trial.tick} of {leaf.steps_of(look)}"
+}
+
+// How near each sac is to closing, in letter order, such as "A closed" and "B 113%".
+pub fn nearness(tree: Tree, lungs: Lungs) -> List<Text> {
+  List.filled_by(lungs.sacs.size, i => {
+    state = match reading(lungs.sacs[i], lungs.air[i]) {
+      :wet => "wet"
+      :closed => "closed"
+      :percent(share) => "{share}%"
+    }
+
+    "{tree.letters(lungs.sacs[i].tip)} {state}"
+  })
+}
+
+type Reading = wet | closed | percent(Int)
+
+fn reading(sac: Sac, air: Int) -> Reading {
+  if sac.fluid != 0 { return :wet }
+  if sac.is_open(air) { :percent(air * 100 / capacity(sac.size)) } else { :closed }
 }
 
 // Where the air has got to.

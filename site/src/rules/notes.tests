@@ -81,6 +81,15 @@ fn due_clause(piece: Piece, tree: Tree) -> Text {
   "{name} {way} {tree.letters(piece.at else return "{name} back to the tray")}"
 }
 
+test "a sac is named by its own tip's letter, though an earlier tip is bare" {
+  lungs = Lungs(arrange(:three, [(:sac(:big), 5), (:sac(:small), 4)]))
+  expect nearness(:three, lungs) == ["B wet", "C wet"]
+}
+
+// A small sac is full at 90,000.
+expect reading(Sac { tip: 2, size: :small, drops: 0, fluid: 0 }, 14_999) == :closed
+expect reading(Sac { tip: 2, size: :small, drops: 0, fluid: 0 }, 15_000) == :percent(16)
+
 test "the ledger balances in spite of rounding, but wouldn't if air went missing" {
   expect rounded(100_000, 50_000, 50_000) == Sums { taken: 5, held: 2, out: 3 }
   expect rounded(100_000, 30_000, 50_000) == Sums { taken: 5, held: 1, out: 3 }

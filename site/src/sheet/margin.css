@@ -8,8 +8,27 @@
   list-style: none;
 }
 
-li { display: flex; align-items: center; gap: 0.6em; margin: 0; color: var(--faint); line-height: 1.15 }
+li { margin: 0; color: var(--faint); line-height: 1.15 }
 li:last-child { color: var(--red-pencil) }
+
+.note {
+  display: flex;
+  align-items: center;
+  gap: 0.6em;
+  width: 100%;
+  height: auto;
+  min-height: 0;
+  padding: 0;
+  border: 0;
+  border-radius: 0.5em 0.2em;
+  color: inherit;
+  font: inherit;
+  text-align: start;
+  white-space: normal;
+  cursor: pointer;
+}
+
+.note:is(:hover, [aria-current="true"]) { background: rgb(42 95 158 / 0.1) }
 .furthest { padding-inline: 0.3em; border-radius: 0.5em 0.2em; background: rgb(245 200 66 / 0.5); color: var(--graphite) }
 
 /* The notes are at the bottom of a narrow page, so the newest comes first. */
@@ -21,10 +40,9 @@ li:last-child { color: var(--red-pencil) }
     position: absolute;
     inset: 0 0.4em 1.1em 1em;
     grid-area: remark;
-    justify-content: center;
     line-height: 1;
-    text-align: center;
   }
 
-  :global(.crossed_out) li:last-child > :global(svg) { display: none }
+  :global(.crossed_out) li:last-child .note { justify-content: center; height: 100%; text-align: center }
+  :global(.crossed_out) li:last-child .note > :global(svg) { display: none }
 }

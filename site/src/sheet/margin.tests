@@ -126,7 +126,7 @@ test "on a phone, the newest note is in view while its try is crossed out, and t
   }
 
   wait(5s)
-  sketches = tab.bounding_boxes(css(".notes li > svg"))
+  sketches = tab.bounding_boxes(css(".note > svg"))
   margin = tab.bounding_box(css(".notes"))
   expect sketches.size == 2 and sketches.all(sketch => is_inside(sketch, margin))
 }

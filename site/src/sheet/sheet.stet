@@ -8,6 +8,7 @@ import ../rules/leaf { Leaf }
 import ./drawing { Drawing }
 import ./help { Help, failures_before_help }
 import ./index_tabs { Steps }
+import ./look_back { LookBack }
 import ./margin { Margin }
 import ../draw/baby { Baby }
 import ../draw/cry { Cry }
@@ -15,7 +16,8 @@ import ./trace { Trace }
 import ./tray { Tray }
 
 pub view Sheet(number: Int, leaf: Leaf) {
-  live arrangement = leaf.arrangement
+  live arrangement = leaf.shown_arrangement()
+  live trial = leaf.shown_trial()
   live stage = leaf.stage()
   live setbacks = leaf.setbacks_so_far()
   live remark: Text = notes.remark(leaf, fingers.held_piece, desk.is_key_held)
@@ -28,20 +30,24 @@ pub view Sheet(number: Int, leaf: Leaf) {
       <p class="advice"><Hand text={leaf.tray.advice}/></p>
       <Steps number={number}/>
     </header>
-    <Drawing leaf={leaf}/>
-    <aside>
-      <Tray arrangement={@arrangement}/>
-      if leaf.setbacks.size >= failures_before_help and @stage != :crying { <Help/> }
-    </aside>
-    <p class="remark" role="status"><Hand text={@remark}/></p>
-    if @stage == :crying {
-      <Afterward/>
+    <Drawing arrangement={@arrangement} begun={@trial} can_move={leaf.look is none}/>
+    if leaf.look is some(look) and @trial is some(trial) {
+      <LookBack leaf={leaf} look={look} trial={trial}/>
     } else {
-      <BreathKey is_ready={@arrangement.sacs_in_tray() == 0 and @stage != :crossed_out}/>
+      <aside>
+        <Tray arrangement={@arrangement}/>
+        if leaf.setbacks.size >= failures_before_help and @stage != :crying { <Help/> }
+      </aside>
+      <p class="remark" role="status"><Hand text={@remark}/></p>
+      if @stage == :crying {
+        <Afterward/>
+      } else {
+        <BreathKey is_ready={@arrangement.sacs_in_tray() == 0 and @stage != :crossed_out}/>
+      }
     }
-    <Margin setbacks={@setbacks}/>
+    <Margin setbacks={@setbacks} looked_at={leaf.look?.note}/>
     <Baby class="baby" is_crying={@stage == :crying}/>
-    <Trace trial={leaf.trial}/>
+    <Trace trial={@trial}/>
     if @stage == :crying { <Cry/> }
   </div>
 }

@@ -1,0 +1,43 @@
+// A look back at a failed try, which takes the place of the tray, the remark and the key.
+import ../desk
+import ../draw/handwriting { Hand }
+import ../rules/leaf { Leaf, Look }
+import ../rules/notes
+import ../rules/trial { Trial }
+
+// `trial` is the try at the step that's looked at.
+pub view LookBack(leaf: Leaf, look: Look, trial: Trial) {
+  live sacs = notes.nearness(leaf.arrangement.tree, trial.lungs)
+
+  <div class="readings">
+    <p class="caption"><Hand text={notes.caption(leaf, look, trial)}/></p>
+    <p class="nearness">
+      for i, words in @sacs key i {
+        <span>
+          <Hand text={if i + 1 < @sacs.size { words + "," } else { words }}/>
+        </span>
+        " "
+      }
+    </p>
+  </div>
+  <div class="leaving">
+    <button class="pencilled" on.click={desk.start_over()}><Hand text="Back"/></button>
+    <button class="pencilled start" on.click={desk.start_from_look()}>
+      <Hand text="Start from this"/>
+    </button>
+  </div>
+  <div class="study">
+    <div class="tries">
+      if leaf.can_look_at(look.note - 1) {
+        <button class="pencilled" on.click={desk.look_back(look.note - 1)}>
+          <Hand text="Earlier try"/>
+        </button>
+      }
+      if leaf.can_look_at(look.note + 1) {
+        <button class="pencilled later" on.click={desk.look_back(look.note + 1)}>
+          <Hand text="Later try"/>
+        </button>
+      }
+    </div>
+  </div>
+}

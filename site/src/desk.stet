@@ -45,7 +45,10 @@ pub fn look_back(note: Int) {
 
   // The drawn key is about to go, and wouldn't hear a finger lift.
   release_key()
+  Window.focus("step")
 }
+
+pub fn look_at_step(step: Int) { @leaf.look_at_step(step) }
 
 pub fn start_from_look() {
   @leaf.start_from_look()

@@ -5,6 +5,7 @@ import ../rules/notes
 import ./breath_key { BreathKey }
 import ../draw/handwriting { Hand }
 import ../rules/leaf { Leaf }
+import ../rules/trial { play_out }
 import ./drawing { Drawing }
 import ./help { Help, failures_before_help }
 import ./index_tabs { Steps }
@@ -19,6 +20,7 @@ pub view Sheet(number: Int, leaf: Leaf) {
   live arrangement = leaf.shown_arrangement()
   live trial = leaf.shown_trial()
   live stage = leaf.stage()
+  live whole = if @stage == :looking_back { some(play_out(@arrangement)) } else { none }
   live setbacks = leaf.setbacks_so_far()
   live remark: Text = notes.remark(leaf, fingers.held_piece, desk.is_key_held)
 
@@ -47,7 +49,7 @@ pub view Sheet(number: Int, leaf: Leaf) {
     }
     <Margin setbacks={@setbacks} looked_at={leaf.look?.note}/>
     <Baby class="baby" is_crying={@stage == :crying}/>
-    <Trace trial={@trial}/>
+    <Trace trial={@trial} whole={@whole}/>
     if @stage == :crying { <Cry/> }
   </div>
 }

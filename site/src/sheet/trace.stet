@@ -1,43 +1,84 @@
-// The pencil trace along the bottom. It barely stirs with each breath, until the cry.
+// The pencil trace along the bottom. It barely stirs with each breath, until the cry. In a look
+// back, that try is stretched to fill it, and it's a slider.
+import ../desk
 import ../draw/handwriting { Hand, Label }
 import ../draw/point { Point }
 import ../rules/notes
 import ../rules/sac { capacity }
 import ../rules/trial { Trial, breaths, last_tick, ticks_per_breath }
 
+const width = 720.0
 const baseline = 46.0
 const height_when_full = 18.0
+const steps_per_page = 25
 
-fn x_at(tick: Int) -> F64 { 10.0 + 690.0 * F64(tick) / F64(last_tick) }
+// `span` is the tick at the right end.
+fn x_at(tick: Int, span: Int) -> F64 { 10.0 + 690.0 * F64(tick) / F64(span) }
 
-fn line(trial: Trial) -> Text {
+fn line(trial: Trial, span: Int, stride: Int) -> Text {
   full = F64(trial.lungs.sacs.sum(sac => capacity(sac.size)))
-  var path = "M{Point(x_at(0), baseline).svg()}"
-  for tick in 5..=trial.tick by 5 {
+  var path = "M{Point(x_at(0, span), baseline).svg()}"
+  for tick in stride..=trial.tick by stride {
     rise = height_when_full * F64(trial.trace[tick - 1]) / full
-    path.add("L{Point(x_at(tick), baseline - rise).svg()}")
+    path.add("L{Point(x_at(tick, span), baseline - rise).svg()}")
   }
 
   path
 }
 
-pub view Trace(trial: Trial?) {
+// In a look back, `trial` is one step of the try, and `whole` is how it ended.
+pub view Trace(trial: Trial?, whole: Trial?) {
+  live traced = if whole is none { trial } else { whole }
+  live span = whole?.tick else last_tick
+  live held = @traced?.breaths_held() else 0
+
   <div class="trace">
-    <svg
-      viewBox="0 0 720 76"
-      role="img"
-      aria-label="{trial?.breaths_held() else 0} of {breaths} breaths held"
-    >
+    <svg viewBox="0 0 {width} 76" role="img" aria-label="{@held} of {breaths} breaths held">
       <path class="flat" d="M-14 {baseline}q180 1.5 360 0t354 0"/>
-      for breath in 1..=breaths {
-        <g transform="translate({x_at(breath * ticks_per_breath)} {baseline})">
+      for breath in 1..=@span / ticks_per_breath {
+        <g transform="translate({x_at(breath * ticks_per_breath, @span)} {baseline})">
           <path class="flat" d="M0-5V6"/>
           <g transform="translate(0 18)"><Label text="{breath}"/></g>
-          if (trial?.breaths_held() else 0) >= breath { <path class="held" d="M9 17l4 6 9-15"/> }
+          if @held >= breath { <path class="held" d="M9 17l4 6 9-15"/> }
         </g>
       }
-      if trial is some(begun) { <path class="line" d={line(begun)}/> }
+      if @traced is some(begun) {
+        <path class="line" d={line(begun, @span, if whole is none { 5 } else { 1 })}/>
+      }
     </svg>
+    if whole is not none and trial is some(shown) { <Slider step={shown.tick} last={@span}/> }
     <p class="ledger"><Hand text={notes.ledger(trial)}/></p>
+  </div>
+}
+
+// The browser's own slider lies unseen over the trace, and a pencilled knob follows it.
+view Slider(step: Int, last: Int) {
+  fn key_down(event: KeyEvent) {
+    // The browser's own Page Up would go a tenth of the way.
+    match event.key {
+      "PageUp" => desk.look_at_step(step + steps_per_page)
+      "PageDown" => desk.look_at_step(step - steps_per_page)
+      else => return
+    }
+
+    event.prevent_default()
+  }
+
+  <div
+    class="slider"
+    style.left="{x_at(1, last) / width * 100.0}%"
+    style.right="{100.0 - x_at(last, last) / width * 100.0}%"
+  >
+    <input
+      type="range"
+      id="step"
+      aria-label="Step"
+      min="1"
+      max={last}
+      value={step}
+      on.input={desk.look_at_step(value)}
+      on.keydown={key_down(event)}
+    />
+    <span class="knob" style.left="{F64(step - 1) / F64(last - 1) * 100.0}%"></span>
   </div>
 }

@@ -8,7 +8,7 @@
 .leaving { display: grid; grid-area: key; align-content: center; gap: 0.5em; padding-inline: 0.5em 1.2em }
 .start { background: var(--soap) }
 
-.study { display: grid; grid-area: tray; align-content: start; gap: 1em; padding: 0.6em 1em 0 0.3em }
+.study { display: grid; grid-area: tray; align-content: space-between; gap: 0.6em; padding: 0.6em 1em 0 0.3em }
 
 /* Each button has a column, so that a second click never lands on the other. */
 .tries { display: grid; grid-template-columns: 1fr 1fr; gap: 0.4em; color: var(--blue-pencil) }

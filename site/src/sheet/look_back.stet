@@ -1,5 +1,6 @@
 // A look back at a failed try, which takes the place of the tray, the remark and the key.
 import ../desk
+import ../draw/chart { Chart }
 import ../draw/handwriting { Hand }
 import ../rules/leaf { Leaf, Look }
 import ../rules/notes
@@ -27,6 +28,7 @@ pub view LookBack(leaf: Leaf, look: Look, trial: Trial) {
     </button>
   </div>
   <div class="study">
+    <Chart arrangement={leaf.shown_arrangement()} step={look.step}/>
     <div class="tries">
       if leaf.can_look_at(look.note - 1) {
         <button class="pencilled" on.click={desk.look_back(look.note - 1)}>

@@ -14,6 +14,7 @@ li:last-child { color: var(--red-pencil) }
 .note {
   display: flex;
   align-items: center;
+  justify-content: start;
   gap: 0.6em;
   width: 100%;
   height: auto;

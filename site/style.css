@@ -135,6 +135,18 @@ svg { stroke-linecap: round; stroke-linejoin: round }
     background-position: 0 0, 0.6em 0, 0 0, 0 0, 0 0;
   }
 
+  /* The line of sacs always has room to wrap, so that the slider holds still under a finger. */
+  .sheet.looking_back {
+    grid-template:
+      "header header"
+      "drawing drawing"
+      "remark remark" 4.2em
+      "trace trace"
+      "baby key" 6.4em
+      "tray tray"
+      "notes notes" / minmax(0, 2fr) minmax(0, 3fr);
+  }
+
   .sheet > header { padding-inline: 1em 0.4em }
   .sheet > aside { display: contents }
   .help { grid-area: help; padding: 0.8em 1em 0 }

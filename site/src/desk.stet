@@ -45,6 +45,9 @@ pub fn look_back(note: Int) {
 
   // The drawn key is about to go, and wouldn't hear a finger lift.
   release_key()
+
+  // On a phone, the margin is a long way below the drawing.
+  Window.scroll_to("drawing")
   Window.focus("step")
 }
 

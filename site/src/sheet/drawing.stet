@@ -20,7 +20,7 @@ pub view Drawing(arrangement: Arrangement, begun: Trial?, can_move: Bool) {
     spots(arrangement).filter(spot => spot.piece is not none).map(spot => spot.name).join(". ")
   }
 
-  <div class="drawing">
+  <div id="drawing" class="drawing">
     <svg viewBox="0 0 {anatomy.width} {anatomy.height}" role="img" aria-label="The lungs" aria-description={@parts}>
       <Wash tree={@tree} trial={@trial}/>
       <Chest/>

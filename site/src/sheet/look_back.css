@@ -14,3 +14,9 @@
 .tries { display: grid; grid-template-columns: 1fr 1fr; gap: 0.4em; color: var(--blue-pencil) }
 .tries button { padding-inline: 0.2em; white-space: nowrap }
 .later { grid-column: 2 }
+
+@media (width < 880px) {
+  .readings { align-self: start; padding-inline: 0.6em; font-size: 1.1em }
+  .study { padding: 0.2em 1.2em 0 1em }
+  .tries { order: -1 }
+}

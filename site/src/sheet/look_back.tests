@@ -1,8 +1,8 @@
-import test_tabs { BrowserTab, css, wait }
+import test_tabs { BoundingBox, BrowserTab, css, wait }
 import ../playing {
-  breathe_until_crossed_out, breathe_until_crying, fail_a_try, no_soap, note, one_drop, open_draft,
-  open_failed, open_noted, open_pair, parts_shown, placed, pressure, put, readings, remark, thieves,
-  turn_to, unpegged_seven, untrue,
+  botch, is_inside, breathe_until_crossed_out, breathe_until_crying, fail_a_try, no_soap, note,
+  one_drop, open_draft, open_failed, open_noted, open_pair, parts_shown, placed, pressure, put,
+  readings, remark, thieves, turn_to, unpegged_seven, untrue,
 }
 
 with test_tabs
@@ -230,4 +230,34 @@ test "the line gives all of seven sacs, and only the one that's blamed is a thie
       "Try 1, breath 2 out, step 490 of 490",
       "A closed, B 108%, C 101%, D 86%, E 64%, F 98%, G 91%",
     ]
+}
+
+// The eighth tray has the tallest heading, and the ninth has seven sacs.
+test "on a phone, a tap on a note brings the drawing and all its controls into view" {
+  set_time_limit(120s)
+  number = each(1, 8, 9)
+  tab = open_failed(number, if number == 9 { unpegged_seven() } else { botch(number) })
+  tab.resize(390, 700)
+  tab.scroll_by(css("html"), 0, 2000)
+  tab.tap(note(1))
+  phone = BoundingBox { x: 0.0, y: 0.0, width: 390.0, height: 700.0 }
+  parts = tab.bounding_boxes(css(".drawing, .caption, .nearness, #step, .leaving button"))
+  expect parts.size == 6 and tab.is_focused("Step")
+  for part in parts {
+    expect is_inside(part, phone) and parts.count(other => other.overlaps(part)) == 1
+  }
+
+  expect not tab.overflows_horizontally(css("html"))
+  slider = tab.bounding_box("Step")
+  tab.press("home")
+  expect tab.bounding_box("Step") == slider
+}
+
+test "on a phone, the note under a crossed-out drawing can be tapped" {
+  set_time_limit(120s)
+  tab = open_pair()
+  tab.resize(390, 700)
+  breathe_until_crossed_out(tab)
+  tab.tap(note(1))
+  expect readings(tab)[0] == "Try 1, breath 1 out, step 232 of 232"
 }

@@ -35,6 +35,28 @@ pub type Leaf {
   // A try is always a try of the arrangement that's on the page.
   claim if @trial is some(trial) { trial.lungs.has_sacs_of(@arrangement) }
   claim if @trial is some(trial) { trial.ending() == Trial(@arrangement).ending() }
+  // At each tick, it's just what `play_to` gives a look back.
+  claim if @trial is some(trial) and Trial(@arrangement) returns first {
+    first.after(trial.tick) == trial
+  }
+  // Each note is about this tray's parts, and one that's been checked tells the truth.
+  claim every noted in @setbacks { noted.is_for(@tray) }
+  claim every noted in @setbacks {
+    if noted.steps is some(steps) { steps >= 1 and noted.is_true() }
+  }
+  // There's no try during a look back, and it never passes either end of the try that it's about.
+  claim if @look is some(look) {
+    @trial is none and @setbacks.get(look.note)?.steps is some(last) and 1 <= look.step <= last
+  }
+
+pub spec fn Setback.is_for(self, tray: Tray) -> Bool {
+  @arrangement.tree == tray.answer.tree and @arrangement.parts() == tray.answer.parts()
+}
+
+// Its arrangement fails just as it says, and after that many steps.
+pub spec fn Setback.is_true(self) -> Bool {
+  Trial(@arrangement).ending() is some(ended) and setback_in(ended, @arrangement) == self
+}
 
 // This holds whatever moves came before, and however the key was timed.
 pub proof fn a_try_ends_as_it_plays_out(leaf: Leaf) {
@@ -52,6 +74,8 @@ pub fn Leaf.new(tray: Tray) -> Leaf {
 
 // Takes up the margin that an earlier visit left.
 pub fn Leaf.recall(edit self, take setbacks: List<Setback>) {
+  proved require every noted in setbacks { noted.is_for(@tray) and noted.steps is none }
+
   @setbacks = setbacks
   @look = none
 }
@@ -60,6 +84,8 @@ pub fn Leaf.has_unchecked_notes(self) -> Bool { @setbacks.any(noted => noted.ste
 
 // Checks recalled notes, newest first, until this many have proved sound or there are no more.
 pub fn Leaf.check_notes(edit self, count: Int) {
+  claim @arrangement == old @arrangement and @trial == old @trial
+
   var sound = 0
   for index in reverse 0..@setbacks.size {
     if sound == count { return }
@@ -69,6 +95,22 @@ pub fn Leaf.check_notes(edit self, count: Int) {
 
 // Plays a note's try again, and leaves the note out if the try doesn't fail as it says.
 fn Leaf.check_note(edit self, index: Int) -> Bool {
+  proved require 0 <= index < @setbacks.size and @setbacks[index].steps is none
+  spec saved = (old @setbacks)[index]
+  claim result
+    == (Trial(saved.arrangement).ending() is some(ended)
+      and Setback { ..saved, steps: ended.tick }.is_true())
+
+  // No other note changes.
+  claim if result {
+    @setbacks
+      == (old @setbacks).with_item_at(index, Setback { ..saved, steps: @setbacks[index].steps })
+  } else {
+    @setbacks == (old @setbacks)[..index] + (old @setbacks)[index + 1..]
+  }
+
+  claim @arrangement == old @arrangement and @trial == old @trial
+
   noted = copy @setbacks[index]
   if setback_in(play_out(noted.arrangement), noted.arrangement) is some(found)
       and found == Setback { ..noted, steps: found.steps } {
@@ -153,12 +195,21 @@ pub fn Leaf.can_look_at(self, note: Int) -> Bool { @setbacks.get(note)?.steps is
 
 // Ends any try, and opens a look back at a note's last step.
 pub fn Leaf.look_back(edit self, note: Int) {
+  claim @trial is none and @arrangement == old @arrangement
+  claim @setbacks == (old self).setbacks_so_far()
+  claim if @setbacks.get(note)?.steps is some(last) { @look == Look { note, step: last } }
+
   @start_over()
   if @setbacks.get(note)?.steps is some(last) { @look = Look { note, step: last } }
 }
 
 // Moves a look back to this step, or as near to it as its try went.
 pub fn Leaf.look_at_step(edit self, step: Int) {
+  claim @differs_only_in_try_from(old self) and @trial == old @trial
+  claim if old @look is some(before) {
+    @look == Look { note: before.note, step: max(1, min(step, @steps_of(before))) }
+  }
+
   look = @look else return
   @look = Look { ..look, step: step.clamp(1, @steps_of(look)) }
 }
@@ -169,6 +220,12 @@ pub fn Leaf.steps_of(self, look: Look) -> Int {
 
 // Closes a look back, with every part where its try had it.
 pub fn Leaf.start_from_look(edit self) {
+  claim if old @look is some(look) {
+    @stage() == :arranging and @arrangement == (old @setbacks)[look.note].arrangement
+  }
+
+  claim @setbacks == old @setbacks
+
   @arrangement = @shown_arrangement()
   @look = none
 }
@@ -179,6 +236,15 @@ pub fn Leaf.shown_arrangement(self) -> Arrangement {
 }
 
 pub fn Leaf.shown_trial(self) -> Trial? {
+  claim if @look is some(look) {
+    result?.tick == look.step and result == Trial(@setbacks[look.note].arrangement).after(look.step)
+  }
+
+  // It's crossed out on the last step, and on no other.
+  claim if @look is some(look) {
+    (result?.verdict is some(:lost(_))) == (look.step == @setbacks[look.note].steps)
+  }
+
   if @look is some(look) { play_to(@shown_arrangement(), look.step) } else { @trial }
 }
 
@@ -190,9 +256,10 @@ pub fn Leaf.setbacks_so_far(self) -> List<Setback> {
 fn Leaf.setback(self) -> Setback? {
   claim (result is not none) == (@stage() == :crossed_out)
 
-  // It's about this arrangement, a sac that isn't open, and the breath that the try ended in.
+  // It's about this arrangement, a sac that isn't open, and the step and breath it ended in.
   claim if result is some(noted) and @trial is some(lost) {
     noted.arrangement == @arrangement
+      and noted.steps == lost.tick
       and (noted.breath - 1) * ticks_per_breath < lost.tick <= noted.breath * ticks_per_breath
       and any i, closed in lost.lungs.sacs { closed.tip == noted.tip and not lost.lungs.is_open(i) }
   }

@@ -23,6 +23,8 @@ pub fn Margins.keep(edit self, number: TrayNumber, setbacks: [Setback]) {
 }
 
 pub fn Margins.open(self, number: TrayNumber, tray: Tray) -> List<Setback> {
+  claim every noted in result { noted.is_for(tray) and noted.steps is none }
+
   margin = @notes.get(number) else return []
   notes = json.try_decode<List<RawJson>>(margin.text()) else return []
   notes.filter_map(note => (try json.try_decode<Note>(note.text())).setback(tray))

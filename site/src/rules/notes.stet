@@ -95,6 +95,11 @@ pub fn nearness(tree: Tree, lungs: Lungs) -> List<Text> {
 type Reading = wet | closed | percent(Int)
 
 fn reading(sac: Sac, air: Int) -> Reading {
+  spec full = sac.size.radius * sac.size.radius
+  claim (result == :wet) == (sac.fluid != 0)
+  claim (result == :closed) == (sac.fluid == 0 and air * 6 < full)
+  claim if result is :percent(share) { share * full <= air * 100 < (share + 1) * full }
+
   if sac.fluid != 0 { return :wet }
   if sac.is_open(air) { :percent(air * 100 / capacity(sac.size)) } else { :closed }
 }

@@ -73,6 +73,10 @@ pub fn Trial.advance(edit self, is_key_held: Bool) {
     identical(self, old self)
   }
 
+  claim every first: Trial {
+    if first.after(old @tick) == old self { first.after(@tick) == self }
+  }
+
   if not @is_waiting(is_key_held) { @step() }
 }
 
@@ -103,9 +107,19 @@ fn Trial.step(edit self) {
 // Where a try gets to if every tick passes. It's none if one of them would panic.
 pub spec fn Trial.ending(self) -> Trial? {
   decreases last_tick - @tick
+  claim if result is some(ended) {
+    ended.verdict != :undecided and (ended.tick > @tick or @verdict != :undecided)
+  }
 
   if @verdict != :undecided { return self }
   (try stepped(self)).ending()
+}
+
+// Where a try gets to after this many more ticks.
+pub spec fn Trial.after(self, ticks: Int) -> Trial? {
+  decreases ticks
+
+  if ticks <= 0 { self } else { stepped(try @after(ticks - 1)) }
 }
 
 fn stepped(take trial: Trial) -> Trial? {
@@ -139,8 +153,21 @@ pub fn play_out(arrangement: Arrangement) -> Trial {
 
 // A try as it is just after this tick.
 pub fn play_to(arrangement: Arrangement, tick: Int) -> Trial {
+  claim Trial(arrangement).after(tick) == result
+  claim if Trial(arrangement).ending() is some(ended) and 0 <= tick <= ended.tick {
+    result.tick == tick
+      and if tick == ended.tick { result == ended } else { result.verdict == :undecided }
+  }
+
   var trial = Trial(arrangement)
-  for _ in 0..tick { trial.step() }
+  for done in 0..tick {
+    invariant Trial(arrangement).after(done) == trial
+    invariant trial.ending() == Trial(arrangement).ending()
+    invariant trial.tick == done or (trial.tick < done and trial.verdict != :undecided)
+
+    trial.step()
+  }
+
   trial
 }
 

@@ -16,12 +16,19 @@ pub view Drawing(arrangement: Arrangement, begun: Trial?, can_move: Bool) {
   live trial = begun else Trial(arrangement)
 
   // With no handles to name the parts, the picture does.
-  live parts = if can_move { none } else {
+  live parts = if can_move {
+    none
+  } else {
     spots(arrangement).filter(spot => spot.piece is not none).map(spot => spot.name).join(". ")
   }
 
   <div id="drawing" class="drawing">
-    <svg viewBox="0 0 {anatomy.width} {anatomy.height}" role="img" aria-label="The lungs" aria-description={@parts}>
+    <svg
+      viewBox="0 0 {anatomy.width} {anatomy.height}"
+      role="img"
+      aria-label="The lungs"
+      aria-description={@parts}
+    >
       <Wash tree={@tree} trial={@trial}/>
       <Chest/>
       <Branches arrangement={arrangement}/>

@@ -47,19 +47,23 @@ The sacs follow Laplace's law, but the numbers are tuned for play. It isn't a me
 ### Looking back
 
 Click or tap a note, or press Enter on it, to look back at that try. That empties the hand and ends
-any try. It opens at the last step, and has no timer. "Earlier try" and "Later try" go through all
-of the tray's notes.
+any try, without turning the page. It opens at the last step, and has no timer. "Earlier try" and
+"Later try" go through all of the tray's notes.
 
-- A breath is 250 steps, 110 in and 140 out. The trace becomes a slider over the whole try, and
-  takes the focus. Drag it, or use Right and Left for one step, Page Up and Page Down for 25, and
-  Home and End.
+- A breath is 250 steps, 110 in and 140 out. The try is stretched to fill the trace, which becomes
+  a slider, and takes the focus whenever a try is opened. Drag it, or use Right and Left for one
+  step, Page Up and Page Down for 25, and Home and End.
 - The drawing and the ledger are as they were just after that step. The crossing and the ring are
   on the last step alone.
 - A line gives each sac as "wet", as "closed", or by its air as a percentage of full, rounded down.
-  A chart draws each sac's air through the whole try.
+  A chart, in the tray's place, draws each sac's air through the whole try, in a strip of its own.
 - "Start from this" puts every part where that try had it, and is saved as any move is. "Back",
   Escape, another tray or a reload leaves your arrangement as it was.
-- Until then no part can be moved, no nudge is offered, and Space starts nothing.
+- While it's open, no part can be moved, no nudge is offered, and Space starts nothing.
+
+A saved note is checked by playing its try again. A tray opens once its newest twelve sound notes
+are found, and older ones are checked just afterward, which for 200 long tries takes about a second.
+Until that's done no note is marked "furthest", and the numbers may still count a damaged one.
 
 ## The rules that it keeps
 
@@ -96,9 +100,10 @@ The proofs are about calls that return. That nothing panics is only tested.
 
 **The cry comes when every sac stays open for three breaths.**
 
-- Proved: a try can begin just when no sac is in the tray. It has just the sacs and drops that were
-  clipped on, and each tube is pinched or widened by just the part that's on it. It ends the same way
-  however the key is timed, and waits only for the key to be held on the way in, or let go when full.
+- Proved: a try can begin just when no sac is in the tray, and no look back is open. It has just the
+  sacs and drops that were clipped on, and each tube is pinched or widened by just the part that's
+  on it. It ends the same way however the key is timed, and waits only for the key to be held on the
+  way in, or let go when full.
 - Proved: a sac is open when it has drained and is at least a sixth full. No try is lost during the
   first breath in. After that it goes on only while every sac is open, it's lost only over a sac that
   isn't, and otherwise it's won just as the third breath ends.
@@ -125,14 +130,29 @@ The proofs are about calls that return. That nothing panics is only tested.
   Otherwise it's wherever the last tick's largest flow went, among the places that its air reached
   and stayed in. So a sac is only blamed if it was swelling.
 - Only tested: that air is going up the windpipe when a note says so, a note's wording, that a
-  margin comes back after a reload, that a blamed sac is marked, the crossing out, the turning page
+  margin comes back after a reload, that only a blamed sac is marked, the crossing out, the turning page
   and the baby who sleeps through it.
+
+**A look back shows just what happened, and changes nothing.**
+
+- Proved: the try that a look back gives for a step is the very one that a live try of that
+  arrangement is at that step, however the key was timed or the step was reached. It's lost on the
+  last step and on no other. A look back opens at the last step, and no move passes an end.
+- Proved: opening one ends any try as Escape does. Apart from that, opening, stepping and leaving
+  change no note, and only "Start from this" moves a part, to just where the try had it. There's no
+  try while it's open, so there's no cry to tick a tray.
+- Proved: checking a saved note keeps it just if its arrangement fails as it says, and changes no
+  other. The furthest is the earliest of the longest tries, and the margin has it and the latest
+  notes, four at most. A sac is read as wet, closed or a percentage by the rule above.
+- Only tested: that every saved note gets checked, that clicks, keys and drags ask for the right try
+  and step, that "Start from this" is saved, the wording of the caption and the line, and the chart.
 
 Nothing that's drawn is proved. Page tests read back the pressures, sizes, arrows, beads, notes,
 trace and ledger, including every arrow and number of the seven-sac tray five times a second through
 a breath. They try dragging, touch, two fingers at once, keys and interruptions. They measure a
 crossed-out page too: that its words are clear of the crossing on each tree, and that its note, the
-drawing and the key fit a phone of 390 by 700 on trays 1 to 10. The nudges are only tested too.
+drawing and the key fit a phone of 390 by 700 on trays 1 to 10, as a look back does on trays 1,
+8 and 9. The nudges are only tested too.
 
 ## The code
 
@@ -149,4 +169,4 @@ It's in site/src. `stet prove` keeps the proofs that took a long search in proof
 
 The page uses Stet's look and its tabs. It leaves out extra/sortable, which orders the rows of lists,
 where these parts go to points on a drawing, and widgets/shortcuts, which hears a key's press but not
-its release.
+its release. widgets/range_slider has two thumbs, so the trace uses the browser's own slider.

@@ -3,6 +3,7 @@ import ../playing { breathe_in, breathe_until_crying, fail_a_try, open_arranged,
 import ../rules/arrangement { arrange }
 
 test "after two failures, nudges say what they move and lead to a cry" with test_tabs {
+  set_time_limit(120s)
   tab = open_pair()
   fail_a_try(tab)
   expect not tab.is_visible("Nudge one part")

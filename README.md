@@ -65,6 +65,19 @@ A saved note is checked by playing its try again. A tray opens once its newest t
 are found, and older ones are checked just afterward, which for 200 long tries takes about a second.
 Until that's done no note is marked "furthest", and the numbers may still count a damaged one.
 
+### Less soap
+
+A cry offers "Less soap" when the page knows an answer for the same tray with one drop fewer, so a
+short tray can always be won. The button is there within five seconds of the cry, or not at all.
+
+- It turns to the same tree and parts, with one drop fewer than that tray had, used or not, and
+  everything back in the tray. The title says how many drops have gone.
+- A short tray has a margin of its own. Notes, looking back and nudges work as on any tray, its cry
+  can offer "Less soap" again, and "Next tray" goes where it would from the full tray.
+- "All the soap", or the tray's own tab, ends any try or look back, and turns back to the full tray
+  as it was won, with its own notes.
+- Nothing of a short tray is saved, and its cry ticks nothing. Leaving it in any way forgets it.
+
 ## The rules that it keeps
 
 The proofs are about calls that return. That nothing panics is only tested.

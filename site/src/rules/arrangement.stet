@@ -1,4 +1,4 @@
-// Where each of a tray's parts is. Parts are only ever moved, so none is made or lost.
+// Where each of a tray's parts is. On one tray, parts are only ever moved, so none is made or lost.
 import ./sac { Drops, SacSize, max_drops }
 import ./tree { Tree }
 
@@ -66,6 +66,21 @@ pub fn Arrangement.parts(self) -> List<Part> { @pieces.map(piece => piece.part) 
 pub fn Arrangement.places(self) -> List<Int?> { @pieces.map(piece => piece.at) }
 
 pub fn Arrangement.cleared(self) -> Arrangement { Arrangement(@tree, @parts()) }
+
+// The same, but for one drop that has gone altogether.
+pub fn Arrangement.without_drop(self, index: Int) -> Arrangement {
+  require 0 <= index < @pieces.size and @pieces[index].part == :drop
+
+  Arrangement { tree: @tree, pieces: @pieces[..index] + @pieces[index + 1..] }
+}
+
+// Whether it has the other's tree and parts, wherever they are, but for one drop.
+pub fn Arrangement.is_one_drop_short_of(self, other: Arrangement) -> Bool {
+  (parts, others) = (@parts(), other.parts())
+  @tree == other.tree
+    and parts.filter(part => part != :drop) == others.filter(part => part != :drop)
+    and parts.count(part => part == :drop) == others.count(part => part == :drop) - 1
+}
 
 pub fn Arrangement.count(self, part: Part, at: Int?) -> Int {
   @pieces.count(piece => piece == Piece { part, at })

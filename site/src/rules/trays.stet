@@ -7,6 +7,7 @@ pub type Tray {
   pub readonly title: Text,
   pub readonly advice: Text,
   pub readonly answer: Arrangement,
+  pub readonly drops_short: Int = 0,  // How many of the full tray's drops have gone.
 }
   claim works(@answer)
 
@@ -14,6 +15,18 @@ pub fn Tray.of(title: Str, advice: Str, answer: Arrangement) -> Tray? {
   claim (result is not none) == works(answer)
 
   if works(answer) { Tray { title, advice, answer } } else { none }
+}
+
+// This tray with one drop fewer. It's none unless `answer` shows that it can be done.
+pub fn Tray.one_drop_short(self, answer: Arrangement) -> Tray? {
+  if not answer.is_one_drop_short_of(@answer) or not works(answer) { return none }
+  Tray { ..self, answer, drops_short: @drops_short + 1 }
+}
+
+pub fn Tray.is_short(self) -> Bool { @drops_short != 0 }
+
+pub fn Tray.heading(self) -> Text {
+  if @is_short() { "{@title}, {@drops_short.with_noun("drop", "drops")} short" } else { @title }
 }
 
 // What the player is given.

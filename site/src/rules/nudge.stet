@@ -12,17 +12,21 @@ pub fn nudge(now: Arrangement, answer: Arrangement) -> Move? {
 }
 
 fn finishing_move(now: Arrangement) -> Move? {
+  possible_moves(now).first_where(move => works((copy now).moved(move.piece, move.to)))
+}
+
+// Of parts that are alike and in one place, only the first is moved.
+pub fn possible_moves(now: Arrangement) -> List<Move> {
+  var moves = List<Move>()
   for index, piece in now.pieces {
     is_repeat = now.pieces.find(piece) != index
     if is_repeat { continue }
     for to in now.places_for(index).map(place => some(place)) + [none] {
-      var changed = copy now
-      changed.move(index, to)
-      if works(changed) { return Move { piece: index, to } }
+      moves.push(Move { piece: index, to })
     }
   }
 
-  none
+  moves
 }
 
 // The sacs go first, since drops need a sac, and travel with it.

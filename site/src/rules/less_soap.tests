@@ -1,0 +1,45 @@
+import ./dealer
+import ./drafts { laid_out }
+
+fn shorter(tray: Tray) -> Tray? {
+  answer = try leaner_answer(tray, tray.answer)
+  tray.one_drop_short(answer) else panic("the tray refuses what was found")
+}
+
+// A slow model, which puts each part from `index` on in every place in turn.
+fn can_be_won(so_far: Arrangement, index: Int = 0) -> Bool {
+  if index == so_far.pieces.size { return works(so_far) }
+  part = so_far.pieces[index].part
+  if not part.is_sac() and can_be_won(so_far, index: index + 1) { return true }
+
+  // Parts of one kind go on in order, so that no arrangement is played twice.
+  first = so_far.pieces.filter(piece => piece.part == part).filter_map(piece => piece.at).max()
+  so_far.places_for(index).any(place => {
+    moved = so_far.moved(index, place)
+    is_free = moved.places()[..index] == so_far.places()[..index]
+    is_free and place >= (first else 0) and can_be_won(moved, index: index + 1)
+  })
+}
+
+test "a tray goes on getting shorter for just as long as some arrangement works" {
+  set_time_limit(120s)
+  var tray = dealer.tray(each(1, 2, 3, 4, 5, 6, 10, 11, 12, 13, 14, 17, 18, 20))
+  while tray.answer.parts().find(:drop) is some(drop) {
+    found = shorter(tray)
+    expect (found is not none) == can_be_won(tray.unpacked().without_drop(drop))
+    tray = found else return
+  }
+
+  expect shorter(tray) is none
+}
+
+test "a win that leaves a drop in the tray is its own answer" {
+  tray = dealer.tray(2)
+  won = laid_out(tray, [5, 4, 2, 5, none, 5]).arrangement
+  expect leaner_answer(tray, won)?.places() == [5, 4, 2, 5, 5]
+}
+
+test "nothing is looked for on behalf of a try that will fail" {
+  tray = dealer.tray(2)
+  expect leaner_answer(tray, laid_out(tray, [5, 4, 2, 4, 4, 5]).arrangement) is none
+}

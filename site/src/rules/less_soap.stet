@@ -1,12 +1,39 @@
 // Looks for an answer that needs one drop fewer. Whatever it finds, the tray checks for itself.
-import ./arrangement { Arrangement, Piece }
+import ./arrangement { Arrangement, Part, Piece }
 import ./names { part_name }
 import ./nudge { possible_moves }
-import ./trays { Tray }
+import ./trays { Tray, lessons }
 import ./trial { play_out, works }
 
 // A large tray has millions of arrangements, and each takes some milliseconds to play.
 const max_tries = 3000
+
+// The last three lessons can be won with less soap, but some of the ways are too rare for a search
+// to be sure of. Each row has the places of a lesson's sacs, of the drops that are left, and of its
+// pegs and straw.
+const known_answers: List<Arrangement> = [
+  known(7, [8, 9, 3, 5], [], [8, 2]),
+  known(8, [9, 10, 6, 11, 3, 5], [9, 10, 10, 11], [6, 9, 4]),
+  known(8, [9, 10, 3, 5, 6, 11], [3, 9, 9], [8, 10, 11]),
+  known(8, [5, 11, 6, 10, 3, 9], [5, 11], [4, 11, 3]),
+  known(8, [5, 6, 9, 11, 3, 10], [6], [4, 5, 8]),
+  known(8, [5, 6, 3, 9, 10, 11], [], [4, none, 7]),
+  known(9, [5, 11, 7, 8, 13, 4, 12], [5, 5, 11, 13], [7, 11, 9]),
+  known(9, [4, 11, 5, 7, 12, 8, 13], [4, 11, 11], [4, 8, 6]),
+  known(9, [8, 12, 5, 7, 11, 4, 13], [8, 12], [5, 12, 7]),
+  known(9, [7, 8, 4, 5, 12, 11, 13], [7], [6, 8, 11]),
+  known(9, [11, 12, 4, 8, 13, 5, 7], [], [4, 10, 2]),
+]
+
+fn known(lesson: Int, sacs: List<Int?>, drops: List<Int?>, fittings: List<Int?>) -> Arrangement {
+  full = lessons[lesson - 1].answer
+  parts = full.parts().filter(part => part.is_sac())
+    + drops.map(_ => Part.drop)
+    + full.parts().filter(part => part.is_for_tube())
+  var answer = Arrangement(full.tree, parts)
+  for index, place in sacs + drops + fittings { answer.move(index, place) }
+  answer
+}
 
 // An arrangement that failed, and how many ticks it lasted.
 data Miss { arrangement: Arrangement, ticks: Int }
@@ -14,7 +41,8 @@ data Miss { arrangement: Arrangement, ticks: Int }
 // `played` is the player's try. It's none if that fails, since no cry will come to offer anything.
 pub fn leaner_answer(tray: Tray, played: Arrangement) -> Arrangement? {
   if not works(played) { return none }
-  search(each_drop_gone(played) + each_drop_gone(tray.answer))
+  fitting = known_answers.filter(answer => answer.is_one_drop_short_of(tray.answer))
+  search(each_drop_gone(played) + each_drop_gone(tray.answer) + fitting)
 }
 
 fn each_drop_gone(arrangement: Arrangement) -> List<Arrangement> {

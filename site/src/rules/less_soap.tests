@@ -1,10 +1,15 @@
 import ./dealer
 import ./drafts { laid_out }
+import ./nudge { nudge }
 
 fn shorter(tray: Tray) -> Tray? {
   answer = try leaner_answer(tray, tray.answer)
   tray.one_drop_short(answer) else panic("the tray refuses what was found")
 }
+
+// Unlike a full tray's answer, these may leave parts in the tray. The last has two spare drops.
+const short_answers: List<Arrangement> =
+  known_answers + [known(8, [5, 6, 9, 11, 3, 10], [none, 6, none], [4, 5, 8])]
 
 // A slow model, which puts each part from `index` on in every place in turn.
 fn can_be_won(so_far: Arrangement, index: Int = 0) -> Bool {
@@ -31,6 +36,33 @@ test "a tray goes on getting shorter for just as long as some arrangement works"
   }
 
   expect shorter(tray) is none
+}
+
+test "the last three lessons can be played right down to no soap, with no need of a search" {
+  var tray = dealer.tray(each(7, 8, 9))
+  while tray.answer.parts().has(:drop) {
+    expect known_answers.count(answer => tray.one_drop_short(answer) is not none) == 1
+    tray = shorter(tray) else panic("no answer was found")
+  }
+}
+
+test "nudges lead from any muddle on a short tray to an arrangement that works" (
+  moves: List<(u8, u8)>,
+  choice: u8,
+) {
+  set_time_limit(120s)
+  answer = short_answers[Int(choice) % short_answers.size]
+  var now = answer.cleared()
+  for (piece, to) in moves {
+    now.move(Int(piece) % now.pieces.size, Int(to) % now.tree.joints().size)
+  }
+
+  for _ in 0..now.pieces.size {
+    move = nudge(now, answer) else break
+    now.move(move.piece, move.to)
+  }
+
+  expect works(now)
 }
 
 test "a win that leaves a drop in the tray is its own answer" {

@@ -1,13 +1,16 @@
 // The notebook as it lies open, and the key that makes it breathe.
 import storage
+import worker
 import ./rules/leaf { Leaf }
 import ./rules/dealer { TrayNumber }
+import ./rules/less_soap { leaner_answer }
 import ./rules/progress { Progress }
 import ./fingers
 import ./rules/trial { Trial }
 import ./shelf
 
 const time_to_see_why = 3200ms
+const time_to_offer = 5s
 const time_to_turn = 900ms  // The turn in style.css takes this long.
 
 // The claim in app.stet knows the slot by this.
@@ -23,14 +26,16 @@ pub var is_key_held = false
 // The page that's being turned over, as it was left, and its tray's number.
 pub var turning: (Leaf, Int)? = none
 
-// The other trays that have been opened on this visit, as they were left.
+// The other full trays that have been opened on this visit, as they were left.
 var set_aside = Map<Int, Leaf>()
+
+var is_too_late_to_offer = false
 
 pub live stage = @leaf.stage()
 
 pub fn move(piece: Int, to: Int?) {
   @leaf.move(piece, to)
-  shelf.keep(@number, @leaf.arrangement)
+  shelf.keep(@number, @leaf)
 }
 
 pub fn start_over() {
@@ -55,18 +60,29 @@ pub fn look_at_step(step: Int) { @leaf.look_at_step(step) }
 
 pub fn start_from_look() {
   @leaf.start_from_look()
-  shelf.keep(@number, @leaf.arrangement)
+  shelf.keep(@number, @leaf)
 }
 
 pub fn open_tray(wanted: TrayNumber) {
   if wanted == @number { return }
-  fingers.let_go()
-  turn_page()
-  @leaf.start_over()
-  @set_aside[@number] = @leaf
+  leave_page()
   @leaf = @set_aside.swap_remove(wanted) else shelf.open(wanted)
   @number = wanted
   shelf.keep_bookmark(wanted)
+}
+
+pub fn open_shorter_tray() {
+  shorter = @leaf.shorter else return
+  leave_page()
+  @leaf = Leaf(shorter)
+}
+
+// A full tray is set aside, and a short one is forgotten.
+fn leave_page() {
+  fingers.let_go()
+  turn_page()
+  @leaf.start_over()
+  if not @leaf.tray.is_short() { @set_aside[@number] = @leaf }
 }
 
 pub fn open_next_tray() { open_tray(@progress.first_unsolved(@number + 1)) }
@@ -83,7 +99,7 @@ task move_on_from_failure {
   run while @stage == :crossed_out
 
   // The visit may end before the page turns, so the note is saved at once.
-  shelf.keep_margin(@number, @leaf.setbacks_so_far())
+  shelf.keep_margin(@number, @leaf)
   await sleep(time_to_see_why)
   start_over()
 }
@@ -96,6 +112,24 @@ task check_older_notes {
     await sleep(1ms)
     @leaf.check_notes(8)
   }
+}
+
+// The search can take seconds, so it begins with the try, and is usually over before the cry.
+task look_for_less_soap {
+  run while @stage == :breathing or (@stage == :crying and not @is_too_late_to_offer)
+
+  @is_too_late_to_offer = false
+  if @leaf.shorter is not none { return }
+  (tray, played) = (@leaf.tray, @leaf.arrangement)
+  found = await worker.run(() => leaner_answer(tray, played)) else return
+  if found is some(leaner) { @leaf.learn_of(leaner) }
+}
+
+task time_the_offer {
+  run while @stage == :crying
+
+  await sleep(time_to_offer)
+  @is_too_late_to_offer = true
 }
 
 pub fn hold_key() {
@@ -148,18 +182,20 @@ task breathe {
       ticks_due -= 1.0
     }
 
-    if @stage == :crying { return mark_solved(@number, @leaf) }
+    if @stage == :crying {
+      if not @leaf.tray.is_short() { mark_solved(@number, @leaf) }
+
+      // The drawn key is about to go, and wouldn't hear a finger lift.
+      return release_key()
+    }
   }
 }
 
 fn mark_solved(tray: TrayNumber, played: Leaf) {
-  // Only a cry ticks a tray.
-  proved require played.stage() == :crying
+  // Only a cry ticks a tray, and never a cry on a short one.
+  proved require played.stage() == :crying and not played.tray.is_short()
 
   @saved.change(it => it.add(tray))
-
-  // The drawn key is about to go, and wouldn't hear a finger lift.
-  release_key()
 }
 
 // Time slows as a sac gives way, so that there's a chance to see where its air goes.

@@ -1,10 +1,9 @@
 // Keeps each tray's arrangement and margin for a later visit, and a bookmark. It has a file to
 // itself so that it can't reach the desk's record of which trays are solved.
 import storage
-import ./rules/arrangement { Arrangement }
 import ./rules/dealer { TrayNumber }
 import ./rules/drafts { Drafts }
-import ./rules/leaf { Leaf, Setback }
+import ./rules/leaf { Leaf }
 import ./rules/margins { Margins }
 
 // To check a note is to play its try again, which takes some milliseconds. This many are checked
@@ -17,11 +16,15 @@ live bookmark = storage.slot<TrayNumber?>("bookmark", none)
 
 pub live last_turned_to = @bookmark.value
 
-pub fn keep(number: TrayNumber, arrangement: Arrangement) {
-  @drafts.change(it => it.keep(number, arrangement))
+// A short tray has its full tray's number, and nothing of it is saved.
+pub fn keep(number: TrayNumber, leaf: Leaf) {
+  if leaf.tray.is_short() { return }
+  @drafts.change(it => it.keep(number, leaf.arrangement))
 }
 
-pub fn keep_margin(number: TrayNumber, setbacks: [Setback]) {
+pub fn keep_margin(number: TrayNumber, leaf: Leaf) {
+  if leaf.tray.is_short() { return }
+  setbacks = leaf.setbacks_so_far()
   @margins.change(it => it.keep(number, setbacks))
 }
 

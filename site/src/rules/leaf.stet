@@ -28,6 +28,7 @@ pub type Leaf {
   pub readonly trial: Trial? = none,
   pub readonly setbacks: List<Setback> = [],
   pub readonly look: Look? = none,
+  pub readonly shorter: Tray? = none,  // What a cry can offer, once an answer to it is known.
 }
   // The player always has the tree and the parts that the tray's answer was made with.
   claim @arrangement.tree == @tray.answer.tree and @arrangement.parts() == @tray.answer.parts()
@@ -79,6 +80,9 @@ pub fn Leaf.recall(edit self, take setbacks: List<Setback>) {
   @setbacks = setbacks
   @look = none
 }
+
+// Takes an answer that's said to need one drop fewer.
+pub fn Leaf.learn_of(edit self, leaner: Arrangement) { @shorter = @tray.one_drop_short(leaner) }
 
 pub fn Leaf.has_unchecked_notes(self) -> Bool { @setbacks.any(noted => noted.steps is none) }
 

@@ -28,7 +28,7 @@ pub view Sheet(number: Int, leaf: Leaf) {
     <header>
       <h1><Hand text="The First Breath"/></h1>
       <p class="aim"><Hand text="Keep every sac open for three breaths."/></p>
-      <h2><Hand text={leaf.tray.title}/></h2>
+      <h2><Hand text={leaf.tray.heading()}/></h2>
       <p class="advice"><Hand text={leaf.tray.advice}/></p>
       <Steps number={number}/>
     </header>
@@ -42,7 +42,7 @@ pub view Sheet(number: Int, leaf: Leaf) {
       </aside>
       <p class="remark" role="status"><Hand text={@remark}/></p>
       if @stage == :crying {
-        <Afterward/>
+        <Afterward has_less_soap={leaf.shorter is not none}/>
       } else {
         <BreathKey is_ready={@arrangement.sacs_in_tray() == 0 and @stage != :crossed_out}/>
       }
@@ -54,11 +54,16 @@ pub view Sheet(number: Int, leaf: Leaf) {
   </div>
 }
 
-view Afterward() {
+view Afterward(has_less_soap: Bool) {
   <div class="afterward">
     <button class="pencilled next" autofocus on.click={desk.open_next_tray()}>
       <Hand text="Next tray"/>
     </button>
     <button class="pencilled" on.click={desk.start_over()}><Hand text="Keep tinkering"/></button>
+    if has_less_soap {
+      <button class="pencilled less" on.click={desk.open_shorter_tray()}>
+        <Hand text="Less soap"/>
+      </button>
+    }
   </div>
 }

@@ -1,0 +1,133 @@
+import test_tabs { BrowserTab, css, wait }
+import ../playing {
+  assemble, breathe_until_crying, fail_a_try, note, open_draft, open_saved, parts_shown, placed,
+  put, readings, selected_tray, turn_to,
+}
+import ../rules/arrangement { Arrangement }
+import ../rules/dealer
+
+with test_tabs
+
+fn title(tab: BrowserTab) -> Text { tab.texts(css("h2"))[0] }
+
+fn margin_of(tab: BrowserTab) -> List<Text> { tab.texts(css(".notes li")) }
+
+fn choices(tab: BrowserTab) -> List<Text> { tab.texts(css(".afterward button")) }
+
+fn soap_left(tab: BrowserTab) -> Text? { tab.attribute("Tray: soap", "aria-description") }
+
+fn saved(tab: BrowserTab) -> List<(Text, Text?)> {
+  tab.stored_keys(:local).map(key => (key, tab.stored(:local, key)))
+}
+
+fn turn_by(tab: BrowserTab, button: Str) {
+  tab.click(button)
+  expect tab.count(css(".turning")) == 1
+  wait(1s)
+}
+
+// The second tray's sacs, with A big, B middling and C small, and no soap.
+fn bare_crowd() -> Arrangement { placed(2, [5, 4, 2, none, none, none]) }
+
+test "a short tray is played like any other, and leaves the full one as it was" {
+  set_time_limit(240s)
+  tab = open_draft(2, placed(2, [5, 4, 2, 4, 4, 5]))
+  advice = tab.texts(css(".advice"))
+  fail_a_try(tab)
+  put(tab, "Soap on B: 2 drops", "Tip C: small sac")
+  breathe_until_crying(tab)
+  expect choices(tab) == ["Next tray", "Keep tinkering", "Less soap"]
+    and tab.is_focused("Next tray")
+  before = saved(tab)
+  turn_by(tab, "Less soap")
+  expect title(tab) == "Three's a crowd, 1 drop short" and tab.texts(css(".advice")) == advice
+  expect parts_shown(tab) == ["Tip A: bare", "Tip B: bare", "Tip C: bare"]
+  for size in ["small", "middling", "big"] {
+    expect tab.attribute("Tray: {size} sac", "aria-description") == "1 left"
+  }
+
+  expect soap_left(tab) == "2 left" and margin_of(tab).is_empty()
+  expect selected_tray(tab) == "Tray 2, solved"
+
+  assemble(tab, bare_crowd())
+  fail_a_try(tab)
+  expect margin_of(tab) == ["1. On breath 1, C squeezed harder than B, and emptied itself into it."]
+  expect not tab.is_visible("Nudge one part")
+  for tip in ["Tip B: middling sac", "Tip C: small sac"] { put(tab, "Tray: soap", tip) }
+  fail_a_try(tab)
+  expect margin_of(tab).map(words => words.ends_with("furthest")) == [false, true]
+  tab.click(note(2))
+  expect readings(tab) == ["Try 2, breath 2 in, step 256 of 256", "A 105%, B 112%, C closed"]
+  tab.click("Start from this")
+  tab.click(note(2))
+  tab.click("Back")
+  tab.click("Nudge one part")
+  breathe_until_crying(tab)
+  wait(10s)
+  expect choices(tab) == ["Next tray", "Keep tinkering"] and saved(tab) == before
+  turn_by(tab, "Next tray")
+  expect title(tab) == "The peg" and soap_left(tab) == "1 left"
+
+  for _ in 0..2 {
+    turn_to(tab, 2)
+    expect title(tab) == "Three's a crowd" and not tab.is_visible("All the soap")
+    expect parts_shown(tab) == [
+      "Tip A: big sac",
+      "Tip B: middling sac",
+      "Soap on B: 1 drop",
+      "Tip C: small sac",
+      "Soap on C: 2 drops",
+    ]
+
+    expect margin_of(tab)
+      == ["1. On breath 2, C squeezed harder than B, and emptied itself into it."]
+    tab.reload()
+  }
+}
+
+test "a tray can be short of its only drop, and then has no less to offer" {
+  set_time_limit(120s)
+  tab = open_draft(7, placed(7, [8, 6, 3, 5, 8, 8, 7]))
+  breathe_until_crying(tab)
+  turn_by(tab, "Less soap")
+  expect title(tab) == "A branch to spare, 1 drop short" and not tab.is_visible("Tray: soap")
+  assemble(tab, placed(7, [8, 9, 3, 6, none, 8, 2]))
+  breathe_until_crying(tab)
+  wait(10s)
+  expect choices(tab) == ["Next tray", "Keep tinkering"]
+}
+
+test "a dealt tray can be short too, and Next tray goes where it would have" {
+  set_time_limit(120s)
+  tab = open_saved([("progress", `{"solved":[10,11]}`), ("bookmark", "12")])
+  assemble(tab, placed(12, [3, 4, 7, 6, 4, 6, 5, 4]))
+  breathe_until_crying(tab)
+  turn_by(tab, "Less soap")
+  expect title(tab) == "Odds and ends, 1 drop short" and soap_left(tab) == "1 left"
+  assemble(tab, placed(12, [3, 6, 4, 7, 7, none, 6, 5]))
+  breathe_until_crying(tab)
+  expect tab.stored(:local, "progress") == `{"solved":[10,11,12]}`
+  turn_by(tab, "Next tray")
+  expect selected_tray(tab) == "Tray 13" and title(tab) == "Odds and ends"
+}
+
+// The fourth tray has no soap, and the others can't be won with less.
+test "a cry offers no tray that can't be won" {
+  set_time_limit(120s)
+  number = each(1, 4, 10)
+  tab = open_draft(number, dealer.tray(number).answer)
+  breathe_until_crying(tab)
+  wait(10s)
+  expect choices(tab) == ["Next tray", "Keep tinkering"]
+}
+
+test "a cry on a short tray doesn't bring back a tick that another window has cleared" {
+  set_time_limit(120s)
+  tab = open_draft(2, dealer.tray(2).answer)
+  breathe_until_crying(tab)
+  turn_by(tab, "Less soap")
+  tab.store(:local, "progress", `{"solved":[]}`)
+  assemble(tab, placed(2, [5, 4, 2, 5, 5, none]))
+  breathe_until_crying(tab)
+  expect tab.stored(:local, "progress") == `{"solved":[]}` and tab.count(css(".solved")) == 0
+}

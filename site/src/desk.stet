@@ -63,8 +63,9 @@ pub fn start_from_look() {
   shelf.keep(@number, @leaf)
 }
 
+// It always leads to the full tray, even from a short one with the same number.
 pub fn open_tray(wanted: TrayNumber) {
-  if wanted == @number { return }
+  if wanted == @number and not @leaf.tray.is_short() { return }
   leave_page()
   @leaf = @set_aside.swap_remove(wanted) else shelf.open(wanted)
   @number = wanted

@@ -1,5 +1,6 @@
 // The tabs on the notebook's edge: one for each lesson, and a last one for the trays that are
 // dealt. Those are reached from each other by steps.
+import page
 import widgets/tabs
 import ../desk
 import ../draw/handwriting { Hand }
@@ -18,6 +19,11 @@ pub view IndexTabs() {
     selected={desk.number}
     is_vertical
     on.select={desk.open_tray(value)}
+    // The open tab leads from a short tray to the full one, but the widget keeps its click.
+    on.keydown={if event.key == "Enter" { desk.open_tray(desk.number) }}
+    on.pointerup={
+      if desk.leaf.tray.is_short() and is_on_open_tab(event) { desk.open_tray(desk.number) }
+    }
   >
     view label(number) {
       <span class="sr-only">"Tray "</span>
@@ -25,6 +31,13 @@ pub view IndexTabs() {
       if desk.progress.solved.has(number) { <span class="sr-only solved">", solved"</span> }
     }
   </tabs.Tabs>
+}
+
+fn is_on_open_tab(event: PointerEvent) -> Bool {
+  box = page.rect("[role=tab][aria-selected=true]") else return false
+  event.button == 0
+    and box.x <= event.client_x <= box.x + box.width
+    and box.y <= event.client_y <= box.y + box.height
 }
 
 // The ways on from this tray, if it's a dealt one.

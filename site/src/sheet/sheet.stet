@@ -30,6 +30,11 @@ pub view Sheet(number: Int, leaf: Leaf) {
       <p class="aim"><Hand text="Keep every sac open for three breaths."/></p>
       <h2><Hand text={leaf.tray.heading()}/></h2>
       <p class="advice"><Hand text={leaf.tray.advice}/></p>
+      if leaf.tray.is_short() {
+        <button class="pencilled all-the-soap" on.click={desk.open_tray(number)}>
+          <Hand text="All the soap"/>
+        </button>
+      }
       <Steps number={number}/>
     </header>
     <Drawing arrangement={@arrangement} begun={@trial} can_move={leaf.look is none}/>

@@ -1,7 +1,7 @@
 import test_tabs { BrowserTab, css, wait }
 import ../playing {
-  assemble, breathe_until_crying, fail_a_try, note, open_draft, open_saved, parts_shown, placed,
-  put, readings, selected_tray, turn_to,
+  assemble, breathe_in, breathe_until_crossed_out, breathe_until_crying, remark, fail_a_try, note,
+  open_draft, open_saved, parts_shown, placed, put, readings, selected_tray, turn_to,
 }
 import ../rules/arrangement { Arrangement }
 import ../rules/dealer
@@ -109,6 +109,98 @@ test "a dealt tray can be short too, and Next tray goes where it would have" {
   expect tab.stored(:local, "progress") == `{"solved":[10,11,12]}`
   turn_by(tab, "Next tray")
   expect selected_tray(tab) == "Tray 13" and title(tab) == "Odds and ends"
+}
+
+// The second tray, won with two drops on C and the third to spare, and then a drop short.
+fn open_short_crowd() -> BrowserTab {
+  tab = open_draft(2, placed(2, [5, 4, 2, 5, 5, none]))
+  breathe_until_crying(tab)
+  turn_by(tab, "Less soap")
+  expect soap_left(tab) == "2 left" and tab.is_visible("All the soap")
+  tab
+}
+
+fn is_full_crowd_as_won(tab: BrowserTab) -> Bool {
+  title(tab) == "Three's a crowd"
+    and parts_shown(tab)
+      == ["Tip A: big sac", "Tip B: middling sac", "Tip C: small sac", "Soap on C: 2 drops"]
+    and soap_left(tab) == "1 left"
+    and remark(tab) == "Move anything you like. Then hold the key to breathe in."
+    and tab.count(css(".notes li, .caption, .offered, .all-the-soap")) == 0
+}
+
+test "All the soap turns back to the full tray, and that or a reload forgets the short one" {
+  set_time_limit(240s)
+  tab = open_short_crowd()
+  assemble(tab, bare_crowd())
+  fail_a_try(tab)
+  tab.click(note(1))
+  turn_by(tab, "All the soap")
+  expect is_full_crowd_as_won(tab)
+  breathe_until_crying(tab)
+  turn_by(tab, "Less soap")
+  expect parts_shown(tab) == ["Tip A: bare", "Tip B: bare", "Tip C: bare"]
+  expect margin_of(tab).is_empty()
+  put(tab, "Tray: small sac", "Tip A: bare")
+  tab.reload()
+  turn_to(tab, 2)
+  expect is_full_crowd_as_won(tab)
+}
+
+test "All the soap, or the tray's own tab, ends whatever is going on" {
+  set_time_limit(240s)
+  tab = open_short_crowd()
+  assemble(tab, bare_crowd())
+  own_tab = css("[role=tab][aria-selected=true]")
+  match each("holding", "breathing", "crossed out") {
+    "holding" => {
+      tab.click("Tray: soap")
+      tab.press_in(own_tab, "enter")
+    }
+    "breathing" => {
+      breathe_in(tab)
+      tab.click(own_tab)
+    }
+    else => {
+      breathe_until_crossed_out(tab)
+      tab.press_in("All the soap", "enter")
+    }
+  }
+
+  wait(5s)
+  expect is_full_crowd_as_won(tab) and tab.stored(:local, "margins") is none
+}
+
+test "on a short tray, a finger opens just the tab that it taps, and none in the space beside them" {
+  set_time_limit(240s)
+  tab = open_short_crowd()
+  strip = tab.bounding_box(css("[role=tablist]"))
+  tab.finger_down(css("[role=tablist]"), 5.0, strip.height - 5.0)
+  tab.finger_up()
+  expect tab.is_visible("All the soap") and tab.count(css(".turning")) == 0
+  number = each(2, 3)
+  tab.tap(css("[role=tab]:nth-child({number})"))
+  expect tab.texts(css("h2")) == [dealer.tray(number).title, "Three's a crowd, 1 drop short"]
+  wait(1s)
+  turn_to(tab, 2)
+  expect is_full_crowd_as_won(tab)
+}
+
+test "a short tray's cry can offer less again, and All the soap brings back every drop" {
+  set_time_limit(240s)
+  answer = dealer.tray(9).answer
+  tab = open_draft(9, answer)
+  won = parts_shown(tab)
+  breathe_until_crying(tab)
+  turn_by(tab, "Less soap")
+  expect soap_left(tab) == "4 left"
+  assemble(tab, placed(9, [4, 5, 8, 11, 12, 7, 13, 4, 5, 5, 5, none, 5, 3, 7]))
+  breathe_until_crying(tab)
+  turn_by(tab, "Less soap")
+  expect title(tab) == "A pair of lungs, 2 drops short" and soap_left(tab) == "3 left"
+  turn_by(tab, "All the soap")
+  expect title(tab) == "A pair of lungs" and parts_shown(tab) == won
+  expect tab.count(css(".drawing .drop")) == 5
 }
 
 // The fourth tray has no soap, and the others can't be won with less.

@@ -74,6 +74,12 @@ svg { stroke-linecap: round; stroke-linejoin: round }
 
 .afterward { position: relative; z-index: 1; display: grid; grid-area: key; align-content: center; gap: 0.5em; padding-inline: 0.5em 1.2em }
 
+/* Three buttons are taller than the key, and there's room above it. */
+.afterward.of-three { align-self: end; padding-bottom: 0.4em }
+
+/* It has a corner that no sac reaches, since a row would push the key off a phone's screen. */
+.pencilled.all-the-soap { z-index: 1; grid-area: drawing; place-self: start end; margin: 0.3em 0.6em; color: var(--blue-pencil) }
+
 .pencilled {
   justify-content: center;
   height: auto;
@@ -149,6 +155,10 @@ svg { stroke-linecap: round; stroke-linejoin: round }
 
   .sheet > header { padding-inline: 1em 0.4em }
   .sheet > aside { display: contents }
+  .afterward.of-three { grid-template-columns: auto auto; align-self: stretch; padding: 0 0.5em }
+  .of-three > button { padding-inline: 0.2em; white-space: nowrap }
+  .of-three > .next { grid-column: span 2 }
+  .pencilled.all-the-soap { font-size: 0.9em }
   .help { grid-area: help; padding: 0.8em 1em 0 }
   .sheet h1 { font-size: 1.5em }
   .sheet h2 { margin-top: 0.3em }

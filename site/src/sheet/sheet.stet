@@ -30,13 +30,13 @@ pub view Sheet(number: Int, leaf: Leaf) {
       <p class="aim"><Hand text="Keep every sac open for three breaths."/></p>
       <h2><Hand text={leaf.tray.heading()}/></h2>
       <p class="advice"><Hand text={leaf.tray.advice}/></p>
-      if leaf.tray.is_short() {
-        <button class="pencilled all-the-soap" on.click={desk.open_tray(number)}>
-          <Hand text="All the soap"/>
-        </button>
-      }
       <Steps number={number}/>
     </header>
+    if leaf.tray.is_short() {
+      <button class="pencilled all-the-soap" on.click={desk.open_tray(number)}>
+        <Hand text="All the soap"/>
+      </button>
+    }
     <Drawing arrangement={@arrangement} begun={@trial} can_move={leaf.look is none}/>
     if leaf.look is some(look) and @trial is some(trial) {
       <LookBack leaf={leaf} look={look} trial={trial}/>
@@ -60,13 +60,13 @@ pub view Sheet(number: Int, leaf: Leaf) {
 }
 
 view Afterward(has_less_soap: Bool) {
-  <div class="afterward">
+  <div class="afterward" class.of-three={has_less_soap}>
     <button class="pencilled next" autofocus on.click={desk.open_next_tray()}>
       <Hand text="Next tray"/>
     </button>
     <button class="pencilled" on.click={desk.start_over()}><Hand text="Keep tinkering"/></button>
     if has_less_soap {
-      <button class="pencilled less" on.click={desk.open_shorter_tray()}>
+      <button class="pencilled" on.click={desk.open_shorter_tray()}>
         <Hand text="Less soap"/>
       </button>
     }

@@ -1,7 +1,8 @@
-import test_tabs { BrowserTab, css, wait }
+import test_tabs { BoundingBox, BrowserTab, css, wait }
 import ../playing {
-  assemble, breathe_in, breathe_until_crossed_out, breathe_until_crying, remark, fail_a_try, note,
-  open_draft, open_saved, parts_shown, placed, put, readings, selected_tray, turn_to,
+  are_apart, is_inside, assemble, breathe_in, breathe_until_crossed_out, breathe_until_crying,
+  remark, fail_a_try, note, open_draft, open_saved, parts_shown, placed, put, readings,
+  selected_tray, turn_to,
 }
 import ../rules/arrangement { Arrangement }
 import ../rules/dealer
@@ -222,4 +223,37 @@ test "a cry on a short tray doesn't bring back a tick that another window has cl
   assemble(tab, placed(2, [5, 4, 2, 5, 5, none]))
   breathe_until_crying(tab)
   expect tab.stored(:local, "progress") == `{"solved":[]}` and tab.count(css(".solved")) == 0
+}
+
+// They're all in the window, and clear of each other and of whatever `others` picks out.
+fn are_clear(tab: BrowserTab, parts: Str, others: Str, window: BoundingBox) -> Bool {
+  boxes = tab.bounding_boxes(css(parts))
+  all = boxes + tab.bounding_boxes(css(others))
+  not boxes.is_empty()
+    and boxes.all(box => is_inside(box, window) and all.count(it => not are_apart(it, box)) == 1)
+}
+
+// The seventh tray has the longest title of those that can be short, and the eighth is the fullest
+// of those with two lines of advice.
+test "the cry's buttons and All the soap are in view and uncovered, on a wide page or a phone" {
+  set_time_limit(240s)
+  (width, height) = each((1280, 800), (390, 700))
+  window = BoundingBox { x: 0.0, y: 0.0, width: F64(width), height: F64(height) }
+  number = each(7, 8)
+  tab = open_draft(number, dealer.tray(number).answer)
+  tab.resize(width, height)
+  breathe_until_crying(tab)
+  expect choices(tab).size == 3
+  expect are_clear(tab, ".afterward button", ".trace, .tray, .baby, .remark", window)
+  turn_by(tab, "Less soap")
+  var sacs_only = dealer.tray(number).answer
+  for index, part in sacs_only.parts() {
+    if not part.is_sac() { sacs_only.move(index, none) }
+  }
+
+  assemble(tab, sacs_only)
+  expect are_clear(tab, ".all-the-soap, .key", "header, .tray, .spot", window)
+  breathe_until_crossed_out(tab)
+  expect are_clear(tab, ".all-the-soap, .key", ".sac, .drawing .label, .notes .hand", window)
+  expect not tab.overflows_horizontally(css("html"))
 }

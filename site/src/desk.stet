@@ -119,7 +119,6 @@ task check_older_notes {
 task look_for_less_soap {
   run while @stage == :breathing or (@stage == :crying and not @is_too_late_to_offer)
 
-  @is_too_late_to_offer = false
   if @leaf.shorter is not none { return }
   (tray, played) = (@leaf.tray, @leaf.arrangement)
   found = await worker.run(() => leaner_answer(tray, played)) else return
@@ -127,10 +126,11 @@ task look_for_less_soap {
 }
 
 task time_the_offer {
-  run while @stage == :crying
+  restart on @stage
 
+  @is_too_late_to_offer = false
   await sleep(time_to_offer)
-  @is_too_late_to_offer = true
+  @is_too_late_to_offer = @stage == :crying
 }
 
 pub fn hold_key() {

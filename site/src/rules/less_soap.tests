@@ -65,6 +65,12 @@ test "nudges lead from any muddle on a short tray to an arrangement that works" 
   expect works(now)
 }
 
+// Both have seven tips, and far more arrangements than are played. Only the first can be shortened.
+test "on a large tray the search finds a rare answer, and gives up if there's none" {
+  set_time_limit(120s)
+  expect shorter(dealer.tray(158)) is not none and shorter(dealer.tray(189)) is none
+}
+
 test "a win that leaves a drop in the tray is its own answer" {
   tray = dealer.tray(2)
   won = laid_out(tray, [5, 4, 2, 5, none, 5]).arrangement

@@ -35,7 +35,11 @@ pub live stage = @leaf.stage()
 
 pub fn move(piece: Int, to: Int?) {
   @leaf.move(piece, to)
-  shelf.keep(@number, @leaf)
+  keep_arrangement()
+}
+
+fn keep_arrangement() {
+  if not @leaf.tray.is_short() { shelf.keep(@number, @leaf) }
 }
 
 pub fn start_over() {
@@ -60,7 +64,7 @@ pub fn look_at_step(step: Int) { @leaf.look_at_step(step) }
 
 pub fn start_from_look() {
   @leaf.start_from_look()
-  shelf.keep(@number, @leaf)
+  keep_arrangement()
 }
 
 // It always leads to the full tray, even from a short one with the same number.
@@ -100,7 +104,7 @@ task move_on_from_failure {
   run while @stage == :crossed_out
 
   // The visit may end before the page turns, so the note is saved at once.
-  shelf.keep_margin(@number, @leaf)
+  if not @leaf.tray.is_short() { shelf.keep_margin(@number, @leaf) }
   await sleep(time_to_see_why)
   start_over()
 }
@@ -194,7 +198,7 @@ task breathe {
 
 fn mark_solved(tray: TrayNumber, played: Leaf) {
   // Only a cry ticks a tray, and never a cry on a short one.
-  proved require played.stage() == :crying and not played.tray.is_short()
+  proved require played.stage() == :crying and played.tray.drops_short == 0
 
   @saved.change(it => it.add(tray))
 }

@@ -18,12 +18,14 @@ pub live last_turned_to = @bookmark.value
 
 // A short tray has its full tray's number, and nothing of it is saved.
 pub fn keep(number: TrayNumber, leaf: Leaf) {
-  if leaf.tray.is_short() { return }
+  proved require leaf.tray.drops_short == 0
+
   @drafts.change(it => it.keep(number, leaf.arrangement))
 }
 
 pub fn keep_margin(number: TrayNumber, leaf: Leaf) {
-  if leaf.tray.is_short() { return }
+  proved require leaf.tray.drops_short == 0
+
   setbacks = leaf.setbacks_so_far()
   @margins.change(it => it.keep(number, setbacks))
 }

@@ -71,6 +71,13 @@ pub fn Arrangement.cleared(self) -> Arrangement { Arrangement(@tree, @parts()) }
 pub fn Arrangement.without_drop(self, index: Int) -> Arrangement {
   require 0 <= index < @pieces.size and @pieces[index].part == :drop
 
+  // If it was lying in the tray, all that's on the tree is as it was.
+  claim result.tree == @tree
+  claim if @pieces[index].at is none {
+    result.pieces.filter(piece => piece.at is not none)
+      == @pieces.filter(piece => piece.at is not none)
+  }
+
   Arrangement { tree: @tree, pieces: @pieces[..index] + @pieces[index + 1..] }
 }
 

@@ -32,6 +32,8 @@ pub type Leaf {
 }
   // The player always has the tree and the parts that the tray's answer was made with.
   claim @arrangement.tree == @tray.answer.tree and @arrangement.parts() == @tray.answer.parts()
+  // What's offered is this tray, less one drop. Like any tray, it has an answer that works.
+  claim if @shorter is some(offered) { offered.is_next_after(@tray) }
   claim if @trial is not none { @arrangement.sacs_in_tray() == 0 }
   // A try is always a try of the arrangement that's on the page.
   claim if @trial is some(trial) { trial.lungs.has_sacs_of(@arrangement) }
@@ -82,7 +84,11 @@ pub fn Leaf.recall(edit self, take setbacks: List<Setback>) {
 }
 
 // Takes an answer that's said to need one drop fewer.
-pub fn Leaf.learn_of(edit self, leaner: Arrangement) { @shorter = @tray.one_drop_short(leaner) }
+pub fn Leaf.learn_of(edit self, leaner: Arrangement) {
+  claim @differs_only_in_try_from(old self) and @trial == old @trial
+
+  @shorter = @tray.one_drop_short(leaner)
+}
 
 pub fn Leaf.has_unchecked_notes(self) -> Bool { @setbacks.any(noted => noted.steps is none) }
 

@@ -10,6 +10,7 @@ pub type Tray {
   pub readonly drops_short: Int = 0,  // How many of the full tray's drops have gone.
 }
   claim works(@answer)
+  claim @drops_short >= 0
 
 pub fn Tray.of(title: Str, advice: Str, answer: Arrangement) -> Tray? {
   claim (result is not none) == works(answer)
@@ -19,8 +20,21 @@ pub fn Tray.of(title: Str, advice: Str, answer: Arrangement) -> Tray? {
 
 // This tray with one drop fewer. It's none unless `answer` shows that it can be done.
 pub fn Tray.one_drop_short(self, answer: Arrangement) -> Tray? {
+  claim (result is not none) == (answer.is_one_drop_short_of(@answer) and works(answer))
+  claim if result is some(shorter) { shorter.is_next_after(self) and shorter.answer == answer }
+
   if not answer.is_one_drop_short_of(@answer) or not works(answer) { return none }
   Tray { ..self, answer, drops_short: @drops_short + 1 }
+}
+
+// It has the other's words, tree and parts, but for one drop, which it counts as gone.
+pub spec fn Tray.is_next_after(self, other: Tray) -> Bool {
+  (parts, others) = (@answer.parts(), other.answer.parts())
+  (@title, @advice, @answer.tree) == (other.title, other.advice, other.answer.tree)
+    and parts.filter(part => part != :drop) == others.filter(part => part != :drop)
+    and parts.count(part => part == :drop) + 1 == others.count(part => part == :drop)
+    and @drops_short == other.drops_short + 1
+    and @drops_short > 0
 }
 
 pub fn Tray.is_short(self) -> Bool { @drops_short != 0 }

@@ -72,8 +72,8 @@ pub fn open_tray(wanted: TrayNumber) {
   if wanted == @number and not @leaf.tray.is_short() { return }
   leave_page()
   @leaf = @set_aside.swap_remove(wanted) else shelf.open(wanted)
+  if wanted != @number { shelf.keep_bookmark(wanted) }
   @number = wanted
-  shelf.keep_bookmark(wanted)
 }
 
 pub fn open_shorter_tray() {

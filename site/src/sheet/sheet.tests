@@ -133,11 +133,15 @@ fn is_full_crowd_as_won(tab: BrowserTab) -> Bool {
 test "All the soap turns back to the full tray, and that or a reload forgets the short one" {
   set_time_limit(240s)
   tab = open_short_crowd()
+
+  // Another window has turned to the fifth tray.
+  tab.store(:local, "bookmark", "5")
+  before = saved(tab)
   assemble(tab, bare_crowd())
   fail_a_try(tab)
   tab.click(note(1))
   turn_by(tab, "All the soap")
-  expect is_full_crowd_as_won(tab)
+  expect is_full_crowd_as_won(tab) and saved(tab) == before
   breathe_until_crying(tab)
   turn_by(tab, "Less soap")
   expect parts_shown(tab) == ["Tip A: bare", "Tip B: bare", "Tip C: bare"]

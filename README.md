@@ -78,6 +78,15 @@ short tray can always be won. The button is there within five seconds of the cry
   as it was won, with its own notes.
 - Nothing of a short tray is saved, and its cry ticks nothing. Leaving it in any way forgets it.
 
+Of the lessons, tray 2 can lose one drop, and trays 7, 8 and 9 can lose them all. The others can't
+be won with less. A win that leaves a drop in the tray always earns the offer.
+
+The answer is searched for in a worker while the winning try is breathed, and the last three
+lessons' are written down too. The search plays up to 3,000 arrangements, which takes about five
+seconds on a desktop, so on a large dealt tray it can miss an answer. On trays 10 to 209, starting
+from each tray's own answer, it missed none. If it's still going five seconds after the cry, it's
+stopped.
+
 ## The rules that it keeps
 
 The proofs are about calls that return. That nothing panics is only tested.
@@ -99,7 +108,7 @@ The proofs are about calls that return. That nothing panics is only tested.
 **Every tray has an arrangement that works.**
 
 - Checked whenever a tray is made, by playing its answer through three breaths: for the nine lessons
-  as the page is built, and for the others as they're dealt.
+  as the page is built, for the others as they're dealt, and for a short tray before it's offered.
 - Proved: no tray gets past without that check, and the player always has the same tree and parts as
   the answer. From a full tray, the player's moves can put that answer together, and breathing then
   ends in a cry.
@@ -160,12 +169,28 @@ The proofs are about calls that return. That nothing panics is only tested.
 - Only tested: that every saved note gets checked, that clicks, keys and drags ask for the right try
   and step, that "Start from this" is saved, the wording of the caption and the line, and the chart.
 
+**A short tray is the same puzzle with less soap, and changes nothing else.**
+
+- Proved: the tray that a cry can offer has the same tree, advice and parts as the one that's open,
+  but for one drop, and counts one more drop as gone. It has an answer that works, as any tray does.
+- Proved: the functions that tick a tray, and that save an arrangement or a margin, are never called
+  with a short tray.
+- Proved: a try's end depends on its arrangement alone, and not on which tray it's on. Taking away a
+  drop that's in the tray leaves all that's on the tree as it was. That the two tries are then the
+  same is only tested, on random arrangements of every tree.
+- Only tested: that the search finds an answer when there is one, which is compared with playing
+  every arrangement of some small trays, the title's wording, which tray each button and tab turns
+  to, and that the full tray comes back as it was won.
+- Only checked by hand, in Chromium: the search's speed, and that it's stopped after five seconds. A
+  page test's worker always answers at once.
+
 Nothing that's drawn is proved. Page tests read back the pressures, sizes, arrows, beads, notes,
 trace and ledger, including every arrow and number of the seven-sac tray five times a second through
 a breath. They try dragging, touch, two fingers at once, keys and interruptions. They measure a
 crossed-out page too: that its words are clear of the crossing on each tree, and that its note, the
 drawing and the key fit a phone of 390 by 700 on trays 1 to 10, as a look back does on trays 1,
-8 and 9. The nudges are only tested too.
+8 and 9. On trays 7 and 8, at that size and at 1280 by 800, they check that the cry's three buttons
+and "All the soap" are in view and clear of their neighbours. The nudges are only tested too.
 
 ## The code
 
@@ -175,11 +200,14 @@ It's in site/src. `stet prove` keeps the proofs that took a long search in proof
 |-|-|
 | rules/ | Sacs, air, arrangements, tries and trays, in whole numbers, with no vars or views |
 | rules/walkthrough.stet | A player who solves any tray, for the proof that it can be done |
+| rules/less_soap.stet | The search for an answer that needs one drop fewer |
 | desk.stet, fingers.stet | The open page and the breathing key, and the part that's in the hand |
 | shelf.stet | The arrangements, margins and bookmark that are kept between visits |
 | draw/ | The pencil, the handwriting and the drawings |
 | sheet/ | The page's regions and controls |
 
-The page uses Stet's look and its tabs. It leaves out extra/sortable, which orders the rows of lists,
-where these parts go to points on a drawing, and widgets/shortcuts, which hears a key's press but not
-its release. widgets/range_slider has two thumbs, so the trace uses the browser's own slider.
+The page uses Stet's look and its tabs, which don't report a click on the tab that's already open,
+so index_tabs.stet listens for that itself. It leaves out extra/sortable, which orders the rows of
+lists, where these parts go to points on a drawing, and widgets/shortcuts, which hears a key's press
+but not its release. widgets/range_slider has two thumbs, so the trace uses the browser's own
+slider.

@@ -39,6 +39,7 @@ fn put_together(tray: Tray) -> Leaf {
   for index, piece in wanted {
     invariant leaf.tray == tray
       and leaf.trial is none
+      and leaf.shorter is none
       and leaf.arrangement.pieces.size == wanted.size
     invariant every i, now in leaf.arrangement.pieces {
       now.part == wanted[i].part
@@ -51,6 +52,7 @@ fn put_together(tray: Tray) -> Leaf {
   for index, piece in wanted {
     invariant leaf.tray == tray
       and leaf.trial is none
+      and leaf.shorter is none
       and leaf.arrangement.pieces.size == wanted.size
     invariant every i, now in leaf.arrangement.pieces {
       now.part == wanted[i].part

@@ -89,17 +89,17 @@ stopped.
 
 ## The rules that it keeps
 
-The proofs are about calls that return. That nothing panics is only tested.
+A try moves in steps, 250 to a breath. The proofs take it that nothing panics, which is only tested.
 
 **Air between sacs goes from higher pressure to lower, and none goes missing.**
 
-- Proved: in each tick, whatever passes between two sacs leaves the one that began the tick with the
+- Proved: in each step, whatever passes between two sacs leaves the one that began the step with the
   higher pressure, and a sac's air changes only by its flows to and from the others and the room.
   The sacs and the room always add up to the same amount, and none holds less than nothing. Soap
   never raises a sac's pressure.
-- Proved: when a tick's flows are added up along the tubes, as the arrows show them, they never lead
+- Proved: when a step's flows are added up along the tubes, as the arrows show them, they never lead
   from a sac to one with a higher pressure. They may join two whose pressures are exactly equal. The
-  pressures that are kept for the drawing are those that the tick began with.
+  pressures that are kept for the drawing are those that the step began with.
 - Proved: the air breathed in and the air breathed out are each counted as they pass, and differ by
   just what the sacs hold. The ledger's three figures balance, and each is within 1 ml of the truth.
 - Only tested: the rest of the formula for pressure, that any air flows and how much, which sacs lie
@@ -110,8 +110,8 @@ The proofs are about calls that return. That nothing panics is only tested.
 - Checked whenever a tray is made, by playing its answer through three breaths: for the nine lessons
   as the page is built, for the others as they're dealt, and for a short tray before it's offered.
 - Proved: no tray gets past without that check, and the player always has the same tree and parts as
-  the answer. From a full tray, the player's moves can put that answer together, and breathing then
-  ends in a cry.
+  the answer. Starting with every part in the tray, the player's moves can put that answer together,
+  and breathing then ends in a cry.
 - Proved: a part goes where it's put if there's room for it, and otherwise nothing changes. A sac
   takes its drops along, whatever is in the way changes places with it, and nothing else moves. A
   tip has at most one sac, a tube one peg or straw, and a sac three drops. No drop is on a bare tip.
@@ -126,34 +126,36 @@ The proofs are about calls that return. That nothing panics is only tested.
   sacs and drops that were clipped on, and each tube is pinched or widened by just the part that's
   on it. It ends the same way however the key is timed, and waits only for the key to be held on the
   way in, or let go when full.
-- Proved: a sac is open when it has drained and is at least a sixth full. No try is lost during the
-  first breath in. After that it goes on only while every sac is open, it's lost only over a sac that
-  isn't, and otherwise it's won just as the third breath ends.
+- Proved: a sac is open when it has drained and is at least a sixth full. Once the first breath is
+  in, a try goes on only while every sac is open, it's lost only over a sac that isn't, and otherwise
+  it's won just as the third breath ends.
+- The first breath in isn't judged, and it's proved that no try is lost during it. So a sac can open,
+  close and open again in that time, and the try can still end in a cry.
 - Only tested: how the tubes add up to ways between the sacs, which is compared with a plain model,
   and that the keyboard, the mouse and a finger hold the key, and losing the focus lets it go.
 
 **Only a cry ticks a tray.**
 
 - Proved: the one function that ticks a tray is only called with a try that ended in a cry, and no
-  storage slot but the desk's is on the ticks' key. These rest on Stet's experimental model of a
+  other storage slot is kept under the ticks' name. These rest on Stet's experimental model of a
   page. Adding a tray's tick changes no other's.
-- Checked by the compiler: all else that's saved goes through the shelf's three functions, for
-  arrangements, margins and the bookmark, and the shelf can't call the desk (package.stet).
-- Only tested: that the shelf saves by slots alone. Stet can't follow a slot's key down to the write,
-  so no claim rules out a direct write to the ticks' key. A test reads shelf.stet for one instead.
-  It's also only tested that the right tray is ticked, and that nothing read back shows a false tick.
+- Checked by the compiler: all else that's saved, which is arrangements, margins and the bookmark,
+  goes through shelf.stet, and that file can't call the code that ticks a tray (package.stet).
+- Only tested: that shelf.stet doesn't go round its slots and write to the ticks directly, that the
+  right tray is ticked, and that nothing read back shows a false tick.
 
 **The baby never comes to harm.**
 
 - Proved: ending a try goes back to arranging, with the same tray and every part where it was. A
   failed try adds one note, and no other try adds any.
-- Proved: what's recorded of a failure is a sac that isn't open, and the breath that the try ended
-  in. The cause that's found for a closed sac is that it never drained just when it still has fluid.
-  Otherwise it's wherever the last tick's largest flow went, among the places that its air reached
-  and stayed in. So a sac is only blamed if it was swelling.
-- Only tested: that air is going up the windpipe when a note says so, a note's wording, that a
-  margin comes back after a reload, that only a blamed sac is marked, the crossing out, the turning page
-  and the baby who sleeps through it.
+- Proved: a note is about a sac that isn't open, and the breath that the try ended in. That sac is
+  found never to have drained if it still has fluid, and only then. Another sac is only blamed if it
+  gained some air on the try's last step, however little.
+- Not proved: that a note says where most of the air went. It goes by the last step alone, and can
+  blame the wrong sac, or the windpipe. REVIEWS.md has examples.
+- Only tested: that the note gives the cause that was found, its wording, that air is going up the
+  windpipe on the last step when it says so, that a margin comes back after a reload, that only a
+  blamed sac is marked, the crossing out, the turning page and the baby who sleeps through it.
 
 **A look back shows just what happened, and changes nothing.**
 
@@ -175,12 +177,13 @@ The proofs are about calls that return. That nothing panics is only tested.
   but for one drop, and counts one more drop as gone. It has an answer that works, as any tray does.
 - Proved: the functions that tick a tray, and that save an arrangement or a margin, are never called
   with a short tray.
-- Proved: a try's end depends on its arrangement alone, and not on which tray it's on. Taking away a
-  drop that's in the tray leaves all that's on the tree as it was. That the two tries are then the
-  same is only tested, on random arrangements of every tree.
-- Only tested: that the search finds an answer when there is one, which is compared with playing
-  every arrangement of some small trays, the title's wording, which tray each button and tab turns
-  to, and that the full tray comes back as it was won.
+- Only tested, on random arrangements of every tree: that an arrangement ends the same way on a short
+  tray as on the full one. What's proved is that taking a spare drop from the tray moves nothing on
+  the tree.
+- Only tested: that a cry offers less soap at all. The search is compared with playing every
+  arrangement of some small trays, and can miss an answer on a large one.
+- Only tested too: the title's wording, which tray each button and tab turns to, and that the full
+  tray comes back as it was won.
 - Only checked by hand, in Chromium: the search's speed, and that it's stopped after five seconds. A
   page test's worker always answers at once.
 

@@ -74,3 +74,58 @@ The same note came up on trays 8, 9, 16, 38, 50 and 65, for a sac that closed on
 - **Should an idle window be able to wipe a margin?** Open tray 1 in two windows, fail three times in
   one, and then once in the other. After a reload there's one note, and the earned nudge is gone.
   That's the rule that was asked for, but since then notes have become the way back to a best try.
+
+## 2027-01-08, of commit 4cc444a
+
+This looked where the review above didn't, and doesn't repeat its findings. In Chromium, by mouse and
+finger, I reached for parts where they're drawn, before a try, on a crossed-out page and in a cry. I
+tried the slider across tries of different lengths, held keys, the tabs by keyboard, leaving the page
+and coming back, high contrast, and about 1,800 random clicks, drags, keys and reloads. I turned to
+each of trays 10 to 1,000, and the slowest took 0.3 seconds. Outside the page I checked the top of
+the first breath in about 620,000 random arrangements of trays 3 to 20, and followed nudges to a win
+from 1,200 jumbled or half-built arrangements. None of trays 10 to 2,009 falls back on a lesson.
+
+There are two bugs. Each was seen on the page.
+
+### 1. On a crossed-out page, reaching for a drop takes the whole sac
+
+- **Input:** tray 1, with A small, B big and a drop on each. Breathe until A closes. In the three
+  seconds before the page turns, drag the drop that's drawn on A to the soap's hollow.
+- **Right:** the drop goes back to the tray, and both sacs stay. README.md says that a part is taken
+  off by dragging it away, and that picking one up rubs out a try, so parts can be moved here.
+- **Seen:** the small sac comes off with its drop, tip A is bare, and that's saved. Dragging the same
+  drop to B swaps the two sacs, and clicking it says "Now pick a tip for it." It's the same by mouse
+  at 1280 by 800 and by finger at 390 by 700.
+
+On that same page, dragging B's drop to A with the mouse does nothing at all, though it's the very
+move that wins the tray. It works once the page has turned. Tray 2 has both faults in the failure of
+TICKET.md's case 1: the mouse finds the sac under C's drop, and nothing under one of B's two drops.
+
+### 2. A try can cry although a sac still had fluid after the first breath in
+
+- **Input:** tray 8, with A middling, B small with one drop, C small with two, D middling with one,
+  E big, and F big with one. Put pegs on the tube to C and the tube to A, B and C, and the straw on
+  the tube to B. Hold the key until "Full. Now let go", and then finish the three breaths.
+- **Right:** the try is crossed out, with a note that B never drained. README.md says that "a try
+  fails if a sac still has fluid in it after the first breath in", and calls it proved that "once
+  the first breath is in, a try goes on only while every sac is open".
+- **Seen:** with the lungs full, B has a blue puddle in it for as long as the key is held. The puddle
+  goes on the first step of the breath out, and the try ends in "Three breaths, and every sac open"
+  and a tick.
+
+This isn't the question above about a sac that closes and reopens, since B hasn't opened at all when
+the breath in ends. Such wins are rare: 2 in 88,000 random arrangements of tray 8, 1 in 88,000 of
+tray 9, and 8 in 8,000 of tray 19. Earlier tickets asked that every arrangement end as before, so
+the owner may prefer that README.md's two sentences change.
+
+### For the owner to decide
+
+- **Should a breath begin if Space is already down when the page turns?** Fail tray 1, and press and
+  hold Space while it's crossed out. The page turns and says "hold the key to breathe in", but
+  nothing happens until Space is let go and pressed again.
+- **Should turning back to a tray show what another window has saved?** Turn from tray 1 to tray 2.
+  In a second window, add a drop on tray 1, fail, and close that window. Back in the first, tray 1
+  has its old arrangement and an empty margin.
+- **Should the page be readable in high contrast?** With dark forced colors, the sacs' numbers are
+  white on pale blue, the tips' letters are dark gray on black, and the trace's baseline all but
+  vanishes.

@@ -1,5 +1,5 @@
 import test_tabs { BrowserTab, css, open_tab, wait }
-import ./playing { open_arranged, open_pair, parts_shown, pressure, put, turn_to }
+import ./playing { in_hand, open_arranged, open_pair, parts_shown, pressure, put, turn_to }
 import ./rules/trays { lessons }
 
 with test_tabs
@@ -148,12 +148,6 @@ test "reaching for soap with a clipped-on sac in the hand leaves the sac on" {
   expect tab.is_visible("Soap on C: 3 drops") and in_hand(tab) is none
   put(tab, "Tip C: small sac", "Tray: small sac")
   expect tab.is_visible("Tip C: bare") and tab.count(css(".tray .drop")) == 3
-}
-
-// The name of the button whose part has been picked up.
-fn in_hand(tab: BrowserTab) -> Text? {
-  pressed = css(".handle[aria-pressed=true]")
-  if tab.count(pressed) == 0 { none } else { tab.name_of(pressed) }
 }
 
 // The last lesson has every kind of part. Its answer leaves every hollow empty.

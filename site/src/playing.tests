@@ -113,6 +113,12 @@ pub fn parts_shown(tab: BrowserTab) -> List<Text> {
   List.filled_by(tab.count(css(".spot")), i => tab.name_of(css(".spot:nth-of-type({i + 1})")))
 }
 
+// The name of the button whose part has been picked up.
+pub fn in_hand(tab: BrowserTab) -> Text? {
+  pressed = css(".handle[aria-pressed=true]")
+  if tab.count(pressed) == 0 { none } else { tab.name_of(pressed) }
+}
+
 // The number that's written in a sac.
 pub fn pressure(tab: BrowserTab, letter: Str) -> Int? {
   (try tab.attribute(css("[data-letter={letter}] .pressure .label"), "data-text")).to_int()

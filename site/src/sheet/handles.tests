@@ -1,5 +1,10 @@
+import random
 import test_tabs { BoundingBox, BrowserTab, css, wait }
-import ../playing { breathe_until_crossed_out, in_hand, open_draft, parts_shown, placed }
+import ../playing {
+  botch, breathe_until_crossed_out, breathe_until_crying, in_hand, open_draft, parts_shown, placed,
+}
+import ../rules/dealer
+import ../rules/names { soap_name, tip_name }
 
 with test_tabs
 
@@ -82,4 +87,83 @@ test "a click picks up any drop of a try that's crossed out, or held full" {
   Pointer.mouse.click(tab, drops_of(tab, letter)[drop])
   wait(1s)
   expect (in_hand(tab) else "").starts_with("Soap on {letter}")
+}
+
+// Each drop and each sac that's drawn, with the name of the button that should take it.
+fn drawn_parts(tab: BrowserTab, arrangement: Arrangement) -> List<(BoundingBox, Text)> {
+  var parts = List<(BoundingBox, Text)>()
+  for tip in arrangement.tree.tips() {
+    if arrangement.sac_at(tip) is none { continue }
+    letter = arrangement.tree.letters(tip)
+    parts.push((sac_of(tab, letter), tip_name(arrangement, tip)))
+    for drop in drops_of(tab, letter) { parts.push((drop, soap_name(arrangement, tip))) }
+  }
+
+  parts
+}
+
+// A press ends the try, so this only points.
+fn expect_each_part_under_the_mouse(tab: BrowserTab, arrangement: Arrangement) {
+  for (box, name) in drawn_parts(tab, arrangement) {
+    (x, y) = middle(tab, box)
+    tab.point_at(css("html"), x, y)
+    expect tab.count(css(".handle:hover")) == 1 and tab.name_of(css(".handle:hover")) == name
+  }
+}
+
+// These lessons have one each of the trees that come with soap.
+test "whenever parts can be moved, a press takes the drop or the sac that's drawn there" {
+  set_time_limit(240s)
+  (pointer, number, is_won) = (each(Pointer.all), each(1, 2, 5, 6, 7, 8, 9), each(false, true))
+  var rng = random.new(number * 4 + Int(pointer) * 2 + Int(is_won))
+  arrangement = if is_won {
+    dealer.tray(number).answer
+  } else {
+    botch(number, seed: rng.below(999))
+  }
+
+  tab = open_for(pointer, number, arrangement)
+  expect_each_part_under_the_mouse(tab, arrangement)
+
+  // The breath waits partway in.
+  tab.key_down("space")
+  wait(Duration.from_ms(rng.between(300, 1500)))
+  tab.key_up("space")
+  expect_each_part_under_the_mouse(tab, arrangement)
+  if is_won { breathe_until_crying(tab) } else { breathe_until_crossed_out(tab) }
+  expect_each_part_under_the_mouse(tab, arrangement)
+  parts = drawn_parts(tab, arrangement)
+  (box, name) = parts[rng.below(parts.size)]
+  pointer.click(tab, box)
+  wait(1s)
+  expect in_hand(tab) == name
+}
+
+test "a slow press takes the part that it began on, though the drawing has changed under it" {
+  set_time_limit(120s)
+  pointer = each(Pointer.all)
+  tab = open_for(pointer, 1, placed(1, [2, 3, 2, 3]))
+  if each(true, false) {
+    breathe_until_crossed_out(tab)
+    wait(2s)
+  } else {
+    tab.key_down("space")
+    wait(200ms)
+  }
+
+  pointer.press(tab, drops_of(tab, "A")[0])
+  wait(2s)
+  pointer.lift(tab)
+  wait(1s)
+  expect in_hand(tab) == "Soap on A: 1 drop"
+}
+
+test "one finger taps a drop while another holds the breath" {
+  set_time_limit(120s)
+  tab = open_for(:finger, 1, placed(1, [2, 3, 2, 3]))
+  tab.finger_down("Hold to breathe in", 20, 20, finger: 2)
+  wait(3s)
+  Pointer.finger.click(tab, drops_of(tab, "B")[0])
+  tab.finger_up(finger: 2)
+  expect in_hand(tab) == "Soap on B: 1 drop"
 }

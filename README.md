@@ -20,7 +20,8 @@ experimental, and this one has only been tried in Chromium.
    Each breath is pushed out harder than the last. Enter on the drawn key takes a whole breath.
 
 To take a part off, drag it away, or click it and then its own hollow in the tray. A click on any
-other hollow moves nothing, and picks up that kind if there's one left.
+other hollow moves nothing, and picks up that kind if there's one left. A press on a drawn drop
+takes a drop, and one on a sac's middle takes the sac, in a try, a crossing out or a cry too.
 
 A breath that's let go too soon just waits for you. Escape, or picking up a part, rubs out a try.
 A try fails if a sac still has fluid in it after the first breath in, or later falls below a sixth

@@ -63,7 +63,7 @@ svg { stroke-linecap: round; stroke-linejoin: round }
 .aim { color: var(--faint) }
 .advice { font-size: 1.08em }
 
-.drawing { position: relative; grid-area: drawing; align-self: start }
+.drawing { position: relative; grid-area: drawing; align-self: start; container-type: inline-size; isolation: isolate }
 .drawing > svg { display: block; width: 100%; overflow: visible }
 
 .sheet > aside { display: grid; grid-area: tray; align-content: start; gap: 1em; padding: 0.6em 1em 0 0.3em }

@@ -13,7 +13,7 @@ const drag_threshold = 7.0
 pub type Target = drawn(Spot) | hollow(Part)
 
 // A pointer that went down on a piece. Its points are in the window.
-data Press { pointer: Int, piece: Int, from: Point }
+data Press { pointer: Int, piece: Int, from: Point, is_in_a_try: Bool }
 
 // The piece that has been picked up. It stays where it was until it's put down.
 pub var held: Int? = none
@@ -23,8 +23,8 @@ var press: Press? = none
 // Where in the window the held piece is being dragged.
 pub var dragged_to: Point? = none
 
-// The browser follows a drag with a click, which mustn't pick the piece up again.
-var has_dragged = false
+// Whether the latest press has picked its piece up. The click that follows mustn't do that again.
+var has_picked_up = false
 
 live arrangement = desk.leaf.arrangement
 
@@ -55,7 +55,7 @@ fn put_down(place: Int?) {
 
 // `found` is the piece that's lying there.
 pub fn click(event: PointerEvent, target: Target, found: Int?) {
-  if @has_dragged and event.click_count > 0 { return }
+  if @has_picked_up and event.click_count > 0 { return }
   if target is :drawn(spot) and is_offered(spot) {
     put_down(spot.place)
   } else if target is :hollow(kind) and @held_piece?.part == kind and @held_piece?.at is not none {
@@ -71,25 +71,35 @@ fn position(event: PointerEvent) -> Point { Point(event.client_x, event.client_y
 
 pub fn pointer_down(event: PointerEvent, found: Int?) {
   if @dragged_to is not none or event.button != 0 { return }
-  @has_dragged = false
-  @press = found.map(piece => Press { pointer: event.id, piece, from: position(event) })
+  @has_picked_up = false
+  is_in_a_try = desk.stage != :arranging
+  @press =
+    found.map(piece => Press { pointer: event.id, piece, from: position(event), is_in_a_try })
 }
 
 pub fn pointer_move(event: PointerEvent) {
-  Press { pointer, piece, from } = @press else return
+  Press { pointer, piece, from, .. } = @press else return
   if event.id != pointer { return }
-  if @has_dragged or (position(event) - from).length() >= drag_threshold {
-    @has_dragged = true
+  if @has_picked_up or (position(event) - from).length() >= drag_threshold {
+    @has_picked_up = true
     pick_up(piece)
     @dragged_to = position(event)
   }
 }
 
-// A part that's dropped away from any place for it goes back to the tray.
 pub fn pointer_up(event: PointerEvent) {
-  if @press?.pointer != event.id { return }
+  Press { pointer, piece, is_in_a_try, .. } = @press else return
+  if event.id != pointer { return }
   @press = none
-  if @dragged_to is not none { put_down(place_at(position(event))) }
+  if @dragged_to is not none {
+    // A part that's dropped away from any place for it goes back to the tray.
+    put_down(place_at(position(event)))
+  } else if is_in_a_try {
+    // A finger's click goes to whatever has moved under it by now, and there's no click at all
+    // while another finger holds the key.
+    @has_picked_up = true
+    pick_up(piece)
+  }
 }
 
 fn place_at(in_window: Point) -> Int? {

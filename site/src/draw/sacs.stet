@@ -9,7 +9,8 @@ import ./handwriting { Label }
 import ./parts { Clip, Drop }
 import ./pencil
 import ./point { heading }
-import ./spots { bare_tip_radius, soap_side }
+import ./pose { Pose, pose_of }
+import ./spots { bare_tip_radius }
 
 const letter_scale = 1.2
 
@@ -41,8 +42,8 @@ pub view Sacs(tree: Tree, trial: Trial) {
       if trial.lungs.sacs.find_where(sac => sac.tip == twig.id) is some(i) {
         (sac, air) = (trial.lungs.sacs[i], trial.lungs.air[i])
         <AirSac
-          tree={tree}
           twig={twig}
+          pose={pose_of(tree, trial, i)}
           letter={letter}
           sac={sac}
           air={air}
@@ -63,8 +64,8 @@ pub view Sacs(tree: Tree, trial: Trial) {
 }
 
 view AirSac(
-  tree: Tree,
   twig: Tube,
+  pose: Pose,
   letter: Str,
   sac: Sac,
   air: Int,
@@ -73,16 +74,12 @@ view AirSac(
   is_crossed_out: Bool,
   gave_way: Bool,
 ) {
-  live radius = anatomy.sac_radius(tree, air + sac.fluid)
+  live radius = pose.radius
   live ahead = twig.direction(1.0)
-
-  // A sac that gave way may be too small for its number, so that's written ahead of it, and the
-  // drops and the letter stand back.
-  live side = if gave_way { soap_side(twig, lean: 0.0) } else { soap_side(twig) }
-  live letter_at = @side.reflected(@ahead) * (@radius + 15.0)
+  live letter_at = pose.soap_side.reflected(@ahead) * (@radius + 15.0)
   live wetness = F64(sac.fluid) / F64(max(air + sac.fluid, 1))
 
-  <g class="sac {mood.name}" transform="translate({twig.sac_center(@radius).svg()})">
+  <g class="sac {mood.name}" transform="translate({pose.center.svg()})">
     <g class="body">
       <Skin
         radius={@radius}
@@ -94,6 +91,8 @@ view AirSac(
     </g>
     <g class="pressure">
       number = "{(pressure + 50) / 100}"
+
+      // A sac that gave way may be too small for its number, so that's written ahead of it.
       if gave_way {
         <g transform="translate({(@ahead * (@radius + 19.0)).svg()})">
           <Label text={number} scale={letter_scale} has_patch/>
@@ -113,9 +112,7 @@ view AirSac(
     <g class="letter" transform="translate({@letter_at.svg()})">
       <Label text={letter} scale={letter_scale} has_patch={is_crossed_out}/>
     </g>
-    for drop in 0..sac.drops {
-      turn = (F64(drop) - F64(sac.drops - 1) / 2.0) * 17.0 / (@radius + 9.0)
-      at = heading(@side.angle() + turn) * (@radius + 9.0)
+    for i, at in pose.drops key i {
       <g transform="translate({at.svg()})"><Drop/></g>
     }
   </g>

@@ -1,9 +1,11 @@
 // The places in the drawing where a part can be picked up or put down.
 import ../rules/arrangement { Arrangement, Part }
 import ../rules/names
-import ../rules/sac { fluid_at_birth }
+import ../rules/sac { Sac }
+import ../rules/trial { Trial }
 import ./anatomy
 import ./point { Point }
+import ./pose { Pose, pose_of }
 import ../rules/tree { Tree }
 
 pub const bare_tip_radius = 30.0
@@ -13,23 +15,34 @@ const reach = 55.0
 
 pub type Kind = tip | soap | tube
 
-pub data Spot { kind: Kind, place: Int, piece: Int?, name: Text, center: Point, radius: F64 }
+// Spots are roomy, and may overlap. A core is the middle of a sac, or one drop, and belongs to its
+// own spot whatever others reach there. `at` is measured from the spot's center.
+pub data Core { at: Point, radius: F64 }
+
+pub data Spot {
+  kind: Kind,
+  place: Int,
+  piece: Int?,
+  name: Text,
+  center: Point,
+  radius: F64,
+  cores: List<Core> = [],
+}
 
 pub fn Spot.is_for(self, part: Part) -> Bool { part.is_for_tube() == (@kind == :tube) }
 
-pub fn spots(arrangement: Arrangement) -> List<Spot> {
-  tips = arrangement.tree.tips().flat_map(tip => {
-    spot = tip_spot(arrangement, tip)
-    if arrangement.drops_at(tip) > 0 { [spot, soap_spot(arrangement, spot)] } else { [spot] }
-  })
-
+// They're where the parts are drawn at this moment of the arrangement's try.
+pub fn spots(arrangement: Arrangement, trial: Trial) -> List<Spot> {
+  tips = arrangement.tree.tips().flat_map(tip => spots_at(arrangement, trial, tip))
   tips + arrangement.tree.branches().map(tube => tube_spot(arrangement, tube))
 }
 
-// The place that's meant when a piece is dropped at this point, even if it has no room.
+// The place that's meant when a piece is dropped at this point, even if it has no room. Picking
+// it up has ended any try.
 pub fn place_under(arrangement: Arrangement, piece: Int, point: Point) -> Int? {
   tree = arrangement.tree
-  suited = spots(arrangement).filter(spot => spot.is_for(arrangement.pieces[piece].part))
+  part = arrangement.pieces[piece].part
+  suited = spots(arrangement, Trial(arrangement)).filter(spot => spot.is_for(part))
   nearest = try suited.min_by(spot => spot.distance_to(point, tree))
   if nearest.distance_to(point, tree) <= reach { nearest.place } else { none }
 }
@@ -40,33 +53,42 @@ fn Spot.distance_to(self, point: Point, tree: Tree) -> F64 {
   (point - nearest).length() - @radius
 }
 
-// Drops sit on the side of their sac that faces up, clear of its number and its tube. `lean` is
-// how far they lean away from the tube.
-pub fn soap_side(tube: anatomy.Tube, lean: F64 = 0.6) -> Point {
-  side = tube.direction(1.0).across()
-  (side * (if side.y > 0.0 { -1.0 } else { 1.0 }) + tube.direction(1.0) * lean).unit()
+fn spots_at(arrangement: Arrangement, trial: Trial, tip: Int) -> List<Spot> {
+  i = trial.lungs.sacs.find_where(sac => sac.tip == tip) else return [bare_spot(arrangement, tip)]
+  pose = pose_of(arrangement.tree, trial, i)
+  spot = sac_spot(arrangement, trial.lungs.sacs[i], pose)
+  if pose.drops.is_empty() { [spot] } else { [spot, soap_spot(arrangement, tip, pose)] }
 }
 
-fn tip_spot(arrangement: Arrangement, tip: Int) -> Spot {
-  tree = arrangement.tree
-  (piece, radius) = match arrangement.sac_at(tip) {
-    some(size) =>
-      (arrangement.find(:sac(size), tip), anatomy.sac_radius(tree, fluid_at_birth(size)))
-    none => (none, bare_tip_radius)
+fn bare_spot(arrangement: Arrangement, tip: Int) -> Spot {
+  name = names.tip_name(arrangement, tip)
+  center = anatomy.tube(arrangement.tree, tip).sac_center(bare_tip_radius)
+  Spot { kind: :tip, place: tip, piece: none, name, center, radius: bare_tip_radius }
+}
+
+fn sac_spot(arrangement: Arrangement, sac: Sac, pose: Pose) -> Spot {
+  Spot {
+    kind: :tip,
+    place: sac.tip,
+    piece: arrangement.find(:sac(sac.size), sac.tip),
+    name: names.tip_name(arrangement, sac.tip),
+    center: pose.center,
+    radius: pose.radius,
+    // It stops short of the drops on the skin, and is there even if the sac shrinks to nothing.
+    cores: [Core { at: Point {}, radius: (pose.radius - 3.0).clamp(4.0, 20.0) }],
   }
-
-  center = anatomy.tube(tree, tip).sac_center(radius)
-  Spot { kind: :tip, place: tip, piece, name: names.tip_name(arrangement, tip), center, radius }
 }
 
-fn soap_spot(arrangement: Arrangement, sac: Spot) -> Spot {
+fn soap_spot(arrangement: Arrangement, tip: Int, pose: Pose) -> Spot {
+  offset = pose.soap_side * (pose.radius + 12.0)
   Spot {
     kind: :soap,
-    place: sac.place,
-    piece: arrangement.find(:drop, sac.place),
-    name: names.soap_name(arrangement, sac.place),
-    center: sac.center + soap_side(anatomy.tube(arrangement.tree, sac.place)) * (sac.radius + 12.0),
+    place: tip,
+    piece: arrangement.find(:drop, tip),
+    name: names.soap_name(arrangement, tip),
+    center: pose.center + offset,
     radius: 13.0,
+    cores: pose.drops.map(drop => Core { at: drop - offset, radius: 12.0 }),
   }
 }
 

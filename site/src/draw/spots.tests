@@ -1,4 +1,5 @@
 import ../rules/helpers { jumble }
+import ../rules/sac { fluid_at_birth }
 import ../rules/tree { Tree }
 import ./point { heading }
 
@@ -33,6 +34,31 @@ test "a sac or soap that's dropped on a sac is meant for that one, with or witho
       center = anatomy.tube(tree, tip).sac_center(radius)
       point = center + heading(F64(angle)) * (radius * F64(outward) / 255.0)
       expect place_under(arrangement, piece, point) == tip
+    }
+  }
+}
+
+// A core lies over every spot, so nothing else must need the same place.
+test "however a try goes, no core covers the middle of another part" (tree: Tree, seed: Int) {
+  arrangement = jumble(tree, seed)
+  var trial = Trial(arrangement)
+  while trial.verdict == :undecided {
+    for _ in 0..55 { trial.advance(trial.phase() == :breathing_in) }
+    all = spots(arrangement, trial)
+    for spot in all {
+      middles = if spot.kind == :tube {
+        [spot.center]
+      } else {
+        spot.cores.map(it => spot.center + it.at)
+      }
+
+      for other in all {
+        // A sac's core is over its own drops'.
+        if other == spot or (spot.kind == :tip and other.place == spot.place) { continue }
+        for core in other.cores {
+          expect middles.all(middle => (other.center + core.at - middle).length() > core.radius)
+        }
+      }
     }
   }
 }

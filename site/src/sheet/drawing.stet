@@ -19,7 +19,10 @@ pub view Drawing(arrangement: Arrangement, begun: Trial?, can_move: Bool) {
   live parts = if can_move {
     none
   } else {
-    spots(arrangement).filter(spot => spot.piece is not none).map(spot => spot.name).join(". ")
+    spots(arrangement, @trial)
+      .filter(spot => spot.piece is not none)
+      .map(spot => spot.name)
+      .join(". ")
   }
 
   <div id="drawing" class="drawing">
@@ -36,6 +39,6 @@ pub view Drawing(arrangement: Arrangement, begun: Trial?, can_move: Bool) {
       if @trial.verdict != :held { <Currents tree={@tree} trial={@trial}/> }
       <Sacs tree={@tree} trial={@trial}/>
     </svg>
-    if can_move { <Handles arrangement={arrangement}/> }
+    if can_move { <Handles arrangement={arrangement} trial={@trial}/> }
   </div>
 }

@@ -3,9 +3,13 @@ import ../draw/anatomy
 import ../draw/spots { spots }
 import ../fingers { Target }
 import ../rules/arrangement { Arrangement }
+import ../rules/trial { Trial }
 
-pub view Handles(arrangement: Arrangement) {
-  live all = spots(arrangement)
+// A length in the drawing, in CSS's cqw. It's rounded, so that a frame moves fewer buttons.
+fn cqw(length: F64) -> F64 { (length / anatomy.width * 1000.0).round() / 10.0 }
+
+pub view Handles(arrangement: Arrangement, trial: Trial) {
+  live all = spots(arrangement, trial)
 
   for spot in @all key (spot.kind, spot.place) {
     is_offered = fingers.is_offered(spot)
@@ -16,10 +20,19 @@ pub view Handles(arrangement: Arrangement) {
       class="spot"
       class.offered={is_offered and spot.kind != :soap}
       aria-label={spot.name}
-      style.left="{spot.center.x / anatomy.width * 100.0}%"
-      style.top="{spot.center.y / anatomy.height * 100.0}%"
-      style.width="{(spot.radius + 8.0) / anatomy.width * 200.0}%"
-    ></Handle>
+      style.left="{cqw(spot.center.x)}cqw"
+      style.top="{cqw(spot.center.y)}cqw"
+      style.--radius="max(13px, {cqw(spot.radius + 8.0)}cqw)"
+    >
+      for i, core in spot.cores key i {
+        <span
+          class="core {spot.kind.name}"
+          style.left="calc(50% + {cqw(core.at.x)}cqw)"
+          style.top="calc(50% + {cqw(core.at.y)}cqw)"
+          style.--radius="{cqw(core.radius)}cqw"
+        ></span>
+      }
+    </Handle>
   }
 }
 

@@ -96,6 +96,7 @@ fn drawn_parts(tab: BrowserTab, arrangement: Arrangement) -> List<(BoundingBox, 
     if arrangement.sac_at(tip) is none { continue }
     letter = arrangement.tree.letters(tip)
     parts.push((sac_of(tab, letter), tip_name(arrangement, tip)))
+    if arrangement.drops_at(tip) == 0 { continue }
     for drop in drops_of(tab, letter) { parts.push((drop, soap_name(arrangement, tip))) }
   }
 

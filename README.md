@@ -40,8 +40,9 @@ The browser remembers which trays are solved, and each tray's arrangement and ma
 saved as soon as its try is crossed out. If two windows change one tray, the later move's
 arrangement is kept, and the later failure's margin. A damaged note is left out, and the rest are
 counted as if that try had never been made. A note is damaged if it can't be read, or if its
-arrangement doesn't fail as it says. A visit opens on the tray that was last turned to. If there's
-none, or it's solved, or no tab leads to it, the visit opens on the first that isn't solved.
+arrangement doesn't fail. Any other is kept, and says what that try's note would say now. A visit
+opens on the tray that was last turned to. If there's none, or it's solved, or no tab leads to it,
+the visit opens on the first that isn't solved.
 
 The sacs follow Laplace's law, but the numbers are tuned for play. It isn't a medical model.
 
@@ -166,9 +167,9 @@ A try moves in steps, 250 to a breath. The proofs take it that nothing panics, w
 - Proved: opening one ends any try as Escape does. Apart from that, opening, stepping and leaving
   change no note, and only "Start from this" moves a part, to just where the try had it. There's no
   try while it's open, so there's no cry to tick a tray.
-- Proved: checking a saved note keeps it just if its arrangement fails as it says, and changes no
-  other. The furthest is the earliest of the longest tries, and the margin has it and the latest
-  notes, four at most. A sac is read as wet, closed or a percentage by the rule above.
+- Proved: checking a saved note keeps it just if its arrangement fails, makes it that try's note,
+  and changes no other. The furthest is the earliest of the longest tries, and the margin has it and
+  the latest notes, four at most. A sac is read as wet, closed or a percentage by the rule above.
 - Only tested: that every saved note gets checked, that clicks, keys and drags ask for the right try
   and step, that "Start from this" is saved, the wording of the caption and the line, and the chart.
 

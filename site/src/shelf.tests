@@ -132,6 +132,14 @@ test "a saved note whose arrangement works is left out, and ticks nothing" {
   expect tab.count(css(".solved")) == 0 and not tab.is_visible("Nudge one part")
 }
 
+test "a long margin of notes that name no sac is put right before any is shown" {
+  tab = open_noted(List.filled(30, no_soap.replace(`"tip":2`, `"tip":99`)))
+  expect margin_of(tab).last() == "30. A into B."
+  wait(100ms)
+  expect margin_of(tab)[0]
+    == "1. On breath 1, A squeezed harder than B, and emptied itself into it."
+}
+
 test "a long margin opens on sound notes, and its older ones are checked even if it's left" {
   tab = open_noted([untrue] + List.filled(199, no_soap) + List.filled(30, untrue))
   expect margin_of(tab).size == 4 and margin_of(tab).all(note => note.ends_with(". A into B."))

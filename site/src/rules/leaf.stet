@@ -10,7 +10,8 @@ pub type Stage = arranging | breathing | crossed_out | crying | looking_back
 pub type Cause = waterlogged | emptied_into(tip: Int) | breathed_away
 
 // What went wrong in a try. `steps` is how many ticks it lasted. That isn't saved, so it's none for
-// a note from an earlier visit, until the note has been checked.
+// a note from an earlier visit, until the note has been checked. Until then, only its arrangement
+// can be trusted.
 pub data Setback {
   arrangement: Arrangement,
   tip: Int,
@@ -103,27 +104,26 @@ pub fn Leaf.check_notes(edit self, count: Int) {
   }
 }
 
-// Plays a note's try again, and leaves the note out if the try doesn't fail as it says.
+// Plays a note's try again, and writes the note afresh, or leaves it out if the try doesn't fail.
 fn Leaf.check_note(edit self, index: Int) -> Bool {
   proved require 0 <= index < @setbacks.size and @setbacks[index].steps is none
   spec saved = (old @setbacks)[index]
-  claim result
-    == (Trial(saved.arrangement).ending() is some(ended)
-      and Setback { ..saved, steps: ended.tick }.is_true())
+  claim result == (Trial(saved.arrangement).ending()?.verdict is some(:lost(_)))
+  claim if result {
+    @setbacks[index].arrangement == saved.arrangement and @setbacks[index].is_true()
+  }
 
   // No other note changes.
   claim if result {
-    @setbacks
-      == (old @setbacks).with_item_at(index, Setback { ..saved, steps: @setbacks[index].steps })
+    @setbacks == (old @setbacks).with_item_at(index, @setbacks[index])
   } else {
     @setbacks == (old @setbacks)[..index] + (old @setbacks)[index + 1..]
   }
 
   claim @arrangement == old @arrangement and @trial == old @trial
 
-  noted = copy @setbacks[index]
-  if setback_in(play_out(noted.arrangement), noted.arrangement) is some(found)
-      and found == Setback { ..noted, steps: found.steps } {
+  tried = copy @setbacks[index].arrangement
+  if setback_in(play_out(tried), tried) is some(found) {
     @setbacks[index] = found
     return true
   }

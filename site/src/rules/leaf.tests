@@ -139,7 +139,8 @@ test "a look back stays on its try when an older note turns out to be damaged" {
   finish(edit leaf)
   leaf.start_over()
   sound = Setback { ..leaf.setbacks[0], steps: none }
-  leaf.recall([sound, Setback { ..sound, breath: 3 }, sound, sound])
+  damaged = Setback { ..sound, arrangement: lessons[0].answer }
+  leaf.recall([sound, damaged, sound, sound])
   leaf.check_notes(2)
   leaf.look_back(2)
   expect leaf.can_look_at(3) and not leaf.can_look_at(1)

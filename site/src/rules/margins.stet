@@ -4,7 +4,6 @@ import ./dealer { TrayNumber }
 import ./drafts { laid_out }
 import ./leaf { Cause, Setback }
 import ./trays { Tray }
-import ./trial { breaths }
 
 // For each tray's number, a list of Notes. They're read one at a time, so that damage to one costs
 // no other.
@@ -30,14 +29,9 @@ pub fn Margins.open(self, number: TrayNumber, tray: Tray) -> List<Setback> {
   notes.filter_map(note => (try json.try_decode<Note>(note.text())).setback(tray))
 }
 
-// It's none if the note makes no sense on this tray. Whether it's true is for the leaf to check.
+// It's none if no try could begin with the parts in those places. The leaf checks how the try ends.
 fn Note.setback(self, tray: Tray) -> Setback? {
   arrangement = laid_out(tray, @places).arrangement
   if arrangement.places() != @places or arrangement.sacs_in_tray() > 0 { return none }
-  if arrangement.sac_at(@tip) is none or not (1 <= @breath <= breaths) { return none }
-  if @cause is :emptied_into(thief) and (thief == @tip or arrangement.sac_at(thief) is none) {
-    return none
-  }
-
   Setback { arrangement, tip: @tip, breath: @breath, cause: @cause }
 }

@@ -43,29 +43,42 @@ test "a damaged note is left out, and those beside it stay" {
     (sound, "null"),
     (`"tip":2,`, ""),
     (`"tip":2`, `"tip":"A"`),
-    (`"tip":2`, `"tip":1`),
-    (`"tip":2`, `"tip":99`),
-    (`"breath":1`, `"breath":0`),
-    (`"breath":1`, `"breath":4`),
-    (`into":3`, `into":2`),
-    (`into":3`, `into":-1`),
     ("emptied_into", "burst"),
     ("null,null", "null"),
     ("null,null", "null,7"),
     ("[2,3,", "[2,2,"),
     (sound, `{"places":[2,null,null,null],"tip":2,"breath":1,"cause":"breathed_away"}`),
-    // These make sense, but aren't what happens.
+    // This arrangement works.
     ("null,null", "2,2"),
-    ("null,null", "2,null"),
-    ("[2,3,", "[3,2,"),
+  )
+
+  found = first_margin("[1,[{sound},{sound.replace(whole, broken)},{sound}]]")
+  expect found.size == 2 and found == first_margin("[1,[{sound},{sound}]]")
+}
+
+test "a note whose try fails in another way is kept, and says what really happens" {
+  (truth, untruth) = each(
+    (`"tip":2`, `"tip":1`),
+    (`"tip":2`, `"tip":99`),
+    (`"breath":1`, `"breath":0`),
     (`"breath":1`, `"breath":2`),
+    (`"breath":1`, `"breath":4`),
+    (`into":3`, `into":2`),
+    (`into":3`, `into":-1`),
     (`{"emptied_into":3}`, `"breathed_away"`),
     (`{"emptied_into":3}`, `"waterlogged"`),
     (sound, `{"places":[2,3,null,null],"tip":3,"breath":1,"cause":{"emptied_into":2}}`),
   )
 
-  found = first_margin("[1,[{sound},{sound.replace(whole, broken)},{sound}]]")
+  found = first_margin("[1,[{sound},{sound.replace(truth, untruth)}]]")
   expect found.size == 2 and found == first_margin("[1,[{sound},{sound}]]")
+}
+
+test "a note goes by its own arrangement" {
+  expect first_margin("[1,[{sound.replace("null,null", "2,null")}]]")
+    is [Setback { tip: 2, breath: 2, cause: :emptied_into(3), steps: some(489), .. }]
+  expect first_margin("[1,[{sound.replace("[2,3,", "[3,2,")}]]")
+    is [Setback { tip: 3, breath: 1, cause: :emptied_into(2), .. }]
 }
 
 test "a damaged margin costs no other tray its own" {
@@ -73,10 +86,11 @@ test "a damaged margin costs no other tray its own" {
   expect first_margin("[2,7],[1,[{sound}]]").size == 1
 }
 
-test "a note that blames the wrong sac, or names the wrong one, is left out" {
+test "a note that blames the wrong sac, or names the wrong one, is put right" {
   note = `{"places":[4,5,7,8,11,12,13,4,5,5,7,null,null,null,9],"tip":4,"breath":2,`
     + `"cause":{"emptied_into":5}}`
   wrong = each(note.replace(`into":5`, `into":7`), note.replace(`"tip":4`, `"tip":11`))
   saved = json.decode<Margins>(`{"notes":[` + "[9,[{wrong},{note}]]]\}")
-  expect recalled(saved, 9, lessons[8]).map(noted => noted.steps) == [some(490)]
+  expect recalled(saved, 9, lessons[8]).map(noted => (noted.tip, noted.cause, noted.steps))
+    == List.filled(2, (4, Cause.emptied_into(5), some(490)))
 }

@@ -2,7 +2,8 @@ import json
 import test_tabs { BrowserTab, becomes_true, css, open_tab, wait }
 import ./playing {
   assemble, botch, breathe_until_crossed_out, fail_a_try, open_arranged, open_draft, open_pair,
-  no_soap, one_drop, untrue, open_noted, open_saved, parts_shown, put, selected_tray, turn_to,
+  no_soap, one_drop, untrue, open_noted, open_saved, parts_shown, put, readings, selected_tray,
+  thieves, turn_to,
 }
 import ./rules/trays { lessons }
 
@@ -130,6 +131,15 @@ test "a saved note whose arrangement works is left out, and ticks nothing" {
   tab = open_noted([untrue, no_soap])
   expect margin_of(tab) == ["1. On breath 1, A squeezed harder than B, and emptied itself into it."]
   expect tab.count(css(".solved")) == 0 and not tab.is_visible("Nudge one part")
+}
+
+test "a note that was saved blaming the wrong sac comes back blaming the right one" {
+  note = `{"places":[6,9,10,11,3,5,3,5,6,6,null,8,10,11],"tip":9,"breath":1,`
+    + `"cause":{"emptied_into":11}}`
+  tab = open_saved([("margins", `{"notes":[[8,[` + note + "]]]}"), ("bookmark", "8")])
+  expect margin_of(tab) == ["1. On breath 1, D squeezed harder than E, and emptied itself into it."]
+  tab.click(css(".note"))
+  expect readings(tab)[0] == "Try 1, breath 1 out, step 212 of 212" and thieves(tab) == ["E"]
 }
 
 test "a long margin of notes that name no sac is put right before any is shown" {

@@ -1,7 +1,7 @@
 import test_tabs { BoundingBox, becomes_true, css, wait }
 import ../playing {
   are_apart, botch, breathe_in, breathe_until_crossed_out, fail_a_try, is_inside, open_arranged,
-  no_soap, one_drop, open_draft, open_noted, open_pair, pressure, put, remark,
+  no_soap, one_drop, open_draft, open_noted, open_pair, placed, pressure, put, remark, thieves,
 }
 import ../rules/trays { lessons }
 
@@ -111,6 +111,30 @@ test "a sac that's blamed as a breath goes in is marked as the thief" {
   expect tab.texts(css(".notes li"))
     == ["1. On breath 2, C squeezed harder than B, and emptied itself into it."]
   expect tab.count(css("[data-letter=B] .accusation")) == 1 and tab.count(css(".accusation")) == 1
+}
+
+// In each, another sac swells on the last step, but takes 5% or less of the closing sac's air.
+test "a note blames the sac that took most, or the windpipe if none took a tenth" {
+  set_time_limit(120s)
+  (number, places, note, marked) = each<(Int, List<Int?>, Text, List<Text>)>(
+    (
+      8,
+      [6, 9, 10, 11, 3, 5, 3, 5, 6, 6, none, 8, 10, 11],
+      "1. On breath 1, D squeezed harder than E, and emptied itself into it.",
+      ["E"],
+    ),
+    (
+      7,
+      [3, 9, 5, 6, 5, 3, 9],
+      "1. On breath 1, A squeezed harder than C, and emptied itself into it.",
+      ["C"],
+    ),
+    (3, [2, 4, 5, none, 2], "1. On breath 2, A blew its air up the windpipe, and closed.", []),
+  )
+
+  tab = open_draft(number, placed(number, places))
+  breathe_until_crossed_out(tab)
+  expect tab.texts(css(".notes li")) == [note] and thieves(tab) == marked
 }
 
 const phone = BoundingBox { x: 0.0, y: 0.0, width: 390.0, height: 700.0 }

@@ -46,6 +46,17 @@ the visit opens on the first that isn't solved.
 
 The sacs follow Laplace's law, but the numbers are tuned for play. It isn't a medical model.
 
+### Who gets the blame
+
+On the step that a sac closes, the note blames the sac that takes the most of its air, following the
+arrows. If no sac takes a tenth of what it loses, the note blames the windpipe.
+
+- Only that last step counts, whichever sac was swelling before it.
+- Air that meets at a fork mixes evenly, and leaves by each tube in proportion to what that tube
+  carries. So air from the windpipe or from a third sac adds nothing to a sac's share. A flow that's
+  too faint to be drawn counts too, and shares are rounded down to a billionth at each fork.
+- If two sacs take the same share, the earlier letter is blamed. Exactly a tenth is enough.
+
 ### Looking back
 
 Click or tap a note, or press Enter on it, to look back at that try. That empties the hand and ends
@@ -151,10 +162,11 @@ A try moves in steps, 250 to a breath. The proofs take it that nothing panics, w
 - Proved: ending a try goes back to arranging, with the same tray and every part where it was. A
   failed try adds one note, and no other try adds any.
 - Proved: a note is about a sac that isn't open, and the breath that the try ended in. That sac is
-  found never to have drained if it still has fluid, and only then. Another sac is only blamed if it
-  gained some air on the try's last step, however little.
-- Not proved: that a note says where most of the air went. It goes by the last step alone, and can
-  blame the wrong sac, or the windpipe. REVIEWS.md has examples.
+  found never to have drained if it still has fluid, and only then.
+- Proved: given each sac's share of the lost air, the blame follows the rule above. A sac is only
+  blamed if, on the last step, it gained air while the closed one lost some, and its pressure was no
+  higher.
+- Only tested: working out the shares, which is compared with a plain model of the forks.
 - Only tested: that the note gives the cause that was found, its wording, that air is going up the
   windpipe on the last step when it says so, that a margin comes back after a reload, that only a
   blamed sac is marked, the crossing out, the turning page and the baby who sleeps through it.

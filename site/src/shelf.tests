@@ -56,7 +56,7 @@ fn margin_in_full(tab: BrowserTab) -> List<Text> {
 // A sac that never drains is lost as the key is let go, and the others between keystrokes.
 test "however a try fails, and whenever the visit ends, its note comes back once, as it was" {
   set_time_limit(120s)
-  places = each([2, 4, 5, 4, 3], [4, 2, 5, 2, 3], [5, 4, 2, 5, 3])
+  places = each<List<Int?>>([2, 4, 5, none, 2], [2, 4, 5, 4, 3], [4, 2, 5, 2, 3], [5, 4, 2, 5, 3])
   var failing = lessons[2].unpacked()
   for piece, place in places { failing.move(piece, place) }
   tab = open_draft(3, failing)
@@ -65,7 +65,7 @@ test "however a try fails, and whenever the visit ends, its note comes back once
   expect margin_of(tab).size == 1 and margin_on_a_later_visit(3) == written
   wait(5s)
   expect margin_on_a_later_visit(3) == written
-  put(tab, "Tube to B and C: pinched", "Tray: peg")
+  put(tab, css(".spot[aria-label$=pinched]"), "Tray: peg")
   put(tab, css(".spot:first-of-type"), css(".spot[aria-label^='Tip C']"))
   turn_to(tab, 1)
   expect margin_on_a_later_visit(3) == written

@@ -50,6 +50,30 @@ pub fn current(flows: [Flow], passages: [Passage], from: Int, to: Int) -> Int {
   max(least, 0)
 }
 
+// Shares are in billionths.
+pub const whole_share = 1_000_000_000
+
+// The share of what one chamber lost that ended up in the other. Air mixes at a fork, and leaves by
+// each tube in proportion to what that carries. A passage must be listed before those beyond it.
+pub fn share(flows: [Flow], passages: [Passage], from: Int, to: Int) -> Int {
+  claim 0 <= result <= whole_share
+  claim if result > 0 { runs(flows, passages, from, to, 1) }
+
+  if current(flows, passages, from, to) == 0 { return 0 }
+  up = passages.filter(passage => passage.beyond.has(from) and not passage.beyond.has(to))
+  down = passages.filter(passage => passage.beyond.has(to) and not passage.beyond.has(from))
+  carried = (up.reversed() + down).map(passage => passage.inflow(flows).abs())
+
+  // A fork joins three tubes. So if less goes on than came, the rest left by the third, and
+  // otherwise none did.
+  var left = whole_share
+  for i in 1..carried.size {
+    if carried[i] < carried[i - 1] { left = left * carried[i] / carried[i - 1] }
+  }
+
+  left
+}
+
 // Moves one tick's air along each link, and returns what moved.
 pub fn exchange(
   edit air: List<Int>,

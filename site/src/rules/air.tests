@@ -28,3 +28,18 @@ test "air that the tubes would carry uphill runs back, and no other air does" {
   _ = exchange(edit air, [40, 30, 20, 10], links, [Passage { beyond: fork }])
   expect air == after
 }
+
+// Chambers 0 and 1 hang from one fork, and 2 is across the windpipe from it. Of the 100 that 0
+// loses, 40 turns into 1. The other 60 mixes with 240 from the room, and 2 takes all of that.
+test "air that's added at a fork takes nothing from a share, and air that turns off does" {
+  passages = [Passage { beyond: [0, 1] }] + [0, 1, 2].map(sac => Passage { beyond: [sac] })
+  flows = [
+    Flow { from: 0, to: 1, amount: 10 },
+    Flow { from: 0, to: 2, amount: 90 },
+    Flow { from: 3, to: 1, amount: 30 },
+    Flow { from: 3, to: 2, amount: 210 },
+  ]
+
+  expect [0, 1, 2].map(to => share(flows, passages, 0, to)) == [0, 400_000_000, 600_000_000]
+  expect share(flows, passages, 1, 2) == 0
+}

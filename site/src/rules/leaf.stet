@@ -1,6 +1,7 @@
 // The open page of the notebook: one tray, the arrangement so far, and the try that's being made.
-import ./air { Flow }
+import ./air { whole_share }
 import ./arrangement { Arrangement }
+import ./lungs { Lungs }
 import ./trays { Tray }
 import ./trial { Trial, play_out, play_to, ticks_per_breath, works }
 
@@ -283,36 +284,50 @@ fn setback_in(trial: Trial, arrangement: Arrangement) -> Setback? {
   Setback { arrangement, tip, breath: trial.breath(), cause: cause(trial, sac), steps: trial.tick }
 }
 
-// The blame goes to whatever was drawing hardest on the sac when it closed, and keeping the air.
+// The blame goes to the sac that took the most of this one's air in the latest tick, or to the
+// windpipe if none took a tenth.
 pub fn cause(trial: Trial, sac: Int) -> Cause {
   require 0 <= sac < trial.lungs.sacs.size
-  spec losses = trial.lungs.losses(sac)
   claim (result == :waterlogged) == (trial.lungs.sacs[sac].fluid > 0)
-  claim if result == :breathed_away and not losses.is_empty() {
-    any loss in losses { is_largest(loss, losses) and loss.to == trial.lungs.room() }
+  claim if result == :breathed_away {
+    every i in 0..trial.lungs.sacs.size { trial.lungs.share_taken(sac, i) * 10 < whole_share }
   }
 
   claim if result is :emptied_into(tip) {
-    any loss in losses {
-      is_largest(loss, losses) and trial.lungs.sacs.get(loss.to)?.tip == tip
+    any i, thief in trial.lungs.sacs {
+      thief.tip == tip
+        and trial.lungs.share_taken(sac, i) * 10 >= whole_share
+        and took_most(trial.lungs, sac, i, trial.lungs.sacs.size)
     }
   }
 
-  // A sac is only blamed if it was swelling.
+  // A sac is only blamed if it was swelling while this one shrank, and squeezed no harder.
   claim if result is :emptied_into(tip) {
     any i, thief in trial.lungs.sacs {
-      thief.tip == tip and trial.lungs.flows.sum(flow => flow.gain(i)) > 0
+      thief.tip == tip
+        and trial.lungs.flows.sum(flow => flow.gain(i)) > 0
+        and trial.lungs.flows.sum(flow => flow.gain(sac)) < 0
+        and trial.lungs.pressure(i) <= trial.lungs.pressure(sac)
     }
   }
 
   lungs = trial.lungs
   if lungs.sacs[sac].fluid > 0 { return :waterlogged }
-  match lungs.losses(sac).max_by(flow => flow.amount) {
-    some(flow) if flow.to != lungs.room() => :emptied_into(lungs.sacs[flow.to].tip)
-    else => :breathed_away
+  var thief = 0
+  for i in 1..lungs.sacs.size {
+    invariant 0 <= thief < i and took_most(lungs, sac, thief, i)
+
+    if lungs.share_taken(sac, i) > lungs.share_taken(sac, thief) { thief = i }
   }
+
+  if lungs.share_taken(sac, thief) * 10 < whole_share { return :breathed_away }
+  :emptied_into(lungs.sacs[thief].tip)
 }
 
-spec fn is_largest(flow: Flow, flows: [Flow]) -> Bool {
-  every other in flows { other.amount <= flow.amount }
+// Of the first `count` sacs, the thief took the most. The earliest letter wins a tie.
+spec fn took_most(lungs: Lungs, victim: Int, thief: Int, count: Int) -> Bool {
+  most = lungs.share_taken(victim, thief)
+  every i in 0..count {
+    lungs.share_taken(victim, i) < most or (i >= thief and lungs.share_taken(victim, i) == most)
+  }
 }

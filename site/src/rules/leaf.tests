@@ -1,4 +1,5 @@
 import random
+import ./arrangement { Part, arrange }
 import ./helpers { bare_pair, finish, jumble }
 import ./tree { Tree }
 import ./trial { play_out }
@@ -52,11 +53,20 @@ test "a sac that's starved by two pegs is waterlogged" {
   expect leaf.setback() is some(Setback { tip: 9, breath: 1, cause: :waterlogged, .. })
 }
 
-test "a sac that's cut off from its neighbours by a peg blows its air up the windpipe" {
+// A sends 59% of what it loses up the windpipe, and 34% to C.
+test "a sac that takes a tenth is blamed, though more goes up the windpipe" {
   var leaf = Leaf(lessons[2])
   for piece, place in [2, 4, 5, 4, 3] { leaf.move(piece, place) }
   finish(edit leaf)
-  expect leaf.setback() is some(Setback { tip: 2, breath: 1, cause: :breathed_away, .. })
+  expect leaf.setback() is some(Setback { tip: 2, breath: 1, cause: :emptied_into(5), .. })
+}
+
+test "of two sacs that take the same share, the earlier letter is blamed" {
+  sacs: List<(Part, Int)> = [(:sac(:small), 2), (:sac(:middling), 4), (:sac(:big), 5)]
+  trial =
+    play_out(arrange(:three, sacs + [(:drop, 4), (:drop, 4), (:drop, 5), (:drop, 5), (:straw, 4)]))
+  expect trial.lungs.share_taken(0, 1) == trial.lungs.share_taken(0, 2)
+  expect cause(trial, 0) == :emptied_into(4)
 }
 
 // In the last tick A loses 3323. The room gains 2666 and B gains 817, while C loses 160.
@@ -64,8 +74,7 @@ test "a sac that only ever shrank on the way out isn't blamed" {
   var leaf = Leaf(lessons[5])
   for piece, place in [2, 5, 4, 2] { leaf.move(piece, place) }
   finish(edit leaf)
-  expect leaf.setback()
-    is some(Setback { tip: 2, breath: 3, cause: :emptied_into(4) | :breathed_away, .. })
+  expect leaf.setback() is some(Setback { tip: 2, breath: 3, cause: :emptied_into(4), .. })
 }
 
 test "a sac that closes on the very last tick is still a failure, on the third breath" {

@@ -1,5 +1,5 @@
 // An arrangement with air in it.
-import ./air { Flow, Link, Passage, current, exchange, runs, runs_uphill }
+import ./air { Flow, Link, Passage, exchange, runs_uphill, share }
 import ./airways
 import ./arrangement { Arrangement, Piece, drops_on }
 import ./sac { Sac, capacity }
@@ -131,15 +131,8 @@ pub fn Lungs.is_open(self, sac: Int) -> Bool {
 // What a chamber gained in the latest tick.
 pub fn Lungs.gain(self, chamber: Int) -> Int { @flows.sum(flow => flow.gain(chamber)) }
 
-// The latest flows out of a sac, apart from those whose air went on elsewhere.
-pub fn Lungs.losses(self, sac: Int) -> List<Flow> {
-  claim every flow: Flow {
-    result.has(flow)
-      == (@flows.has(flow) and flow.from == sac and runs(@flows, @passages, sac, flow.to, 1))
-  }
-
-  @flows.filter(flow => flow.from == sac and current(@flows, @passages, sac, flow.to) > 0)
-}
+// The share of what one sac lost in the latest tick that the other took, following the arrows.
+pub fn Lungs.share_taken(self, from: Int, to: Int) -> Int { share(@flows, @passages, from, to) }
 
 // The air in the sacs at these tips, and what they gained in the latest tick.
 pub fn Lungs.air_at(self, tips: [Int]) -> Int {

@@ -53,8 +53,8 @@ test "a note is marked as the furthest once there are two, if an earlier visit s
 
 // The places are those of the small sac, the two big ones, the soap and the peg.
 test "the note tells a sac that blew itself out from one that never drained, or was robbed" {
-  (places, note) = each(
-    ([2, 4, 5, 4, 3], "1. On breath 1, A blew its air up the windpipe, and closed."),
+  (places, note) = each<(List<Int?>, Text)>(
+    ([2, 4, 5, none, 2], "1. On breath 2, A blew its air up the windpipe, and closed."),
     ([4, 2, 5, 2, 3], "1. Too little air got through to B, and its fluid never drained."),
     ([5, 4, 2, 5, 3], "1. On breath 1, C squeezed harder than B, and emptied itself into it."),
   )
@@ -73,7 +73,7 @@ test "the ring, the crumpled sac and the note's sketch all pick out the sac that
   breathe_in(tab)
   expect becomes_true(10s, () => tab.count(css(".crossing")) == 1)
   expect tab.texts(css(".notes li"))
-    == ["1. On breath 1, D blew its air up the windpipe, and closed."]
+    == ["1. On breath 1, D squeezed harder than C, and emptied itself into it."]
   expect tab.count(css("[data-letter=D] .closed")) == 1 and tab.count(css(".closed")) == 1
   expect tab.attribute(css(".crossing .ring"), "transform")
     == tab.attribute(css(".closed"), "transform")

@@ -222,6 +222,27 @@ test "a sac that never drained is wet and ringed, and no sac is a thief" {
   expect is_ringed(tab, "B") and thieves(tab).is_empty()
 }
 
+test "a sac that closes on the first breath in fails the try there, with the key still held" {
+  tab = open_draft(7, placed(7, [9, 8, 5, 6, 9, 7, 8]))
+  tab.key_down("space")
+  wait(3s)
+  expect remark(tab) == "No harm done. It's only pencil."
+  expect margin_of(tab) == ["1. On breath 1, E squeezed harder than D, and emptied itself into it."]
+  tab.click(note(1))
+  expect readings(tab) == ["Try 1, breath 1 in, step 72 of 72", "B 83%, C 82%, D 82%, E closed"]
+}
+
+test "a sac that closes gets no chance to reopen, and those that are still wet aren't ringed" {
+  tab = open_draft(9, placed(9, [5, 11, 7, 12, 13, 4, 8, 5, 5, 7, 7, 11, 11, 13, 4]))
+  tab.key_down("space")
+  wait(3s)
+  expect margin_of(tab) == ["1. On breath 1, B squeezed harder than A, and emptied itself into it."]
+  tab.click(note(1))
+  expect readings(tab)[0] == "Try 1, breath 1 in, step 59 of 59"
+  expect readings(tab)[1].contains("D wet, E wet") and thieves(tab) == ["A"]
+  expect is_ringed(tab, "B") and tab.count(css(".ring")) == 1 and tab.count(css(".solved")) == 0
+}
+
 test "the line gives all of seven sacs, and only the one that's blamed is a thief" {
   tab = open_failed(9, unpegged_seven())
   tab.click(note(1))

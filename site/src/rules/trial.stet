@@ -20,6 +20,10 @@ pub type Trial {
   pub readonly trace: List<Int> = [],  // The air that the sacs held after each tick.
 }
   claim 0 <= @tick <= last_tick
+  // On any breath, a try never goes on, or is won, with a sac that has drained and isn't open.
+  claim if @verdict is not :lost(_) {
+    every i, sac in @lungs.sacs { sac.fluid != 0 or @lungs.is_open(i) }
+  }
   // Once the first breath is in, a try only goes on, or is won, with every sac open.
   claim if @verdict is not :lost(_) and @tick > ticks_in {
     every sac in 0..@lungs.sacs.size { @lungs.is_open(sac) }

@@ -24,10 +24,12 @@ other hollow moves nothing, and picks up that kind if there's one left. A press 
 takes a drop, and one on a sac's middle takes the sac, in a try, a crossing out or a cry too.
 
 A breath that's let go too soon just waits for you. Escape, or picking up a part, rubs out a try.
-A try fails if a sac still has fluid in it after the first breath in, or later falls below a sixth
-full. That sac is ringed, with its number beside it, and only the sac that the note blames, if any,
-is marked "thief!". On a narrow screen, the note is under the drawing until the page turns. After
-two failures you can ask for a nudge, which says what it moved, and what had to make way.
+A try fails if a sac still has fluid in it after the first breath in. It also fails on the step that
+a drained sac falls below a sixth full, on any breath, with no chance to reopen.
+
+That sac is ringed, with its number beside it, and only the sac that the note blames, if any, is
+marked "thief!". On a narrow screen, the note is under the drawing until the page turns. After two
+failures you can ask for a nudge, which says what it moved, and what had to make way.
 
 The margin shows the latest four notes. Once there are two, the try that lasted the most steps is
 marked "furthest", and the earliest wins a tie. If it's older than those four, it takes the place of
@@ -142,8 +144,7 @@ A try moves in steps, 250 to a breath. The proofs take it that nothing panics, w
 - Proved: a sac is open when it has drained and is at least a sixth full. Once the first breath is
   in, a try goes on only while every sac is open, it's lost only over a sac that isn't, and otherwise
   it's won just as the third breath ends.
-- The first breath in isn't judged, and it's proved that no try is lost during it. So a sac can open,
-  close and open again in that time, and the try can still end in a cry.
+- Proved: on any breath, no try goes on or is won with a sac that has drained and isn't open.
 - Only tested: how the tubes add up to ways between the sacs, which is compared with a plain model,
   and that the keyboard, the mouse and a finger hold the key, and losing the focus lets it go.
 

@@ -76,7 +76,7 @@ pub spec fn Lungs.is_built_like(self, other: Lungs) -> Bool {
 
 pub fn Lungs.new(arrangement: Arrangement) -> Lungs {
   claim result.has_sacs_of(arrangement)
-  claim result.breathed_in == 0
+  claim result.breathed_in == 0 and every sac in result.sacs { sac.fluid > 0 }
   claim every i, sac in result.sacs { result.pressure(i) == sac.pressure(0) }
 
   sacs = sacs_for(arrangement)

@@ -8,7 +8,7 @@ pub const ticks_out = 140
 pub const ticks_per_breath = ticks_in + ticks_out
 pub const last_tick = breaths * ticks_per_breath
 
-// A try is lost at the first sac that isn't open.
+// A try is lost at the first sac that has closed, or hasn't drained in time.
 pub type Verdict = undecided | held | lost(sac: Int)
 
 pub type Phase = breathing_in | full | breathing_out
@@ -19,7 +19,7 @@ pub type Trial {
   pub readonly verdict: Verdict = :undecided,
   pub readonly trace: List<Int> = [],  // The air that the sacs held after each tick.
 }
-  claim 0 <= @tick <= last_tick
+  claim 0 <= @tick <= last_tick and (@tick > 0 or @verdict == :undecided)
   // On any breath, a try never goes on, or is won, with a sac that has drained and isn't open.
   claim if @verdict is not :lost(_) {
     every i, sac in @lungs.sacs { sac.fluid != 0 or @lungs.is_open(i) }
@@ -32,8 +32,8 @@ pub type Trial {
   claim if @verdict is not :lost(_) { (@verdict == :held) == (@tick == 3 * ticks_per_breath) }
   // No try is lost over a sac that's open.
   claim if @verdict is :lost(sac) { 0 <= sac < @lungs.sacs.size and not @lungs.is_open(sac) }
-  // Every sac has the whole of the first breath in to open.
-  claim if @tick <= ticks_in { @verdict == :undecided }
+  // Every sac has the whole of the first breath in to drain.
+  claim if @verdict is :lost(sac) and @lungs.sacs[sac].fluid != 0 { @tick > ticks_in }
 
 pub fn Trial.new(arrangement: Arrangement) -> Trial { Trial { lungs: Lungs(arrangement) } }
 
@@ -132,9 +132,9 @@ fn stepped(take trial: Trial) -> Trial? {
 }
 
 fn judge(lungs: Lungs, tick: Int) -> Verdict {
-  if tick <= ticks_in { return :undecided }
-  for sac in 0..lungs.sacs.size {
-    if not lungs.is_open(sac) { return :lost(sac) }
+  for i, sac in lungs.sacs {
+    is_still_draining = sac.fluid != 0 and tick <= ticks_in
+    if not is_still_draining and not lungs.is_open(i) { return :lost(i) }
   }
 
   if tick == last_tick { :held } else { :undecided }

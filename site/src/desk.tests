@@ -1,8 +1,8 @@
 import random
 import test_tabs { BrowserTab, becomes_true, css, open_tab, wait }
 import ./playing {
-  breathe_in, breathe_until_crying, open_coated_pair, open_pair, parts_shown, pressure, put, remark,
-  turn_to,
+  breathe_in, breathe_until_crying, note, open_coated_pair, open_draft, open_pair, parts_shown,
+  placed, pressure, put, readings, remark, turn_to,
 }
 
 with test_tabs
@@ -115,6 +115,40 @@ test "Enter on the drawn key takes one whole breath" {
   tab.press_in("Hold to breathe in", "enter")
   wait(12s)
   expect remark(tab) == "That's one. Hold again."
+}
+
+// The third tray, where B never drains.
+fn open_starved() -> BrowserTab { open_draft(3, placed(3, [4, 2, 5, none, 3])) }
+
+const starved_readings: List<Text> = [
+  "Try 1, breath 1 in, step 110 of 110",
+  "A 140%, B wet, C 116%",
+]
+
+test "a wet sac fails the try while Space is held, and only a fresh press begins another" {
+  tab = open_starved()
+  tab.key_down("space")
+  expect becomes_true(3s, () => tab.count(css(".crossing")) == 1)
+  wait(8s)
+  tab.key_repeat("space")
+  wait(500ms)
+  expect tab.count(css(".crossing")) == 0 and tab.count(css(".notes li")) == 1
+  expect tab.texts(css(".ledger")) == ["not a peep yet"]
+  tab.key_up("space")
+  tab.key_down("space")
+  wait(500ms)
+  expect remark(tab) == "In it comes, and the fluid drains. Keep holding."
+  tab.click(note(1))
+  expect readings(tab) == starved_readings
+}
+
+test "with Enter on the drawn key, a wet sac fails on the same step, and the key is let go" {
+  tab = open_starved()
+  tab.press_in("Hold to breathe in", "enter")
+  wait(3s)
+  expect tab.count(css(".crossing")) == 1 and tab.count(css(".key.down")) == 0
+  tab.click(note(1))
+  expect readings(tab) == starved_readings
 }
 
 test "Escape, or reaching for a part, rubs out a try" {

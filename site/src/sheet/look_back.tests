@@ -222,6 +222,16 @@ test "a sac that never drained is wet and ringed, and no sac is a thief" {
   expect is_ringed(tab, "B") and thieves(tab).is_empty()
 }
 
+test "a sac that's wet with the lungs full fails the try, though it would drain on the next step" {
+  tab = open_draft(8, placed(8, [5, 6, 3, 9, 10, 11, 5, 6, 6, 9, 11, 6, 2, 5]))
+  breathe_until_crossed_out(tab)
+  expect margin_of(tab) == ["1. Too little air got through to B, and its fluid never drained."]
+  tab.click(note(1))
+  expect readings(tab)
+    == ["Try 1, breath 1 in, step 110 of 110", "A 119%, B wet, C 116%, D 137%, E 136%, F 140%"]
+  expect tab.count(css(".solved")) == 0
+}
+
 test "a sac that closes on the first breath in fails the try there, with the key still held" {
   tab = open_draft(7, placed(7, [9, 8, 5, 6, 9, 7, 8]))
   tab.key_down("space")

@@ -24,8 +24,8 @@ pub type Trial {
   claim if @verdict is not :lost(_) {
     every i, sac in @lungs.sacs { sac.fluid != 0 or @lungs.is_open(i) }
   }
-  // Once the first breath is in, a try only goes on, or is won, with every sac open.
-  claim if @verdict is not :lost(_) and @tick > ticks_in {
+  // From the moment that the lungs are first full, it only goes on, or is won, with every sac open.
+  claim if @verdict is not :lost(_) and @tick >= ticks_in {
     every sac in 0..@lungs.sacs.size { @lungs.is_open(sac) }
   }
   // A try that isn't lost is won exactly when its third breath ends.

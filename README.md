@@ -24,12 +24,14 @@ other hollow moves nothing, and picks up that kind if there's one left. A press 
 takes a drop, and one on a sac's middle takes the sac, in a try, a crossing out or a cry too.
 
 A breath that's let go too soon just waits for you. Escape, or picking up a part, rubs out a try.
-A try fails if a sac still has fluid in it after the first breath in. It also fails on the step that
-a drained sac falls below a sixth full, on any breath, with no chance to reopen.
+A try fails at once if a sac is still wet on step 110, at the top of the first breath. It also fails
+on the step that a drained sac falls below a sixth full, on any breath, with no chance to reopen.
+Space that's held while the page turns starts no breath.
 
-That sac is ringed, with its number beside it, and only the sac that the note blames, if any, is
-marked "thief!". On a narrow screen, the note is under the drawing until the page turns. After two
-failures you can ask for a nudge, which says what it moved, and what had to make way.
+The sac that failed is ringed, with its number beside it. If two fail on one step, it's the earlier
+letter. Only the sac that the note blames, if any, is marked "thief!". On a narrow screen, the note
+is under the drawing until the page turns. After two failures you can ask for a nudge, which says
+what it moved, and what had to make way.
 
 The margin shows the latest four notes. Once there are two, the try that lasted the most steps is
 marked "furthest", and the earliest wins a tie. If it's older than those four, it takes the place of
@@ -141,10 +143,10 @@ A try moves in steps, 250 to a breath. The proofs take it that nothing panics, w
   sacs and drops that were clipped on, and each tube is pinched or widened by just the part that's
   on it. It ends the same way however the key is timed, and waits only for the key to be held on the
   way in, or let go when full.
-- Proved: a sac is open when it has drained and is at least a sixth full. Once the first breath is
-  in, a try goes on only while every sac is open, it's lost only over a sac that isn't, and otherwise
-  it's won just as the third breath ends.
-- Proved: on any breath, no try goes on or is won with a sac that has drained and isn't open.
+- Proved: a try cries just when every sac has drained by step 110, and none has closed since it
+  drained. A sac is open when it has drained and is at least a sixth full, and it never gets wet
+  again. A try never goes past a step on which a sac has closed, or past step 110 with one that's
+  wet. It's lost over nothing else, and otherwise it's won just as the third breath ends.
 - Only tested: how the tubes add up to ways between the sacs, which is compared with a plain model,
   and that the keyboard, the mouse and a finger hold the key, and losing the focus lets it go.
 

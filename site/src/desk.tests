@@ -151,6 +151,17 @@ test "with Enter on the drawn key, a wet sac fails on the same step, and the key
   expect readings(tab) == starved_readings
 }
 
+test "the drawn key hears the pointer lift after the try has failed under it" {
+  set_time_limit(120s)
+  tab = open_starved()
+  tab.finger_down("Hold to breathe in", 20, 20)
+  wait(each(3s, 10s))
+  expect tab.count(css(".pages > .sheet .notes li")) == 1
+  tab.finger_up()
+  wait(5s)
+  expect tab.count(css(".key.down")) == 0 and tab.texts(css(".ledger")) == ["not a peep yet"]
+}
+
 test "Escape, or reaching for a part, rubs out a try" {
   tab = open_pair()
   breathe_in(tab)

@@ -53,7 +53,7 @@ fn margin_in_full(tab: BrowserTab) -> List<Text> {
   shown
 }
 
-// A sac that never drains is lost as the key is let go, and the others between keystrokes.
+// A sac that never drains is lost while the key is held, and the others between keystrokes.
 test "however a try fails, and whenever the visit ends, its note comes back once, as it was" {
   set_time_limit(120s)
   places = each<List<Int?>>([2, 4, 5, none, 2], [2, 4, 5, 4, 3], [4, 2, 5, 2, 3], [5, 4, 2, 5, 3])

@@ -153,6 +153,9 @@ pub fn Lungs.step(edit self, room_pressure: Int, throat: Throat) {
   claim @pressure(@room()) == room_pressure
   claim every i in 0..@air.size { @air[i] == (old @air)[i] + @flows.sum(flow => flow.gain(i)) }
 
+  // A sac that has drained stays drained.
+  claim every i, sac in sacs { sac.fluid != 0 or @sacs[i].fluid == 0 }
+
   // What the room loses has been breathed in, and what it gains has been breathed out.
   claim @breathed_in == old @breathed_in + max((old @air)[@room()] - @air[@room()], 0)
   claim @breathed_out == old @breathed_out + max(@air[@room()] - (old @air)[@room()], 0)

@@ -32,8 +32,8 @@ pub type Trial {
   claim if @verdict is not :lost(_) { (@verdict == :held) == (@tick == 3 * ticks_per_breath) }
   // No try is lost over a sac that's open.
   claim if @verdict is :lost(sac) { 0 <= sac < @lungs.sacs.size and not @lungs.is_open(sac) }
-  // Every sac has the whole of the first breath in to drain.
-  claim if @verdict is :lost(sac) and @lungs.sacs[sac].fluid != 0 { @tick > ticks_in }
+  // Every sac has the whole of the first breath in to drain, and a wet one fails just as that ends.
+  claim if @verdict is :lost(sac) and @lungs.sacs[sac].fluid != 0 { @tick == ticks_in }
 
 pub fn Trial.new(arrangement: Arrangement) -> Trial { Trial { lungs: Lungs(arrangement) } }
 
@@ -133,7 +133,7 @@ fn stepped(take trial: Trial) -> Trial? {
 
 fn judge(lungs: Lungs, tick: Int) -> Verdict {
   for i, sac in lungs.sacs {
-    is_still_draining = sac.fluid != 0 and tick <= ticks_in
+    is_still_draining = sac.fluid != 0 and tick < ticks_in
     if not is_still_draining and not lungs.is_open(i) { return :lost(i) }
   }
 

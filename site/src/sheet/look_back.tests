@@ -218,7 +218,7 @@ test "a sac that's dragged in a look back stays where it is" {
 test "a sac that never drained is wet and ringed, and no sac is a thief" {
   tab = open_failed(3, placed(3, [4, 2, 5, none, 3]))
   tab.click(note(1))
-  expect readings(tab) == ["Try 1, breath 1 out, step 111 of 111", "A 137%, B wet, C 116%"]
+  expect readings(tab) == ["Try 1, breath 1 in, step 110 of 110", "A 140%, B wet, C 116%"]
   expect is_ringed(tab, "B") and thieves(tab).is_empty()
 }
 

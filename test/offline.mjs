@@ -87,6 +87,7 @@ async function winOffline(loss, number, places, title) {
     const saved = {
       bookmark: JSON.stringify(number),
       drafts: JSON.stringify({ places: [[number, places]] }),
+      progress: JSON.stringify({ solved: [10, 11] }),
     };
 
     await send("Page.enable");
@@ -115,12 +116,16 @@ async function winOffline(loss, number, places, title) {
 }
 
 const refused = request => request.socket.destroy();
+const unanswered = () => {};
 
 // Each row has how the connection is lost, a tray, a winning place for each part, and its title.
 const wins = [
   [refused, 2, [5, 4, 2, 5, 5, null], "Three's a crowd"],
   [refused, 2, [5, 4, 2, 5, 5, 4], "Three's a crowd"],
   [refused, 9, [4, 5, 7, 8, 11, 12, 13, 4, 5, 5, 7, 11, 3, 5, 9], "A pair of lungs"],
+  [unanswered, 7, [8, 6, 3, 5, 8, 8, 7], "A branch to spare"],
+  [unanswered, 8, [9, 10, 5, 6, 3, 11, 5, 6, 9, 10, 10, 6, 9, 8], "Half a dozen"],
+  [unanswered, 12, [3, 6, 4, 7, 7, null, 6, 5], "Odds and ends"],
 ];
 
 if (!chromium) {

@@ -8,7 +8,7 @@ It's HTML and SVG, written in Stet, down to the strokes of the handwriting. Stet
 experimental, and this one has only been tried in Chromium.
 
     stet run --watch    # serves the page, and needs Node 22.15 or later
-    stet prove && stet test
+    stet prove && stet test --scripts
 
 ## How to play
 
@@ -104,6 +104,10 @@ seconds on a desktop, so on a large dealt tray it can miss an answer. On trays 1
 from each tray's own answer, it missed none. If it's still going five seconds after the cry, it's
 stopped.
 
+If the connection drops once the page has loaded, a cry still offers less soap after any win that
+leaves a drop in the tray, and on any lesson or short lesson that can lose one. Other offers, on
+dealt trays, can need the connection, since the worker's script is fetched when a try begins.
+
 ## The rules that it keeps
 
 A try moves in steps, 250 to a breath. The proofs take it that nothing panics, which is only tested.
@@ -198,7 +202,8 @@ A try moves in steps, 250 to a breath. The proofs take it that nothing panics, w
   tray as on the full one. What's proved is that taking a spare drop from the tray moves nothing on
   the tree.
 - Only tested: that a cry offers less soap at all. The search is compared with playing every
-  arrangement of some small trays, and can miss an answer on a large one.
+  arrangement of some small trays, and can miss an answer on a large one. test/offline.mjs wins six
+  tries on the built page in Chromium, with its connection cut, and takes each offer.
 - Only tested too: the title's wording, which tray each button and tab turns to, and that the full
   tray comes back as it was won.
 - Only checked by hand, in Chromium: the search's speed, and that it's stopped after five seconds. A

@@ -3,7 +3,7 @@ import storage
 import worker
 import ./rules/leaf { Leaf }
 import ./rules/dealer { TrayNumber }
-import ./rules/less_soap { leaner_answer }
+import ./rules/less_soap { answer_at_hand, leaner_answer }
 import ./rules/progress { Progress }
 import ./fingers
 import ./rules/trial { Trial }
@@ -127,6 +127,13 @@ task look_for_less_soap {
   (tray, played) = (@leaf.tray, @leaf.arrangement)
   found = await worker.run(() => leaner_answer(tray, played)) else return
   if found is some(leaner) { @leaf.learn_of(leaner) }
+}
+
+// The worker's script has to be fetched, so with no connection the search never answers.
+task offer_what_is_at_hand {
+  run while @stage == :crying and @leaf.shorter is none
+
+  if answer_at_hand(@leaf.tray, @leaf.arrangement) is some(leaner) { @leaf.learn_of(leaner) }
 }
 
 task time_the_offer {

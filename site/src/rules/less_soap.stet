@@ -41,8 +41,18 @@ data Miss { arrangement: Arrangement, ticks: Int }
 // `played` is the player's try. It's none if that fails, since no cry will come to offer anything.
 pub fn leaner_answer(tray: Tray, played: Arrangement) -> Arrangement? {
   if not works(played) { return none }
+  search(first_guesses(tray, played))
+}
+
+// This plays so few arrangements that it needs no worker. It finds an answer whenever a win left a
+// drop in the tray, and on any lesson that has one.
+pub fn answer_at_hand(tray: Tray, won: Arrangement) -> Arrangement? {
+  first_guesses(tray, won).first_where(works)
+}
+
+fn first_guesses(tray: Tray, won: Arrangement) -> List<Arrangement> {
   fitting = known_answers.filter(answer => answer.is_one_drop_short_of(tray.answer))
-  search(each_drop_gone(played) + each_drop_gone(tray.answer) + fitting)
+  each_drop_gone(won) + each_drop_gone(tray.answer) + fitting
 }
 
 fn each_drop_gone(arrangement: Arrangement) -> List<Arrangement> {

@@ -1,6 +1,8 @@
 import ./dealer
 import ./drafts { laid_out }
+import ./helpers { jumble }
 import ./nudge { nudge }
+import ./tree { Tree }
 
 fn shorter(tray: Tray) -> Tray? {
   answer = try leaner_answer(tray, tray.answer)
@@ -75,6 +77,24 @@ test "a win that leaves a drop in the tray is its own answer" {
   tray = dealer.tray(2)
   won = laid_out(tray, [5, 4, 2, 5, none, 5]).arrangement
   expect leaner_answer(tray, won)?.places() == [5, 4, 2, 5, 5]
+}
+
+test "a lesson or short lesson that can lose a drop has an answer at hand, however it was won" {
+  var tray = dealer.tray(each(1..=9))
+  while shorter(tray) is some(next) {
+    // With nothing on the tree, the player's arrangement is no help.
+    answer = answer_at_hand(tray, tray.unpacked()) else panic("no answer is at hand")
+    expect tray.one_drop_short(answer) is not none
+    tray = next
+  }
+}
+
+test "any win that leaves a drop in the tray has an answer at hand" (tree: Tree, seed: Int) {
+  spare = tree.tips().size + seed.floor_mod(5)
+  won = jumble(tree, seed).moved(spare, none)
+  tray = Tray.of("", "", won) else return
+  answer = answer_at_hand(tray, won) else panic("no answer is at hand")
+  expect tray.one_drop_short(answer) is not none
 }
 
 test "nothing is looked for on behalf of a try that will fail" {

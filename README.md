@@ -5,7 +5,8 @@ another, and try to keep every sac open for three breaths. Nine trays teach the 
 those, more are dealt without end.
 
 It's HTML and SVG, written in Stet, down to the strokes of the handwriting. Stet's pages are
-experimental, and this one has only been tried in Chromium.
+experimental, and this one has only been tried in Chromium. It isn't made for a short window, such
+as a phone held sideways, or for forced colors.
 
     stet run --watch    # serves the page, and needs Node 22.15 or later
     stet prove && stet test --scripts
@@ -139,7 +140,7 @@ A try moves in steps, 250 to a breath. The proofs take it that nothing panics, w
 - Only tested: that dealing finds a new tray and doesn't fall back on a lesson, that clicks and drags
   make the right moves, that an arrangement comes back after a reload, and which tray a visit or a
   step opens. The answers of trays 1 to 11 and 13 are clicked together on the page, and played to a
-  cry.
+  cry. Trays 1 to 150 are compared with a list of their trees and parts.
 
 **The cry comes when every sac stays open for three breaths.**
 
@@ -216,6 +217,10 @@ crossed-out page too: that its words are clear of the crossing on each tree, and
 drawing and the key fit a phone of 390 by 700 on trays 1 to 10, as a look back does on trays 1,
 8 and 9. On trays 7 and 8, at that size and at 1280 by 800, they check that the cry's three buttons
 and "All the soap" are in view and clear of their neighbours. The nudges are only tested too.
+
+At both sizes, on seven lessons, tests point at every drawn drop and sac before a try, partway in,
+and at its end, and press one by mouse or finger. While a page is turning, a press goes to the page
+beneath it.
 
 ## The code
 

@@ -12,10 +12,11 @@ import { setTimeout as sleep } from "node:timers/promises";
 
 const types = { ".html": "text/html", ".js": "text/javascript", ".svg": "image/svg+xml" };
 
+const names = ["chromium", "chromium-browser", "google-chrome"];
 const chromium =
   process.env.CHROME_PATH ||
   process.env.PATH.split(path.delimiter)
-    .flatMap(folder => ["chromium", "chromium-browser", "google-chrome"].map(name => path.join(folder, name)))
+    .flatMap(folder => names.map(name => path.join(folder, name)))
     .find(file => fs.existsSync(file));
 
 // Serves the site until `cut` is given a function, which then gets each request.
@@ -25,7 +26,8 @@ async function serve() {
     if (lost) return lost(request);
     const file = path.join(process.env.SITE, request.url === "/" ? "index.html" : request.url);
     if (!fs.existsSync(file)) return response.writeHead(404).end();
-    response.writeHead(200, { "content-type": types[path.extname(file)] }).end(fs.readFileSync(file));
+    response.writeHead(200, { "content-type": types[path.extname(file)] });
+    response.end(fs.readFileSync(file));
   });
 
   await once(server.listen(0, "127.0.0.1"), "listening");
@@ -41,8 +43,9 @@ async function openBrowser() {
   const profile = fs.mkdtempSync(path.join(os.tmpdir(), "first-breath-"));
 
   // It only ever loads our own page, and its sandbox doesn't start in a container.
-  const flags = ["--headless", "--no-sandbox", "--remote-debugging-pipe", `--user-data-dir=${profile}`];
-  const browser = spawn(chromium, flags, { stdio: ["ignore", "ignore", "ignore", "pipe", "pipe"] });
+  const flags = ["--headless", "--no-sandbox", "--remote-debugging-pipe"];
+  const stdio = ["ignore", "ignore", "ignore", "pipe", "pipe"];
+  const browser = spawn(chromium, [...flags, `--user-data-dir=${profile}`], { stdio });
   const waiting = [];
   let unread = "";
   browser.stdio[4].on("data", data => {
@@ -135,7 +138,8 @@ if (!chromium) {
 
 // A try takes 14 seconds of real time, so three are played at once.
 while (wins.length > 0) {
-  for (const { reason } of await Promise.allSettled(wins.splice(0, 3).map(win => winOffline(...win)))) {
+  const playing = wins.splice(0, 3).map(win => winOffline(...win));
+  for (const { reason } of await Promise.allSettled(playing)) {
     if (!reason) continue;
     console.error(reason.message);
     process.exitCode = 1;

@@ -140,6 +140,19 @@ test "whenever parts can be moved, a press takes the drop or the sac that's draw
   expect in_hand(tab) == name
 }
 
+// On a phone, C ends five pixels across, which is less than its drop.
+test "a finger can tell a sac that has all but vanished from its drop" {
+  set_time_limit(120s)
+  tab = open_for(:finger, 8, placed(8, [6, 3, 9, 10, 11, 5, 3, 3, 6, 11, 9, 10, 3, 6]))
+  breathe_until_crossed_out(tab)
+  expect sac_of(tab, "C").width < 8.0
+  (box, name) =
+    each((sac_of(tab, "C"), "Tip C: small sac"), (drops_of(tab, "C")[0], "Soap on C: 1 drop"))
+  Pointer.finger.click(tab, box)
+  wait(1s)
+  expect in_hand(tab) == name
+}
+
 test "a slow press takes the part that it began on, though the drawing has changed under it" {
   set_time_limit(120s)
   pointer = each(Pointer.all)

@@ -120,7 +120,7 @@ task check_older_notes {
 }
 
 // The search can take seconds, so it begins with the try, and is usually over before the cry.
-task look_for_less_soap {
+task search_for_less_soap {
   run while @stage == :breathing or (@stage == :crying and not @is_too_late_to_offer)
 
   if @leaf.shorter is not none { return }
@@ -182,16 +182,16 @@ task release_on_blur {
 task breathe {
   run while @stage == :breathing
 
-  var last_frame = await Window.next_frame(), ticks_due = 0.0
+  var last_frame = await Window.next_frame(), steps_due = 0.0
   loop {
     now = await Window.next_frame()
 
     // A hidden tab gets no frames, so a long gap counts as a short one.
-    ticks_due += min(now - last_frame, 100.0) / 1000.0 * ticks_per_second(@leaf.trial else return)
+    steps_due += min(now - last_frame, 100.0) / 1000.0 * steps_per_second(@leaf.trial else return)
     last_frame = now
-    while ticks_due >= 1.0 {
+    while steps_due >= 1.0 {
       @leaf.advance(@is_key_held)
-      ticks_due -= 1.0
+      steps_due -= 1.0
     }
 
     if @stage == :crying {
@@ -211,7 +211,7 @@ fn mark_solved(tray: TrayNumber, played: Leaf) {
 }
 
 // Time slows as a sac gives way, so that there's a chance to see where its air goes.
-fn ticks_per_second(trial: Trial) -> F64 {
+fn steps_per_second(trial: Trial) -> F64 {
   if trial.phase() != :breathing_out { return 60.0 }
   var emptiest = 1000
   for i, sac in trial.lungs.sacs { emptiest = min(emptiest, sac.fullness(trial.lungs.air[i])) }

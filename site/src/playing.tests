@@ -1,4 +1,4 @@
-// Steps that the page's tests share.
+// What the page's tests share.
 import json
 import random
 import test_tabs { BoundingBox, BrowserTab, css, open_blank_tab, open_tab, becomes_true, wait }

@@ -3,7 +3,7 @@ import ../rules/tree { Tree }
 import ../rules/trial { Trial }
 import ./anatomy { Tube }
 
-// Less than this in a tick isn't worth an arrow.
+// Less than this in a step isn't worth an arrow.
 pub const faintest_flow = 40
 
 pub view Currents(tree: Tree, trial: Trial) {

@@ -1,12 +1,12 @@
 // Pink watercolor, which spreads through the chest from each sac as its fluid drains.
 import ../rules/sac { fluid_at_birth }
 import ../rules/tree { Tree }
-import ../rules/trial { Trial, last_tick }
+import ../rules/trial { Trial, last_step }
 import ./anatomy
 import ./pencil
 
 pub view Wash(tree: Tree, trial: Trial) {
-  live soaked = 0.7 + 1.1 * F64(trial.tick) / F64(last_tick)
+  live soaked = 0.7 + 1.1 * F64(trial.step) / F64(last_step)
 
   // Few sacs have further to spread than many.
   live reach = 330.0 / F64(trial.lungs.sacs.size + 1).sqrt()

@@ -1,6 +1,6 @@
 // How air moves between chambers. The brief's two rules about air are proved here.
 
-// A way between two chambers. `ease` is how much air passes in a tick for each thousand of
+// A way between two chambers. `ease` is how much air passes in a step for each thousand of
 // difference in pressure.
 pub data Link { a: Int, b: Int, ease: Int } where ease >= 0
 
@@ -74,7 +74,7 @@ pub fn share(flows: [Flow], passages: [Passage], from: Int, to: Int) -> Int {
   left
 }
 
-// Moves one tick's air along each link, and returns what moved.
+// Moves one step's air along each link, and returns what moved.
 pub fn exchange(
   edit air: List<Int>,
   pressures: [Int],

@@ -3,14 +3,14 @@ import ./air { whole_share }
 import ./arrangement { Arrangement }
 import ./lungs { Lungs }
 import ./trays { Tray }
-import ./trial { Trial, play_out, play_to, ticks_per_breath, works }
+import ./trial { Trial, play_out, play_to, steps_per_breath, works }
 
 // The worst that can happen is a page crossed out.
 pub type Stage = arranging | breathing | crossed_out | crying | looking_back
 
 pub type Cause = waterlogged | emptied_into(tip: Int) | breathed_away
 
-// What went wrong in a try. `steps` is how many ticks it lasted. That isn't saved, so it's none for
+// What went wrong in a try. `steps` is how many steps it lasted. That isn't saved, so it's none for
 // a note from an earlier visit, until the note has been checked. Until then, only its arrangement
 // can be trusted.
 pub data Setback {
@@ -21,7 +21,7 @@ pub data Setback {
   steps: Int? = none,
 }
 
-// A look back at the try of the note that has this index, just after one of its ticks.
+// A look back at the try of the note that has this index, just after one of its steps.
 pub data Look { note: Int, step: Int }
 
 pub type Leaf {
@@ -40,9 +40,9 @@ pub type Leaf {
   // A try is always a try of the arrangement that's on the page.
   claim if @trial is some(trial) { trial.lungs.has_sacs_of(@arrangement) }
   claim if @trial is some(trial) { trial.ending() == Trial(@arrangement).ending() }
-  // At each tick, it's just what `play_to` gives a look back.
+  // At each step, it's just what `play_to` gives a look back.
   claim if @trial is some(trial) and Trial(@arrangement) returns first {
-    first.after(trial.tick) == trial
+    first.after(trial.step) == trial
   }
   // Each note is about this tray's parts, and one that's been checked tells the truth.
   claim every noted in @setbacks { noted.is_for(@tray) }
@@ -248,7 +248,7 @@ pub fn Leaf.shown_arrangement(self) -> Arrangement {
 
 pub fn Leaf.shown_trial(self) -> Trial? {
   claim if @look is some(look) {
-    result?.tick == look.step and result == Trial(@setbacks[look.note].arrangement).after(look.step)
+    result?.step == look.step and result == Trial(@setbacks[look.note].arrangement).after(look.step)
   }
 
   // It's crossed out on the last step, and on no other.
@@ -270,8 +270,8 @@ fn Leaf.setback(self) -> Setback? {
   // It's about this arrangement, a sac that isn't open, and the step and breath it ended in.
   claim if result is some(noted) and @trial is some(lost) {
     noted.arrangement == @arrangement
-      and noted.steps == lost.tick
-      and (noted.breath - 1) * ticks_per_breath < lost.tick <= noted.breath * ticks_per_breath
+      and noted.steps == lost.step
+      and (noted.breath - 1) * steps_per_breath < lost.step <= noted.breath * steps_per_breath
       and any i, closed in lost.lungs.sacs { closed.tip == noted.tip and not lost.lungs.is_open(i) }
   }
 
@@ -281,10 +281,10 @@ fn Leaf.setback(self) -> Setback? {
 fn setback_in(trial: Trial, arrangement: Arrangement) -> Setback? {
   :lost(sac) = trial.verdict else return none
   tip = trial.lungs.sacs[sac].tip
-  Setback { arrangement, tip, breath: trial.breath(), cause: cause(trial, sac), steps: trial.tick }
+  Setback { arrangement, tip, breath: trial.breath(), cause: cause(trial, sac), steps: trial.step }
 }
 
-// The blame goes to the sac that took the most of this one's air in the latest tick, or to the
+// The blame goes to the sac that took the most of this one's air on the latest step, or to the
 // windpipe if none took a tenth.
 pub fn cause(trial: Trial, sac: Int) -> Cause {
   require 0 <= sac < trial.lungs.sacs.size

@@ -69,7 +69,7 @@ test "of two sacs that take the same share, the earlier letter is blamed" {
   expect cause(trial, 0) == :emptied_into(4)
 }
 
-// In the last tick A loses 3323. The room gains 2666 and B gains 817, while C loses 160.
+// On the last step A loses 3323. The room gains 2666 and B gains 817, while C loses 160.
 test "a sac that only ever shrank on the way out isn't blamed" {
   var leaf = Leaf(lessons[5])
   for piece, place in [2, 5, 4, 2] { leaf.move(piece, place) }
@@ -77,11 +77,11 @@ test "a sac that only ever shrank on the way out isn't blamed" {
   expect leaf.setback() is some(Setback { tip: 2, breath: 3, cause: :emptied_into(4), .. })
 }
 
-test "a sac that closes on the very last tick is still a failure, on the third breath" {
+test "a sac that closes on the very last step is still a failure, on the third breath" {
   var leaf = Leaf(lessons[1])
   for piece, place in [4, 5, 2, 4, 4, 4] { leaf.move(piece, place) }
   finish(edit leaf)
-  expect leaf.trial?.tick == 750 and leaf.trial?.breaths_held() == 2
+  expect leaf.trial?.step == 750 and leaf.trial?.breaths_held() == 2
   expect leaf.setback() is some(Setback { tip: 5, breath: 3, .. })
 }
 
@@ -116,7 +116,7 @@ test "the blame goes where the arrows take the closing sac's air" (
   if Int(bare) % 16 < tree.tips().size { arrangement.move(Int(bare) % 16, none) }
   trial = play_out(arrangement)
   :lost(victim) = trial.verdict else return
-  (before, after) = (play_to(arrangement, trial.tick - 1).lungs, trial.lungs)
+  (before, after) = (play_to(arrangement, trial.step - 1).lungs, trial.lungs)
   if after.sacs[victim].fluid > 0 { return }
   inflows = List.filled_by(tree.joints().size, tube => {
     tips = tree.tips_beyond(tube)
@@ -152,7 +152,7 @@ test "each step of a look back is just what the try showed, in any order" (lesso
   leaf.begin()
   while leaf.stage() == :breathing {
     leaf.advance(rng.chance(0.5))
-    if (leaf.trial?.tick else 0) > seen.size { seen.push(leaf.trial) }
+    if (leaf.trial?.step else 0) > seen.size { seen.push(leaf.trial) }
   }
 
   leaf.start_over()

@@ -1,4 +1,4 @@
-// Looks for an answer that needs one drop fewer. Whatever it finds, the tray checks for itself.
+// Searches for an answer that needs one drop fewer. Whatever it finds, the tray checks for itself.
 import ./arrangement { Arrangement, Part, Piece }
 import ./names { part_name }
 import ./nudge { possible_moves }
@@ -35,8 +35,8 @@ fn known(lesson: Int, sacs: List<Int?>, drops: List<Int?>, fittings: List<Int?>)
   answer
 }
 
-// An arrangement that failed, and how many ticks it lasted.
-data Miss { arrangement: Arrangement, ticks: Int }
+// An arrangement that failed, and how many steps it lasted.
+data Miss { arrangement: Arrangement, steps: Int }
 
 // `played` is the player's try. It's none if that fails, since no cry will come to offer anything.
 pub fn leaner_answer(tray: Tray, played: Arrangement) -> Arrangement? {
@@ -51,8 +51,8 @@ pub fn answer_at_hand(tray: Tray, won: Arrangement) -> Arrangement? {
 }
 
 fn first_guesses(tray: Tray, won: Arrangement) -> List<Arrangement> {
-  fitting = known_answers.filter(answer => answer.is_one_drop_short_of(tray.answer))
-  each_drop_gone(won) + each_drop_gone(tray.answer) + fitting
+  known_ones = known_answers.filter(answer => answer.is_one_drop_short_of(tray.answer))
+  each_drop_gone(won) + each_drop_gone(tray.answer) + known_ones
 }
 
 fn each_drop_gone(arrangement: Arrangement) -> List<Arrangement> {
@@ -70,13 +70,13 @@ fn search(take candidates: List<Arrangement>) -> Arrangement? {
   var tried = Set<List<Piece>>(), misses = Heap<Miss>()
   loop {
     for arrangement in candidates {
-      look = appearance(arrangement)
-      if arrangement.sacs_in_tray() > 0 or tried.has(look) { continue }
+      pieces = sorted_pieces(arrangement)
+      if arrangement.sacs_in_tray() > 0 or tried.has(pieces) { continue }
       if tried.size == max_tries { return none }
-      tried.add(look)
+      tried.add(pieces)
       ended = play_out(arrangement)
       if ended.verdict == :held { return arrangement }
-      misses.push(Miss { arrangement, ticks: ended.tick }, lasted_longer)
+      misses.push(Miss { arrangement, steps: ended.step }, lasted_longer)
     }
 
     best = (try misses.pop(lasted_longer)).arrangement
@@ -84,9 +84,9 @@ fn search(take candidates: List<Arrangement>) -> Arrangement? {
   }
 }
 
-fn lasted_longer(a: Miss, b: Miss) -> Bool { a.ticks > b.ticks }
+fn lasted_longer(a: Miss, b: Miss) -> Bool { a.steps > b.steps }
 
-// It's the same if two parts of one kind change places.
-fn appearance(arrangement: Arrangement) -> List<Piece> {
+// They're the same if two parts of one kind change places.
+fn sorted_pieces(arrangement: Arrangement) -> List<Piece> {
   arrangement.pieces.sorted_by(piece => (part_name(piece.part), piece.at else -1))
 }

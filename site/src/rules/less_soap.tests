@@ -97,7 +97,7 @@ test "any win that leaves a drop in the tray has an answer at hand" (tree: Tree,
   expect tray.one_drop_short(answer) is not none
 }
 
-test "nothing is looked for on behalf of a try that will fail" {
+test "nothing is searched for on behalf of a try that will fail" {
   tray = dealer.tray(2)
   expect leaner_answer(tray, laid_out(tray, [5, 4, 2, 4, 4, 5]).arrangement) is none
 }

@@ -19,7 +19,7 @@ pub table Throat | ease: Int {
 pub type Lungs {
   pub readonly sacs: List<Sac>,
   pub readonly air: List<Int>,
-  pub readonly flows: List<Flow>,      // What moved in the latest tick.
+  pub readonly flows: List<Flow>,      // What moved on the latest step.
   pub readonly breathed_in: Int = 0,   // All the air that has come down the windpipe.
   pub readonly breathed_out: Int = 0,  // All that has gone back up it.
   pressures: List<Int>,                // What drove the latest flows.
@@ -117,7 +117,7 @@ pub fn Lungs.room(self) -> Int { @sacs.size }
 // The air that's in the sacs.
 pub fn Lungs.held(self) -> Int { @air[..@room()].sum() }
 
-// It's taken as the latest tick began, so that it agrees with the flows that are drawn beside it.
+// It's taken as the latest step began, so that it agrees with the flows that are drawn beside it.
 pub fn Lungs.pressure(self, chamber: Int) -> Int { @pressures[chamber] }
 
 pub fn Lungs.is_open(self, sac: Int) -> Bool {
@@ -128,27 +128,27 @@ pub fn Lungs.is_open(self, sac: Int) -> Bool {
   @sacs[sac].is_open(@air[sac])
 }
 
-// What a chamber gained in the latest tick.
+// What a chamber gained on the latest step.
 pub fn Lungs.gain(self, chamber: Int) -> Int { @flows.sum(flow => flow.gain(chamber)) }
 
-// The share of what one sac lost in the latest tick that the other took, following the arrows.
+// The share of what one sac lost on the latest step that the other took, following the arrows.
 pub fn Lungs.share_taken(self, from: Int, to: Int) -> Int { share(@flows, @passages, from, to) }
 
-// The air in the sacs at these tips, and what they gained in the latest tick.
+// The air in the sacs at these tips, and what they gained on the latest step.
 pub fn Lungs.air_at(self, tips: [Int]) -> Int {
   passage_to(@sacs, tips).beyond.sum(sac => @air[sac])
 }
 
 pub fn Lungs.gain_at(self, tips: [Int]) -> Int { passage_to(@sacs, tips).inflow(@flows) }
 
-// Lets one tick pass. Pressures are measured against the inside of the chest, so the room's is high
+// Lets one step pass. Pressures are measured against the inside of the chest, so the room's is high
 // while the chest pulls, and below zero while it pushes.
-pub fn Lungs.step(edit self, room_pressure: Int, throat: Throat) {
+pub fn Lungs.take_step(edit self, room_pressure: Int, throat: Throat) {
   spec sacs = old @sacs
   spec air = old @air
   claim @sacs.size == old @sacs.size and @is_built_like(old self)
 
-  // The flows go by the pressures that the tick began with, and air moves in no other way.
+  // The flows go by the pressures that the step began with, and air moves in no other way.
   claim every i, sac in sacs { @pressure(i) == sac.pressure(air[i]) }
   claim @pressure(@room()) == room_pressure
   claim every i in 0..@air.size { @air[i] == (old @air)[i] + @flows.sum(flow => flow.gain(i)) }
@@ -169,8 +169,8 @@ pub fn Lungs.step(edit self, room_pressure: Int, throat: Throat) {
   for i in 0..@sacs.size { @sacs[i].drain(@air[i]) }
 }
 
-// A very full sac is so stiff that one tick's air through a wide tube would overshoot, and slosh
-// back on the next. So a tick may close only half of a sac's gap with the room, and half of its gap
+// A very full sac is so stiff that one step's air through a wide tube would overshoot, and slosh
+// back on the next. So a step may close only half of a sac's gap with the room, and half of its gap
 // with the other sacs.
 fn Lungs.damped(self, links: [Link]) -> List<Link> {
   stiffness = List.filled_by(@sacs.size, i => @sacs[i].stiffness(@air[i]))

@@ -4,14 +4,14 @@ import ./tree { Tree }
 
 fn after_breathing_in(places: [(Part, Int)]) -> Lungs {
   var lungs = Lungs(arrange(:pair, places))
-  for _ in 0..110 { lungs.step(9000, :wide) }
+  for _ in 0..110 { lungs.take_step(9000, :wide) }
   lungs
 }
 
 // Whether a sac ever swells while the lungs breathe out.
 fn steals(take lungs: Lungs, sac: Int) -> Bool {
   for _ in 0..140 {
-    lungs.step(-3000, :narrow)
+    lungs.take_step(-3000, :narrow)
     if lungs.gain(sac) > 0 and lungs.air[1 - sac] < capacity(lungs.sacs[1 - sac].size) {
       return true
     }

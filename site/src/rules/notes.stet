@@ -76,7 +76,7 @@ pub fn margin_note(setback: Setback, attempt: Int) -> Text {
 // Where a look back has got to. `trial` is its try at that step.
 pub fn caption(leaf: Leaf, look: Look, trial: Trial) -> Text {
   way = if trial.is_going_out() { "out" } else { "in" }
-  "Try {look.note + 1}, breath {trial.breath()} {way}, step {trial.tick} of {leaf.steps_of(look)}"
+  "Try {look.note + 1}, breath {trial.breath()} {way}, step {trial.step} of {leaf.steps_of(look)}"
 }
 
 // How near each sac is to closing, in letter order, such as "A closed" and "B 113%".

@@ -5,10 +5,10 @@ import ./trial { works }
 pub data Move { piece: Int, to: Int? }
 
 // It's none if the arrangement already works. The player's own idea is finished if one move will do
-// that, and otherwise it's brought a step nearer to the answer.
+// that, and otherwise it's brought a move nearer to the answer.
 pub fn nudge(now: Arrangement, answer: Arrangement) -> Move? {
   if works(now) { return none }
-  finishing_move(now) else step_toward(now, answer)
+  finishing_move(now) else move_toward(now, answer)
 }
 
 fn finishing_move(now: Arrangement) -> Move? {
@@ -30,7 +30,7 @@ pub fn possible_moves(now: Arrangement) -> List<Move> {
 }
 
 // The sacs go first, since drops need a sac, and travel with it.
-fn step_toward(now: Arrangement, answer: Arrangement) -> Move? {
+fn move_toward(now: Arrangement, answer: Arrangement) -> Move? {
   missing = answer.pieces.filter(piece => surplus(now, answer, piece) < 0)
   wanted = try missing.min_by(piece => not piece.part.is_sac())
   spare =

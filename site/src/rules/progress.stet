@@ -22,12 +22,12 @@ pub fn Progress.first_unsolved(self, from: TrayNumber) -> TrayNumber {
 }
 
 // The first dealt tray that isn't solved. None past it can be turned to.
-pub fn Progress.furthest_tray(self) -> TrayNumber { @first_unsolved(lessons.size + 1) }
+pub fn Progress.last_in_reach(self) -> TrayNumber { @first_unsolved(lessons.size + 1) }
 
 // The tray that a visit opens on.
 pub fn Progress.opening_tray(self, last_turned_to: TrayNumber?) -> TrayNumber {
   match last_turned_to {
-    some(number) if not @solved.has(number) and number <= @furthest_tray() => number
+    some(number) if not @solved.has(number) and number <= @last_in_reach() => number
     else => @first_unsolved(1)
   }
 }

@@ -37,12 +37,12 @@ test "leaving the awkward sac in the tray doesn't count" {
 test "a breath waits for the key to be held, and then for it to be let go" {
   var trial = Trial(arrange(:pair, pair))
   trial.advance(false)
-  expect trial.tick == 0
+  expect trial.step == 0
   for _ in 0..500 { trial.advance(true) }
-  expect trial.tick == 110 and trial.phase() == :full
+  expect trial.step == 110 and trial.phase() == :full
   trial.advance(false)
   trial.advance(true)
-  expect trial.tick == 112
+  expect trial.step == 112
 }
 
 test "the key's timing never changes a try" (tree: Tree, seed: Int, rhythm: List<Bool>) {
@@ -55,13 +55,13 @@ test "the key's timing never changes a try" (tree: Tree, seed: Int, rhythm: List
   expect trial == play_out(arrangement)
 }
 
-// If a tick were too long for the widest tubes, air would overshoot and slosh to and fro. A single
+// If a step were too long for the widest tubes, air would overshoot and slosh to and fro. A single
 // dip is real, as when a neighbour pops open or the breath turns.
 test "air never sloshes, and no sac swells past its room on the page" (tree: Tree, seed: Int) {
   var trial = Trial(jumble(tree, seed))
   var gains = List.filled(trial.lungs.sacs.size, (0, 0, 0))
   while trial.verdict == :undecided {
-    trial.step()
+    trial.take_step()
     for i, sac in trial.lungs.sacs {
       ((first, second, third), fourth) = (gains[i], trial.lungs.gain(i))
       expect not (first > 200 and second < -200 and third > 200 and fourth < -200)
@@ -71,14 +71,14 @@ test "air never sloshes, and no sac swells past its room on the page" (tree: Tre
   }
 }
 
-// Follows the air by how each sac's changed, as the drawing's arrows do. Returns the first tick in
+// Follows the air by how each sac's changed, as the drawing's arrows do. Returns the first step in
 // which it ran through every tube from one sac to another that had a higher pressure.
-fn first_uphill_tick(arrangement: Arrangement) -> Int? {
+fn first_uphill_step(arrangement: Arrangement) -> Int? {
   tubes = arrangement.tree.branches().map(tube => arrangement.tree.tips_beyond(tube))
   var trial = Trial(arrangement)
   while trial.verdict == :undecided {
     before = copy trial.lungs
-    trial.step()
+    trial.take_step()
     inflows = tubes.map(tips => trial.lungs.air_at(tips) - before.air_at(tips))
     for i, from in before.sacs {
       for j, to in before.sacs {
@@ -88,7 +88,7 @@ fn first_uphill_tick(arrangement: Arrangement) -> Int? {
           if way != 0 and way * inflows[tube] <= 0 { is_uphill = false }
         }
 
-        if is_uphill { return trial.tick }
+        if is_uphill { return trial.step }
       }
     }
   }
@@ -102,9 +102,9 @@ test "on two dealt trays, no sac loses air to a neighbour that squeezes harder" 
 
   var arrangement = dealer.tray(number).unpacked()
   for piece, place in places { arrangement.move(piece, place) }
-  expect first_uphill_tick(arrangement) is none
+  expect first_uphill_step(arrangement) is none
 }
 
 test "no air runs through the tubes to a sac that squeezes harder" (tree: Tree, seed: Int) {
-  expect first_uphill_tick(jumble(tree, seed)) is none
+  expect first_uphill_step(jumble(tree, seed)) is none
 }

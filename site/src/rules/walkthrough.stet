@@ -3,9 +3,9 @@
 import ./arrangement { drops_on, no_more_drops }
 import ./leaf { Leaf, a_try_ends_as_it_plays_out }
 import ./trays { Tray }
-import ./trial { last_tick }
+import ./trial { last_step }
 
-// `fumbles` says whether the key is held at each of the first ticks.
+// `fumbles` says whether the key is held at each of the first steps.
 pub fn solve(tray: Tray, fumbles: [Bool]) -> Leaf {
   claim result.stage() == :crying
 
@@ -17,10 +17,10 @@ pub fn solve(tray: Tray, fumbles: [Bool]) -> Leaf {
     leaf.advance(is_key_held)
   }
 
-  // A try never waits both for the key to be held and for it to be let go, so a press gains a tick.
-  for presses in 0..last_tick {
+  // A try never waits both for the key to be held and for it to be let go, so a press gains a step.
+  for presses in 0..last_step {
     invariant leaf.arrangement == tray.answer
-    invariant leaf.trial is some(trial) and (leaf.is_decided() or trial.tick >= presses)
+    invariant leaf.trial is some(trial) and (leaf.is_decided() or trial.step >= presses)
 
     leaf.advance(true)
     leaf.advance(false)

@@ -30,7 +30,7 @@ test "on the way out, the small sac shivers, and its air is drawn going to the l
   expect (pressure(tab, "A") else 0) > (pressure(tab, "B") else 999)
 }
 
-// The small sac is on a straw, so its pressure falls a long way in one tick.
+// The small sac is on a straw, so its pressure falls a long way in one step.
 test "as a breath turns, air is still drawn going from the higher number to the lower" {
   var arrangement = lessons[5].unpacked()
   for (piece, place) in [(0, 5), (1, 2), (2, 4), (4, 5)] { arrangement.move(piece, place) }
@@ -77,7 +77,7 @@ fn drawn_picture(tab: BrowserTab) -> Picture {
   }
 }
 
-// What a tick of the first breath should look like. It goes by the change in each sac's air, and
+// What a step of the first breath should look like. It goes by the change in each sac's air, and
 // not by the flows that the drawing adds up.
 fn due_picture(before: Trial, after: Trial) -> Picture {
   arrows = seven_tubes.map(tube => {
@@ -87,7 +87,7 @@ fn due_picture(before: Trial, after: Trial) -> Picture {
     }
 
     if gain.abs() < 40 { return Arrow.still }
-    if gain < 0 { Arrow.outward } else if after.tick > 110 { Arrow.stolen } else { Arrow.inward }
+    if gain < 0 { Arrow.outward } else if after.step > 110 { Arrow.stolen } else { Arrow.inward }
   })
 
   Picture {
@@ -103,9 +103,9 @@ test "with seven sacs, each arrow shows what all the sacs beyond it gained or lo
   set_time_limit(120s)
   var trial = Trial(lessons[8].answer)
   var due: List<Picture> = [due_picture(trial, trial)]
-  for tick in 0..250 {
+  for step in 0..250 {
     before = copy trial
-    trial.advance(tick < 110)
+    trial.advance(step < 110)
     due.push(due_picture(before, trial))
   }
 
@@ -115,7 +115,7 @@ test "with seven sacs, each arrow shows what all the sacs beyond it gained or lo
   while traced < 250 {
     wait(200ms)
 
-    // The trace has a point for every fifth tick, so it tells which five the page may be showing.
+    // The trace has a point for every fifth step, so it tells which five the page may be showing.
     traced = 5 * (tab.attribute(css(".trace .line"), "d") else "").bytes.count(c => c == 'L')
     drawn = drawn_picture(tab)
     expect due[traced..min(traced + 5, due.size)].has(drawn)

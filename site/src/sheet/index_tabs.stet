@@ -1,5 +1,5 @@
 // The tabs on the notebook's edge: one for each lesson, and a last one for the trays that are
-// dealt. Those are reached from each other by steps.
+// dealt. Those are reached from each other by "Earlier tray" and "Later tray".
 import page
 import widgets/tabs
 import ../desk
@@ -7,7 +7,7 @@ import ../draw/handwriting { Hand }
 import ../rules/trays { lessons }
 
 pub view IndexTabs() {
-  live dealt = if desk.number > lessons.size { desk.number } else { desk.progress.furthest_tray() }
+  live dealt = if desk.number > lessons.size { desk.number } else { desk.progress.last_in_reach() }
 
   live numbers: List<Int> = List.filled_by(lessons.size, i => i + 1) + [@dealt]
 
@@ -41,16 +41,16 @@ fn is_on_open_tab(event: PointerEvent) -> Bool {
 }
 
 // The ways on from this tray, if it's a dealt one.
-pub view Steps(number: Int) {
+pub view NeighbouringTrays(number: Int) {
   if number <= lessons.size { return }
 
-  <div class="steps">
+  <div class="neighbours">
     if number > lessons.size + 1 {
       <button class="pencilled" on.click={desk.open_tray(number - 1)}>
         <Hand text="Earlier tray"/>
       </button>
     }
-    if number < desk.progress.furthest_tray() {
+    if number < desk.progress.last_in_reach() {
       <button class="pencilled later" on.click={desk.open_tray(number + 1)}>
         <Hand text="Later tray"/>
       </button>

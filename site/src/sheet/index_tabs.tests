@@ -87,7 +87,7 @@ test "the last tab is the first dealt tray that isn't solved" {
   expect tab.texts(css("h2")) == ["Odds and ends"] and tab.texts(role(:tab)).last() == "Tray 12"
 }
 
-fn steps_offered(tab: BrowserTab) -> List<Text> {
+fn ways_on(tab: BrowserTab) -> List<Text> {
   labels: List<Text> = ["Earlier tray", "Later tray"]
   labels.filter(label => tab.is_visible(label))
 }
@@ -95,16 +95,16 @@ fn steps_offered(tab: BrowserTab) -> List<Text> {
 test "a dealt tray that's solved can be turned back to, and is as it was left" {
   set_time_limit(120s)
   tab = open_arranged(10, dealer.tray(10).answer)
-  expect steps_offered(tab).is_empty()
+  expect ways_on(tab).is_empty()
   breathe_until_crying(tab)
   tab.click("Next tray")
   wait(1s)
-  expect selected_tray(tab) == "Tray 11" and steps_offered(tab) == ["Earlier tray"]
+  expect selected_tray(tab) == "Tray 11" and ways_on(tab) == ["Earlier tray"]
   tab.reload()
-  expect selected_tray(tab) == "Tray 11" and steps_offered(tab) == ["Earlier tray"]
+  expect selected_tray(tab) == "Tray 11" and ways_on(tab) == ["Earlier tray"]
   tab.click("Earlier tray")
   wait(1s)
-  expect selected_tray(tab) == "Tray 10, solved" and steps_offered(tab) == ["Later tray"]
+  expect selected_tray(tab) == "Tray 10, solved" and ways_on(tab) == ["Later tray"]
   expect parts_shown(tab) == [
     "Tip A: middling sac", "Tip B: small sac", "Soap on B: 1 drop", "Tip C: small sac",
     "Soap on C: 1 drop", "Tip D: small sac", "Soap on D: 1 drop", "Tip E: middling sac",
@@ -112,38 +112,38 @@ test "a dealt tray that's solved can be turned back to, and is as it was left" {
 }
 
 // Tray 14 is past the first dealt tray that isn't solved.
-test "steps reach each dealt tray up to the first unsolved, and go no further either way" {
+test "Earlier and Later reach each dealt tray up to the first unsolved, and go no further either way" {
   set_time_limit(120s)
   tab = open_saved([("progress", `{"solved":[9,10,11,12,14]}`)])
   turn_to(tab, 9)
-  expect steps_offered(tab).is_empty()
+  expect ways_on(tab).is_empty()
   turn_to(tab, 10)
-  for (step, numbers) in [("Earlier tray", [12, 11, 10]), ("Later tray", [11, 12, 13])] {
+  for (button, numbers) in [("Earlier tray", [12, 11, 10]), ("Later tray", [11, 12, 13])] {
     for number in numbers {
-      tab.click(step)
+      tab.click(button)
       wait(1s)
       expect selected_tray(tab) == "Tray {number}{if number < 13 { ", solved" } else { "" }}"
     }
 
-    expect not tab.is_visible(step)
+    expect not tab.is_visible(button)
   }
 }
 
-test "a step turns the page as a tab does, by mouse, keyboard or finger" {
+test "Earlier and Later turn the page as a tab does, by mouse, keyboard or finger" {
   set_time_limit(120s)
   tab = open_saved([("progress", `{"solved":[10]}`), ("bookmark", "11")])
   means = each("mouse", "keyboard", "finger")
   if means == "finger" { tab.resize(390, 700) }
-  for (step, arrival) in [("Earlier tray", "Tray 10, solved"), ("Later tray", "Tray 11")] {
+  for (button, arrival) in [("Earlier tray", "Tray 10, solved"), ("Later tray", "Tray 11")] {
     tab.click(css(".hollow:first-child"))
     expect tab.count(css(".offered")) > 0
     match means {
-      "mouse" => tab.click(step)
-      "keyboard" => tab.press_in(step, "enter")
-      else => tab.tap(step)
+      "mouse" => tab.click(button)
+      "keyboard" => tab.press_in(button, "enter")
+      else => tab.tap(button)
     }
 
-    expect tab.count(css(".turning .steps button", text: step)) == 1
+    expect tab.count(css(".turning .neighbours button", text: button)) == 1
     wait(1s)
     expect selected_tray(tab) == arrival and tab.count(css(".offered, .turning")) == 0
   }

@@ -97,7 +97,7 @@ test "Enter on a note opens it, empties the hand, and takes away the nudge and e
   expect tab.count(css(".offered")) == 0 and tab.is_visible("Nudge one part")
 }
 
-test "steps lead through every sound note, even those that the margin has no room for" {
+test "Earlier and Later lead through every sound note, even those that the margin has no room for" {
   tab = open_noted([untrue, one_drop] + List.filled(5, no_soap))
   tab.click(note(1))
   expect not tab.is_visible("Earlier try")

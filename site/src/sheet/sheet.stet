@@ -8,7 +8,7 @@ import ../rules/leaf { Leaf }
 import ../rules/trial { play_out }
 import ./drawing { Drawing }
 import ./help { Help, failures_before_help }
-import ./index_tabs { Steps }
+import ./index_tabs { NeighbouringTrays }
 import ./look_back { LookBack }
 import ./margin { Margin }
 import ../draw/baby { Baby }
@@ -30,7 +30,7 @@ pub view Sheet(number: Int, leaf: Leaf) {
       <p class="aim"><Hand text="Keep every sac open for three breaths."/></p>
       <h2><Hand text={leaf.tray.heading()}/></h2>
       <p class="advice"><Hand text={leaf.tray.advice}/></p>
-      <Steps number={number}/>
+      <NeighbouringTrays number={number}/>
     </header>
     if leaf.tray.is_short() {
       <button class="pencilled all-the-soap" on.click={desk.open_tray(number)}>

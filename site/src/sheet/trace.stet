@@ -5,22 +5,22 @@ import ../draw/handwriting { Hand, Label }
 import ../draw/point { Point }
 import ../rules/notes
 import ../rules/sac { capacity }
-import ../rules/trial { Trial, breaths, last_tick, ticks_per_breath }
+import ../rules/trial { Trial, breaths, last_step, steps_per_breath }
 
 const width = 720.0
 const baseline = 46.0
 const height_when_full = 18.0
 const steps_per_page = 25
 
-// `span` is the tick at the right end.
-fn x_at(tick: Int, span: Int) -> F64 { 10.0 + 690.0 * F64(tick) / F64(span) }
+// `span` is the step at the right end.
+fn x_at(step: Int, span: Int) -> F64 { 10.0 + 690.0 * F64(step) / F64(span) }
 
 fn line(trial: Trial, span: Int, stride: Int) -> Text {
   full = F64(trial.lungs.sacs.sum(sac => capacity(sac.size)))
   var path = "M{Point(x_at(0, span), baseline).svg()}"
-  for tick in stride..=trial.tick by stride {
-    rise = height_when_full * F64(trial.trace[tick - 1]) / full
-    path.add("L{Point(x_at(tick, span), baseline - rise).svg()}")
+  for step in stride..=trial.step by stride {
+    rise = height_when_full * F64(trial.trace[step - 1]) / full
+    path.add("L{Point(x_at(step, span), baseline - rise).svg()}")
   }
 
   path
@@ -29,14 +29,14 @@ fn line(trial: Trial, span: Int, stride: Int) -> Text {
 // In a look back, `trial` is one step of the try, and `whole` is how it ended.
 pub view Trace(trial: Trial?, whole: Trial?) {
   live traced = if whole is none { trial } else { whole }
-  live span = whole?.tick else last_tick
+  live span = whole?.step else last_step
   live held = @traced?.breaths_held() else 0
 
   <div class="trace">
     <svg viewBox="0 0 {width} 76" role="img" aria-label="{@held} of {breaths} breaths held">
       <path class="flat" d="M-14 {baseline}q180 1.5 360 0t354 0"/>
-      for breath in 1..=@span / ticks_per_breath {
-        <g transform="translate({x_at(breath * ticks_per_breath, @span)} {baseline})">
+      for breath in 1..=@span / steps_per_breath {
+        <g transform="translate({x_at(breath * steps_per_breath, @span)} {baseline})">
           <path class="flat" d="M0-5V6"/>
           <g transform="translate(0 18)"><Label text="{breath}"/></g>
           if @held >= breath { <path class="held" d="M9 17l4 6 9-15"/> }
@@ -46,7 +46,7 @@ pub view Trace(trial: Trial?, whole: Trial?) {
         <path class="line" d={line(begun, @span, if whole is none { 5 } else { 1 })}/>
       }
     </svg>
-    if whole is not none and trial is some(shown) { <Slider step={shown.tick} last={@span}/> }
+    if whole is not none and trial is some(shown) { <Slider step={shown.step} last={@span}/> }
     <p class="ledger"><Hand text={notes.ledger(trial)}/></p>
   </div>
 }

@@ -2,38 +2,90 @@
 import ./arrangement { Arrangement, Part, Piece }
 import ./names { part_name }
 import ./nudge { possible_moves }
-import ./trays { Tray, lessons }
+import ./plan { Plan, planned }
+import ./trays { Tray }
 import ./trial { play_out, works }
 
 // A large tray has millions of arrangements, and each takes some milliseconds to play.
 const max_tries = 3000
 
 // The last three lessons can be won with less soap, but some of the ways are too rare for a search
-// to be sure of. Each row has the places of a lesson's sacs, of the drops that are left, and of its
-// pegs and straw.
+// to be sure of. So here's an answer for each number of drops that they can be left with.
 const known_answers: List<Arrangement> = [
-  known(7, [8, 9, 3, 5], [], [8, 2]),
-  known(8, [9, 10, 6, 11, 3, 5], [9, 10, 10, 11], [6, 9, 4]),
-  known(8, [9, 10, 3, 5, 6, 11], [3, 9, 9], [8, 10, 11]),
-  known(8, [5, 11, 6, 10, 3, 9], [5, 11], [4, 11, 3]),
-  known(8, [5, 6, 9, 11, 3, 10], [6], [4, 5, 8]),
-  known(8, [5, 6, 3, 9, 10, 11], [], [4, none, 7]),
-  known(9, [5, 11, 7, 8, 13, 4, 12], [5, 5, 11, 13], [7, 11, 9]),
-  known(9, [4, 11, 5, 7, 12, 8, 13], [4, 11, 11], [4, 8, 6]),
-  known(9, [8, 12, 5, 7, 11, 4, 13], [8, 12], [5, 12, 7]),
-  known(9, [7, 8, 4, 5, 12, 11, 13], [7], [6, 8, 11]),
-  known(9, [11, 12, 4, 8, 13, 5, 7], [], [4, 10, 2]),
+  planned(:five, Plan { small: "D", middling: "E", big: "A B", pegs: "D", straws: "ABC" }),
+  planned(:six, Plan {
+    small: "D E",
+    middling: "C F",
+    big: "A B",
+    drops: "D E E F",
+    pegs: "C D",
+    straws: "BC",
+  }),
+  planned(:six, Plan {
+    small: "D E",
+    middling: "A B",
+    big: "C F",
+    drops: "A D D",
+    pegs: "DE E",
+    straws: "F",
+  }),
+  planned(:six, Plan {
+    small: "B F",
+    middling: "C E",
+    big: "A D",
+    drops: "B F",
+    pegs: "BC F",
+    straws: "A",
+  }),
+  planned(:six, Plan {
+    small: "B C",
+    middling: "D F",
+    big: "A E",
+    drops: "C",
+    pegs: "BC B",
+    straws: "DE",
+  }),
+  planned(:six, Plan { small: "B C", middling: "A D", big: "E F", pegs: "BC tray", straws: "DEF" }),
+  planned(:seven, Plan {
+    small: "B E",
+    middling: "C D G",
+    big: "A F",
+    drops: "B B E G",
+    pegs: "C E",
+    straws: "EFG",
+  }),
+  planned(:seven, Plan {
+    small: "A E",
+    middling: "B C F",
+    big: "D G",
+    drops: "A E E",
+    pegs: "A D",
+    straws: "CD",
+  }),
+  planned(:seven, Plan {
+    small: "D F",
+    middling: "B C E",
+    big: "A G",
+    drops: "D F",
+    pegs: "B F",
+    straws: "C",
+  }),
+  planned(:seven, Plan {
+    small: "C D",
+    middling: "A B F",
+    big: "E G",
+    drops: "C",
+    pegs: "CD D",
+    straws: "E",
+  }),
+  planned(:seven, Plan {
+    small: "E F",
+    middling: "A D G",
+    big: "B C",
+    pegs: "A EF",
+    straws: "ABCD",
+  }),
 ]
-
-fn known(lesson: Int, sacs: List<Int?>, drops: List<Int?>, fittings: List<Int?>) -> Arrangement {
-  full = lessons[lesson - 1].answer
-  parts = full.parts().filter(part => part.is_sac())
-    + drops.map(_ => Part.drop)
-    + full.parts().filter(part => part.is_for_tube())
-  var answer = Arrangement(full.tree, parts)
-  for index, place in sacs + drops + fittings { answer.move(index, place) }
-  answer
-}
 
 // An arrangement that failed, and how many steps it lasted.
 data Miss { arrangement: Arrangement, steps: Int }

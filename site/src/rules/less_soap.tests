@@ -10,8 +10,16 @@ fn shorter(tray: Tray) -> Tray? {
 }
 
 // Unlike a full tray's answer, these may leave parts in the tray. The last has two spare drops.
-const short_answers: List<Arrangement> =
-  known_answers + [known(8, [5, 6, 9, 11, 3, 10], [none, 6, none], [4, 5, 8])]
+const short_answers: List<Arrangement> = known_answers + [
+  planned(:six, Plan {
+    small: "B C",
+    middling: "D F",
+    big: "A E",
+    drops: "tray C tray",
+    pegs: "BC B",
+    straws: "DE",
+  }),
+]
 
 // A slow model, which puts each part from `index` on in every place in turn.
 fn can_be_won(so_far: Arrangement, index: Int = 0) -> Bool {

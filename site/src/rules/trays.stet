@@ -1,5 +1,6 @@
 // The trays of parts. Each is made from an arrangement that works, so there's no other kind.
-import ./arrangement { Arrangement, Part, arrange }
+import ./arrangement { Arrangement }
+import ./plan { Plan, planned }
 import ./tree { Tree }
 import ./trial { works }
 
@@ -55,91 +56,69 @@ pub const lessons: List<Tray> = [
   lesson(
     "Two sacs",
     "The number in a sac is how hard it squeezes. Air runs from high to low. Soap brings it down.",
-    Answer { tree: :pair, small: [2], big: [3], drops: [2, 2] },
+    :pair,
+    Plan { small: "A", big: "B", drops: "A A" },
   ),
   lesson(
     "Three's a crowd",
     "Be too kind to one sac, and it turns thief itself. Spare soap can stay in the tray.",
-    Answer { tree: :three, small: [5], middling: [4], big: [2], drops: [4, 5, 5] },
+    :three,
+    Plan { small: "C", middling: "B", big: "A", drops: "B C C" },
   ),
   lesson(
     "The peg",
     "Not enough soap today. A pinched tube is slow to empty, and slow to fill.",
-    Answer { tree: :three, small: [2], big: [4, 5], drops: [2], pegs: [2] },
+    :three,
+    Plan { small: "A", big: "B C", drops: "A", pegs: "A" },
   ),
   lesson(
     "The straw",
     "No soap at all. A long tube shelters its sac. A wide one puts its sacs to work.",
-    Answer { tree: :four, middling: [4], big: [3, 6, 7], straws: [5] },
+    :four,
+    Plan { middling: "B", big: "A C D", straws: "CD" },
   ),
-  lesson("Twins", "Two small ones, and only one peg. But some tubes feed two sacs.", Answer {
-    tree: :four,
-    small: [3, 4],
-    middling: [6],
-    big: [7],
-    drops: [3, 4],
-    pegs: [2],
+  lesson("Twins", "Two small ones, and only one peg. But some tubes feed two sacs.", :four, Plan {
+    small: "A B",
+    middling: "C",
+    big: "D",
+    drops: "A B",
+    pegs: "AB",
   }),
-  lesson("The long way round", "One of these branches is nearly as good as a peg.", Answer {
-    tree: :lopsided,
-    small: [2],
-    middling: [4],
-    big: [5],
-    drops: [2],
-    straws: [3],
-  }),
-  lesson("A branch to spare", "Five tips, four sacs. The bare one stays clipped shut.", Answer {
-    tree: :five,
-    small: [8],
-    middling: [6],
-    big: [3, 5],
-    drops: [8],
-    pegs: [8],
-    straws: [7],
-  }),
+  lesson(
+    "The long way round",
+    "One of these branches is nearly as good as a peg.",
+    :lopsided,
+    Plan { small: "A", middling: "B", big: "C", drops: "A", straws: "BC" },
+  ),
+  lesson(
+    "A branch to spare",
+    "Five tips, four sacs. The bare one stays clipped shut.",
+    :five,
+    Plan { small: "D", middling: "C", big: "A B", drops: "D", pegs: "D", straws: "DE" },
+  ),
   lesson(
     "Half a dozen",
     "Even out the numbers first. Then shelter whoever is still highest.",
-    Answer {
-      tree: :six,
-      small: [9, 10],
-      middling: [5, 6],
-      big: [3, 11],
-      drops: [5, 6, 9, 10, 10],
-      pegs: [6, 9],
-      straws: [8],
+    :six,
+    Plan {
+      small: "D E",
+      middling: "B C",
+      big: "A F",
+      drops: "B C D E E",
+      pegs: "C D",
+      straws: "DE",
     },
   ),
-  lesson("A pair of lungs", "Seven sacs. A real newborn opens millions, first go.", Answer {
-    tree: :seven,
-    small: [4, 5],
-    middling: [7, 8, 11],
-    big: [12, 13],
-    drops: [4, 5, 5, 7, 11],
-    pegs: [3, 5],
-    straws: [9],
+  lesson("A pair of lungs", "Seven sacs. A real newborn opens millions, first go.", :seven, Plan {
+    small: "A B",
+    middling: "C D E",
+    big: "F G",
+    drops: "A B B C E",
+    pegs: "AB B",
+    straws: "EFG",
   }),
 ]
 
-// The tubes that each kind of part goes on.
-data Answer {
-  tree: Tree,
-  small: List<Int> = [],
-  middling: List<Int> = [],
-  big: List<Int> = [],
-  drops: List<Int> = [],
-  pegs: List<Int> = [],
-  straws: List<Int> = [],
+fn lesson(title: Str, advice: Str, tree: Tree, answer: Plan) -> Tray {
+  Tray.of(title, advice, planned(tree, answer)) else panic("a lesson's answer doesn't work")
 }
-
-fn lesson(title: Str, advice: Str, answer: Answer) -> Tray {
-  places = put(:sac(:small), answer.small)
-    + put(:sac(:middling), answer.middling)
-    + put(:sac(:big), answer.big)
-    + put(:drop, answer.drops)
-    + put(:peg, answer.pegs)
-    + put(:straw, answer.straws)
-  Tray.of(title, advice, arrange(answer.tree, places)) else panic("a lesson's answer doesn't work")
-}
-
-fn put(part: Part, tubes: [Int]) -> List<(Part, Int)> { tubes.map(tube => (part, tube)) }

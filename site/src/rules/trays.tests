@@ -1,3 +1,4 @@
+import ./arrangement { Part }
 import ./helpers { jumble }
 import ./trial { play_out }
 
@@ -9,7 +10,7 @@ fn without(take answer: Arrangement, parts: [Part]) -> Arrangement {
   answer
 }
 
-expect Tray.of("", "", arrange(:pair, [(:sac(:small), 2), (:sac(:big), 3)])) is none
+expect Tray.of("", "", planned(:pair, Plan { small: "A", big: "B" })) is none
 
 test "a lesson begins with every part in the tray, and sacs alone aren't its answer" {
   tray = each(lessons)
@@ -24,25 +25,25 @@ test "the lessons about the peg and the straw need them" {
 }
 
 // The second lesson's sacs, with these drops.
-fn crowd(drops: [Int], tree: Tree = :three) -> Arrangement {
-  arrange(tree, [(:sac(:small), 5), (:sac(:middling), 4), (:sac(:big), 2)] + put(:drop, drops))
+fn crowd(drops: Str, tree: Tree = :three) -> Arrangement {
+  planned(tree, Plan { small: "C", middling: "B", big: "A", drops })
 }
 
 test "a short tray has the same advice, and says how many drops have gone" {
-  short = lessons[1].one_drop_short(crowd([5, 5])) else panic("two drops on C work")
+  short = lessons[1].one_drop_short(crowd("C C")) else panic("two drops on C work")
   expect lessons[1].heading() == "Three's a crowd" and not lessons[1].is_short()
   expect short.heading() == "Three's a crowd, 1 drop short" and short.advice == lessons[1].advice
-  expect short.unpacked() == crowd([5, 5]).cleared()
+  expect short.unpacked() == crowd("C C").cleared()
   expect Tray { ..short, drops_short: 2 }.heading() == "Three's a crowd, 2 drops short"
 }
 
 test "a short tray needs an answer that works, with the same parts and just one drop fewer" {
-  expect lessons[1].one_drop_short(crowd([4, 5])) is none
-  expect lessons[1].one_drop_short(crowd([4, 5, 5])) is none
+  expect lessons[1].one_drop_short(crowd("B C")) is none
+  expect lessons[1].one_drop_short(crowd("B C C")) is none
   expect lessons[1].one_drop_short(lessons[0].answer) is none
-  expect not crowd([5]).is_one_drop_short_of(lessons[1].answer)
-  expect not crowd([5, 5], tree: :lopsided).is_one_drop_short_of(lessons[1].answer)
-  expect not crowd([]).is_one_drop_short_of(lessons[2].answer)
+  expect not crowd("C").is_one_drop_short_of(lessons[1].answer)
+  expect not crowd("C C", tree: :lopsided).is_one_drop_short_of(lessons[1].answer)
+  expect not crowd("").is_one_drop_short_of(lessons[2].answer)
 }
 
 test "a try is the same whether a drop is left in the tray, or was never there" (

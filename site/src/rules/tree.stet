@@ -81,14 +81,19 @@ pub fn Tree.tips_beyond(self, tube: Int) -> List<Int> {
   })
 }
 
-// The letters of the tips beyond a tube, such as "A" or "A, B and C".
-pub fn Tree.letters(self, tube: Int) -> Text {
+pub fn Tree.letters_beyond(self, tube: Int) -> List<Text> {
   beyond = @tips_beyond(tube)
   var letters = List<Text>()
   for i, tip in @tips() {
     if beyond.has(tip) { letters.push("ABCDEFG"[i..i + 1]) }
   }
 
+  letters
+}
+
+// The letters of the tips beyond a tube as they're written, such as "A" or "A, B and C".
+pub fn Tree.letters(self, tube: Int) -> Text {
+  var letters = @letters_beyond(tube)
   last = letters.pop() else panic("every tube leads to a tip")
   if letters.is_empty() { last } else { "{letters.join(", ")} and {last}" }
 }

@@ -2,8 +2,10 @@ import random
 import test_tabs { BrowserTab, becomes_true, css, open_tab, wait }
 import ./playing {
   breathe_in, breathe_until_crying, note, open_coated_pair, open_draft, open_pair, parts_shown,
-  placed, pressure, put, readings, remark, turn_to,
+  pressure, put, readings, remark, turn_to,
 }
+import ./rules/helpers { placed }
+import ./rules/plan { Plan }
 
 with test_tabs
 
@@ -118,7 +120,9 @@ test "Enter on the drawn key takes one whole breath" {
 }
 
 // The third tray, where B never drains.
-fn open_starved() -> BrowserTab { open_draft(3, placed(3, [4, 2, 5, none, 3])) }
+fn open_starved() -> BrowserTab {
+  open_draft(3, placed(3, Plan { small: "B", big: "A C", pegs: "BC" }))
+}
 
 const starved_readings: List<Text> = [
   "Try 1, breath 1 in, step 110 of 110",

@@ -1,5 +1,7 @@
 import test_tabs { BrowserTab, css, open_tab, wait }
 import ./playing { in_hand, open_arranged, open_pair, parts_shown, pressure, put, turn_to }
+import ./rules/helpers { placed }
+import ./rules/plan { Plan }
 import ./rules/trays { lessons }
 
 with test_tabs
@@ -163,12 +165,16 @@ test "a clipped-on part goes back by its own hollow, and any other hollow moves 
     ("Tip F: big sac", "Tray: big sac"),
   ]
 
-  var start = copy lessons[8].answer
-  if has_spares {
-    for piece in [0, 3, 6, 13] { start.move(piece, none) }
+  with_spares = Plan {
+    small: "tray B",
+    middling: "C tray E",
+    big: "F",
+    drops: "tray B B C E",
+    pegs: "AB",
+    straws: "EFG",
   }
 
-  tab = open_arranged(9, start)
+  tab = open_arranged(9, if has_spares { placed(9, with_spares) } else { lessons[8].answer })
   for (part, own_hollow) in clipped_on {
     before = parts_shown(tab)
     for (_, hollow) in clipped_on {

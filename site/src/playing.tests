@@ -1,14 +1,11 @@
 // What the page's tests share.
 import json
-import random
-import test_tabs { BoundingBox, BrowserTab, css, open_blank_tab, open_tab, becomes_true, wait }
+import test_tabs { BoundingBox, BrowserTab, becomes_true, css, open_blank_tab, open_tab, wait }
 import ./rules/arrangement { Arrangement }
-import ./rules/dealer
-import ./rules/drafts { Drafts, laid_out }
-import ./rules/helpers { finish }
+import ./rules/drafts { Drafts }
+import ./rules/helpers { finish, leaf_of }
 import ./rules/margins { Margins }
 import ./rules/names { part_name, tip_name, tube_name }
-import ./rules/trial { works }
 
 pub fn put(tab: BrowserTab, from: Str, to: Str) {
   tab.click(from)
@@ -72,25 +69,6 @@ pub const untrue = `{"places":[2,3,2,2],"tip":2,"breath":2,"cause":{"emptied_int
 // A visit to the first tray, with these notes saved.
 pub fn open_noted(notes: [Str]) -> BrowserTab {
   open_saved([("margins", `{"notes":[[1,[` + notes.join(",") + "]]]}")])
-}
-
-// Throws a tray's parts at its tree until every sac is on, and they don't work.
-pub fn botch(number: Int, seed: Int = 0) -> Arrangement {
-  var rng = random.new(seed), thrown = dealer.tray(number).unpacked()
-  loop {
-    for index in 0..thrown.pieces.size { thrown.move(index, rng.choice(thrown.places_for(index))) }
-    if thrown.sacs_in_tray() == 0 and not works(thrown) { return thrown }
-  }
-}
-
-// A lesson's parts, each in its place.
-pub fn placed(number: Int, places: [Int?]) -> Arrangement {
-  laid_out(dealer.tray(number), places).arrangement
-}
-
-// The last lesson with no pegs. A closes on the second breath, while five other sacs swell.
-pub fn unpegged_seven() -> Arrangement {
-  placed(9, [4, 5, 7, 8, 11, 12, 13, 4, 5, 5, 7, none, none, none, 9])
 }
 
 // The letters of the sacs that are marked "thief!".
@@ -171,7 +149,7 @@ pub fn are_apart(a: BoundingBox, b: BoundingBox) -> Bool {
 
 // A visit to a lesson, with one note saved, which is of this arrangement.
 pub fn open_failed(number: Int, failing: Arrangement) -> BrowserTab {
-  var played = laid_out(dealer.tray(number), failing.places()), margins = Margins {}
+  var played = leaf_of(number, failing), margins = Margins {}
   finish(edit played)
   margins.keep(number, played.setbacks_so_far())
   open_saved([("margins", json.encode(margins)), ("bookmark", "{number}")])

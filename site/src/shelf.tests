@@ -1,11 +1,11 @@
 import json
 import test_tabs { BrowserTab, becomes_true, css, open_tab, wait }
 import ./playing {
-  assemble, botch, breathe_until_crossed_out, fail_a_try, open_arranged, open_draft, open_pair,
-  no_soap, one_drop, untrue, open_noted, open_saved, parts_shown, put, readings, selected_tray,
-  thieves, turn_to,
+  assemble, breathe_until_crossed_out, fail_a_try, no_soap, open_arranged, open_draft, open_noted,
+  open_pair, open_saved, parts_shown, put, readings, selected_tray, thieves, turn_to, untrue,
 }
-import ./rules/trays { lessons }
+import ./rules/helpers { botch, placed }
+import ./rules/plan { Plan }
 
 with test_tabs
 
@@ -56,10 +56,14 @@ fn margin_in_full(tab: BrowserTab) -> List<Text> {
 // A sac that never drains is lost while the key is held, and the others between keystrokes.
 test "however a try fails, and whenever the visit ends, its note comes back once, as it was" {
   set_time_limit(120s)
-  places = each<List<Int?>>([2, 4, 5, none, 2], [2, 4, 5, 4, 3], [4, 2, 5, 2, 3], [5, 4, 2, 5, 3])
-  var failing = lessons[2].unpacked()
-  for piece, place in places { failing.move(piece, place) }
-  tab = open_draft(3, failing)
+  failing = each(
+    Plan { small: "A", big: "B C", pegs: "A" },
+    Plan { small: "A", big: "B C", drops: "B", pegs: "BC" },
+    Plan { small: "B", big: "A C", drops: "A", pegs: "BC" },
+    Plan { small: "C", big: "B A", drops: "C", pegs: "BC" },
+  )
+
+  tab = open_draft(3, placed(3, failing))
   breathe_until_crossed_out(tab)
   written = margin_in_full(tab)
   expect margin_of(tab).size == 1 and margin_on_a_later_visit(3) == written

@@ -1,5 +1,6 @@
 import test_tabs { css }
-import ../playing { no_soap, note, open_failed, open_noted, unpegged_seven }
+import ../playing { no_soap, note, open_failed, open_noted }
+import ../rules/helpers { unpegged_seven }
 
 with test_tabs
 
@@ -21,7 +22,7 @@ test "the chart draws each sac's air at every step, with a line at a sixth and a
 
 test "no two of seven lines cross, and they all fit above the buttons" {
   set_time_limit(120s)
-  tab = open_failed(9, unpegged_seven())
+  tab = open_failed(9, unpegged_seven)
   tab.resize(1280, 800)
   tab.click(note(1))
   expect tab.texts(css(".strip")) == ["A", "B", "C", "D", "E", "F", "G"]

@@ -1,8 +1,8 @@
 import test_tabs { BrowserTab, css }
 import ../playing {
-  are_apart, botch, breathe_until_crossed_out, is_inside, open_draft, open_pair, pressure, thieves,
-  unpegged_seven,
+  are_apart, breathe_until_crossed_out, is_inside, open_draft, open_pair, pressure, thieves,
 }
+import ../rules/helpers { botch, unpegged_seven }
 import ../rules/trial { play_out }
 
 with test_tabs
@@ -55,7 +55,7 @@ test "on any tree, each word is clear of the crossing and of the other words" {
 
 test "of five sacs that are swelling as a try is crossed out, only the one that's blamed is marked" {
   set_time_limit(120s)
-  tab = open_draft(9, unpegged_seven())
+  tab = open_draft(9, unpegged_seven)
   breathe_until_crossed_out(tab)
   expect thieves(tab) == ["B"]
 

@@ -1,6 +1,5 @@
 import ../rules/helpers { jumble }
 import ../rules/sac { fluid_at_birth }
-import ../rules/tree { Tree }
 import ./point { heading }
 
 // Tubes overlap where they meet, so this leaves out the fifth at each end.

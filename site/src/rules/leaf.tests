@@ -1,32 +1,29 @@
 import random
-import ./arrangement { Part, arrange }
-import ./helpers { bare_pair, finish, jumble }
-import ./tree { Tree }
-import ./trial { play_out }
+import ./helpers { bare_pair, coated_pair, finish, jumble, leaf_of, placed }
+import ./plan { Plan, planned }
 import ./trays { lessons }
+import ./tree { Tree }
 
 test "a try can't begin with a sac still in the tray" {
-  var leaf = Leaf(lessons[0])
-  leaf.move(0, 2)
+  var leaf = leaf_of(1, placed(1, Plan { small: "A" }))
   leaf.begin()
   expect leaf.stage() == :arranging
 }
 
 test "a failed try names the sac and the thief, and is noted once" {
-  var leaf = bare_pair()
+  var leaf = leaf_of(1, bare_pair)
   finish(edit leaf)
   expect leaf.stage() == :crossed_out
   leaf.move(0, none)
   leaf.start_over()
   leaf.start_over()
-  arrangement = bare_pair().arrangement
-  expect leaf.arrangement == arrangement
+  expect leaf.arrangement == bare_pair
   expect leaf.setbacks
-    == [Setback { arrangement, tip: 2, breath: 1, cause: :emptied_into(3), steps: 232 }]
+    == [Setback { arrangement: bare_pair, tip: 2, breath: 1, cause: :emptied_into(3), steps: 232 }]
 }
 
 test "a move rubs out a try without counting it" {
-  var leaf = bare_pair()
+  var leaf = leaf_of(1, bare_pair)
   leaf.begin()
   leaf.advance(true)
   expect leaf.stage() == :breathing
@@ -35,51 +32,40 @@ test "a move rubs out a try without counting it" {
 }
 
 test "two drops on the small sac end in a cry" {
-  var leaf = bare_pair()
-  leaf.move(2, 2)
-  leaf.move(3, 2)
+  var leaf = leaf_of(1, coated_pair)
   finish(edit leaf)
   expect leaf.stage() == :crying and leaf.setback() is none
 }
 
 test "a sac that's starved by two pegs is waterlogged" {
-  var leaf = Leaf(lessons[7])
-  for piece, tip in [3, 5, 6, 11, 9, 10] { leaf.move(piece, tip) }
-  for tube in [8, 9] {
-    leaf.move(leaf.arrangement.find(:peg, none) else panic("no peg"), tube)
-  }
-
+  var leaf = leaf_of(8, placed(8, Plan { small: "A B", middling: "C F", big: "D E", pegs: "DE D" }))
   finish(edit leaf)
   expect leaf.setback() is some(Setback { tip: 9, breath: 1, cause: :waterlogged, .. })
 }
 
 // A sends 59% of what it loses up the windpipe, and 34% to C.
 test "a sac that takes a tenth is blamed, though more goes up the windpipe" {
-  var leaf = Leaf(lessons[2])
-  for piece, place in [2, 4, 5, 4, 3] { leaf.move(piece, place) }
+  var leaf = leaf_of(3, placed(3, Plan { small: "A", big: "B C", drops: "B", pegs: "BC" }))
   finish(edit leaf)
   expect leaf.setback() is some(Setback { tip: 2, breath: 1, cause: :emptied_into(5), .. })
 }
 
 test "of two sacs that take the same share, the earlier letter is blamed" {
-  sacs: List<(Part, Int)> = [(:sac(:small), 2), (:sac(:middling), 4), (:sac(:big), 5)]
-  trial =
-    play_out(arrange(:three, sacs + [(:drop, 4), (:drop, 4), (:drop, 5), (:drop, 5), (:straw, 4)]))
+  plan = Plan { small: "A", middling: "B", big: "C", drops: "B B C C", straws: "B" }
+  trial = play_out(planned(:three, plan))
   expect trial.lungs.share_taken(0, 1) == trial.lungs.share_taken(0, 2)
   expect cause(trial, 0) == :emptied_into(4)
 }
 
 // On the last step A loses 3323. The room gains 2666 and B gains 817, while C loses 160.
 test "a sac that only ever shrank on the way out isn't blamed" {
-  var leaf = Leaf(lessons[5])
-  for piece, place in [2, 5, 4, 2] { leaf.move(piece, place) }
+  var leaf = leaf_of(6, placed(6, Plan { small: "A", middling: "C", big: "B", drops: "A" }))
   finish(edit leaf)
   expect leaf.setback() is some(Setback { tip: 2, breath: 3, cause: :emptied_into(4), .. })
 }
 
 test "a sac that closes on the very last step is still a failure, on the third breath" {
-  var leaf = Leaf(lessons[1])
-  for piece, place in [4, 5, 2, 4, 4, 4] { leaf.move(piece, place) }
+  var leaf = leaf_of(2, placed(2, Plan { small: "B", middling: "C", big: "A", drops: "B B B" }))
   finish(edit leaf)
   expect leaf.trial?.step == 750 and leaf.trial?.breaths_held() == 2
   expect leaf.setback() is some(Setback { tip: 5, breath: 3, .. })
@@ -167,7 +153,7 @@ test "each step of a look back is just what the try showed, in any order" (lesso
 }
 
 test "while a look back is open nothing moves or begins, and only starting from it moves a part" {
-  var leaf = bare_pair()
+  var leaf = leaf_of(1, bare_pair)
   finish(edit leaf)
   leaf.start_over()
   leaf.move(2, 3)
@@ -180,12 +166,12 @@ test "while a look back is open nothing moves or begins, and only starting from 
   expect leaf == before
   leaf.look_back(0)
   leaf.start_from_look()
-  expect leaf.arrangement == bare_pair().arrangement and leaf.setbacks == before.setbacks
+  expect leaf.arrangement == bare_pair and leaf.setbacks == before.setbacks
   expect leaf.stage() == :arranging
 }
 
 test "a look back stays on its try when an older note turns out to be damaged" {
-  var leaf = bare_pair()
+  var leaf = leaf_of(1, bare_pair)
   finish(edit leaf)
   leaf.start_over()
   sound = Setback { ..leaf.setbacks[0], steps: none }

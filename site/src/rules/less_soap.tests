@@ -1,6 +1,5 @@
 import ./dealer
-import ./drafts { laid_out }
-import ./helpers { jumble }
+import ./helpers { jumble, placed }
 import ./nudge { nudge }
 import ./tree { Tree }
 
@@ -82,9 +81,9 @@ test "on a large tray the search finds a rare answer, and gives up if there's no
 }
 
 test "a win that leaves a drop in the tray is its own answer" {
-  tray = dealer.tray(2)
-  won = laid_out(tray, [5, 4, 2, 5, none, 5]).arrangement
-  expect leaner_answer(tray, won)?.places() == [5, 4, 2, 5, 5]
+  sacs = Plan { small: "C", middling: "B", big: "A" }
+  won = placed(2, Plan { ..sacs, drops: "C tray C" })
+  expect leaner_answer(dealer.tray(2), won) == planned(:three, Plan { ..sacs, drops: "C C" })
 }
 
 test "a lesson or short lesson that can lose a drop has an answer at hand, however it was won" {
@@ -106,6 +105,6 @@ test "any win that leaves a drop in the tray has an answer at hand" (tree: Tree,
 }
 
 test "nothing is searched for on behalf of a try that will fail" {
-  tray = dealer.tray(2)
-  expect leaner_answer(tray, laid_out(tray, [5, 4, 2, 4, 4, 5]).arrangement) is none
+  failing = placed(2, Plan { small: "C", middling: "B", big: "A", drops: "B B C" })
+  expect leaner_answer(dealer.tray(2), failing) is none
 }

@@ -1,6 +1,5 @@
 import ./arrangement { Part, arrange }
 import ./helpers { jumble }
-import ./tree { Tree }
 
 fn after_breathing_in(places: [(Part, Int)]) -> Lungs {
   var lungs = Lungs(arrange(:pair, places))

@@ -2,9 +2,10 @@ import ../draw/handwriting { can_write }
 import ./arrangement { arrange }
 import ./helpers { jumble }
 import ./leaf { Cause }
+import ./plan { Plan, planned }
 
 fn notes_on(cause: Cause) -> List<Text> {
-  setback = Setback { arrangement: arrange(:three, []), tip: 4, breath: 3, cause }
+  setback = Setback { arrangement: planned(:three, Plan {}), tip: 4, breath: 3, cause }
   [1, 2, 3, 4].map(attempt => margin_note(setback, attempt))
 }
 
@@ -40,7 +41,7 @@ test "every remark on a breath can be handwritten" (phase: Phase, is_key_held: B
 }
 
 test "a nudge's note names the part and the place" {
-  before = arrange(:three, [(:sac(:big), 2), (:peg, 2)])
+  before = planned(:three, Plan { big: "A", pegs: "A" })
   expect nudge_note(before, Move { piece: 0, to: 5 }) == "Moved a big sac to C."
   expect nudge_note(before, Move { piece: 1, to: 3 }) == "Moved a peg to the tube for B and C."
   expect nudge_note(before, Move { piece: 1, to: none }) == "Moved a peg back to the tray."

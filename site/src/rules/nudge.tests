@@ -1,8 +1,9 @@
-import ./arrangement { arrange }
 import ./dealer { tray }
+import ./helpers { placed }
+import ./plan { Plan }
 
 test "a nudge finishes the player's own idea, though the answer is its mirror image" {
-  now = arrange(:pair, [(:sac(:small), 3), (:sac(:big), 2), (:drop, 3), (:drop, 2)])
+  now = placed(1, Plan { small: "B", big: "A", drops: "B A" })
   expect nudge(now, tray(1).answer) == Move { piece: 3, to: 3 }
 }
 

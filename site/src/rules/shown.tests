@@ -1,8 +1,13 @@
 import ./helpers { bare_pair }
 
 fn lasting(lengths: [Int?]) -> List<Setback> {
-  arrangement = bare_pair().arrangement
-  lengths.map(steps => Setback { arrangement, tip: 2, breath: 1, cause: :waterlogged, steps })
+  lengths.map(steps => Setback {
+    arrangement: bare_pair,
+    tip: 2,
+    breath: 1,
+    cause: :waterlogged,
+    steps,
+  })
 }
 
 expect furthest(lasting([])) is none and furthest(lasting([232])) is none

@@ -1,41 +1,37 @@
-import ./arrangement { Part, arrange }
-import ./dealer
-import ./helpers { jumble }
+import ./helpers { jumble, placed }
+import ./plan { Plan, planned }
 import ./sac { capacity }
 import ./tree { Tree }
 
-const pair: List<(Part, Int)> = [(:sac(:small), 2), (:sac(:big), 3)]
-const trio: List<(Part, Int)> = [(:sac(:small), 2), (:sac(:middling), 4), (:sac(:big), 5)]
+const pair = Plan { small: "A", big: "B" }
+const trio = Plan { small: "A", middling: "B", big: "C" }
 
-fn verdict(tree: Tree, sacs: [(Part, Int)], extras: [(Part, Int)]) -> Verdict {
-  play_out(arrange(tree, sacs + extras)).verdict
-}
+fn verdict(tree: Tree, plan: Plan) -> Verdict { play_out(planned(tree, plan)).verdict }
 
 test "a bare small sac is lost on the first way out" {
-  trial = play_out(arrange(:pair, pair))
+  trial = play_out(planned(:pair, pair))
   expect trial.verdict == :lost(0) and trial.breath() == 1 and trial.phase() == :breathing_out
 }
 
 test "coating a sac rescues it, and more coating dooms the next" {
-  expect verdict(:three, trio, []) == :lost(0)
-  expect verdict(:three, trio, [(:drop, 2), (:drop, 2)]) == :held
-  expect verdict(:three, trio, [(:drop, 2), (:drop, 2), (:drop, 2)]) == :lost(1)
+  expect verdict(:three, trio) == :lost(0)
+  expect verdict(:three, Plan { ..trio, drops: "A A" }) == :held
+  expect verdict(:three, Plan { ..trio, drops: "A A A" }) == :lost(1)
 }
 
 test "a peg on the right tube stands in for a drop" {
-  expect verdict(:pair, pair, [(:drop, 2)]) == :lost(0)
-  expect verdict(:pair, pair, [(:drop, 2), (:peg, 3)]) == :lost(0)
-  expect verdict(:pair, pair, [(:drop, 2), (:peg, 2)]) == :held
+  expect verdict(:pair, Plan { ..pair, drops: "A" }) == :lost(0)
+  expect verdict(:pair, Plan { ..pair, drops: "A", pegs: "B" }) == :lost(0)
+  expect verdict(:pair, Plan { ..pair, drops: "A", pegs: "A" }) == :held
 }
 
 test "leaving the awkward sac in the tray doesn't count" {
-  var arrangement = arrange(:pair, pair)
-  arrangement.move(0, none)
+  arrangement = planned(:pair, Plan { small: "tray", big: "B" })
   expect play_out(arrangement).verdict == :held and not works(arrangement)
 }
 
 test "a breath waits for the key to be held, and then for it to be let go" {
-  var trial = Trial(arrange(:pair, pair))
+  var trial = Trial(planned(:pair, pair))
   trial.advance(false)
   expect trial.step == 0
   for _ in 0..500 { trial.advance(true) }
@@ -97,11 +93,11 @@ fn first_uphill_step(arrangement: Arrangement) -> Int? {
 }
 
 test "on two dealt trays, no sac loses air to a neighbour that squeezes harder" {
-  (number, places) =
-    each<(Int, List<Int>)>((16, [3, 6, 9, 5, 6, 3, 6]), (19, [3, 5, 9, 6, 8, 9, 9, 5, 8]))
+  arrangement = each(
+    placed(16, Plan { small: "A C B", middling: "E", drops: "C", pegs: "A", straws: "C" }),
+    placed(19, Plan { small: "E", middling: "A B D", big: "C", drops: "E E B", pegs: "D" }),
+  )
 
-  var arrangement = dealer.tray(number).unpacked()
-  for piece, place in places { arrangement.move(piece, place) }
   expect first_uphill_step(arrangement) is none
 }
 

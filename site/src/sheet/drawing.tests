@@ -1,7 +1,8 @@
 import test_tabs { BrowserTab, becomes_true, css, wait }
 import ../playing { breathe_in, open_arranged, open_coated_pair, open_pair, pressure, put }
+import ../rules/helpers { placed }
+import ../rules/plan { Plan }
 import ../rules/trays { lessons }
-import ../rules/trial { Trial }
 
 with test_tabs
 
@@ -32,9 +33,7 @@ test "on the way out, the small sac shivers, and its air is drawn going to the l
 
 // The small sac is on a straw, so its pressure falls a long way in one step.
 test "as a breath turns, air is still drawn going from the higher number to the lower" {
-  var arrangement = lessons[5].unpacked()
-  for (piece, place) in [(0, 5), (1, 2), (2, 4), (4, 5)] { arrangement.move(piece, place) }
-  tab = open_arranged(6, arrangement)
+  tab = open_arranged(6, placed(6, Plan { small: "C", middling: "A", big: "B", straws: "C" }))
   breathe_in(tab)
   expect drawn_arrow(tab, "C") == :outward and drawn_arrow(tab, "B") == :stolen
   expect (pressure(tab, "C") else 0) > (pressure(tab, "B") else 999)

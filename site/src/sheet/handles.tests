@@ -1,10 +1,12 @@
 import random
 import test_tabs { BoundingBox, BrowserTab, css, wait }
 import ../playing {
-  botch, breathe_until_crossed_out, breathe_until_crying, in_hand, open_draft, parts_shown, placed,
+  breathe_until_crossed_out, breathe_until_crying, in_hand, open_draft, parts_shown,
 }
 import ../rules/dealer
+import ../rules/helpers { botch, placed }
 import ../rules/names { soap_name, tip_name }
+import ../rules/plan { Plan }
 
 with test_tabs
 
@@ -57,7 +59,7 @@ fn Pointer.drag(self, tab: BrowserTab, from: BoundingBox, to: BoundingBox) {
 test "on a crossed-out page, a drop is dragged without its sac, and a sac by its middle" {
   set_time_limit(120s)
   pointer = each(Pointer.all)
-  tab = open_for(pointer, 1, placed(1, [2, 3, 2, 3]))
+  tab = open_for(pointer, 1, placed(1, Plan { small: "A", big: "B", drops: "A B" }))
   breathe_until_crossed_out(tab)
   (a, b, hollow) = (sac_of(tab, "A"), sac_of(tab, "B"), tab.bounding_box("Tray: soap"))
   (drop_on_a, drop_on_b) = (drops_of(tab, "A")[0], drops_of(tab, "B")[0])
@@ -75,7 +77,7 @@ test "on a crossed-out page, a drop is dragged without its sac, and a sac by its
 
 test "a click picks up any drop of a try that's crossed out, or held full" {
   set_time_limit(120s)
-  tab = open_for(:mouse, 2, placed(2, [5, 4, 2, 4, 4, 5]))
+  tab = open_for(:mouse, 2, placed(2, Plan { small: "C", middling: "B", big: "A", drops: "B B C" }))
   if each(true, false) {
     breathe_until_crossed_out(tab)
   } else {
@@ -143,7 +145,15 @@ test "whenever parts can be moved, a press takes the drop or the sac that's draw
 // On a phone, C ends five pixels across, which is less than its drop.
 test "a finger can tell a sac that has all but vanished from its drop" {
   set_time_limit(120s)
-  tab = open_for(:finger, 8, placed(8, [6, 3, 9, 10, 11, 5, 3, 3, 6, 11, 9, 10, 3, 6]))
+  tab = open_for(:finger, 8, placed(8, Plan {
+    small: "C A",
+    middling: "D E",
+    big: "F B",
+    drops: "A A C F D",
+    pegs: "E A",
+    straws: "C",
+  }))
+
   breathe_until_crossed_out(tab)
   expect sac_of(tab, "C").width < 8.0
   (box, name) =
@@ -156,7 +166,7 @@ test "a finger can tell a sac that has all but vanished from its drop" {
 test "a slow press takes the part that it began on, though the drawing has changed under it" {
   set_time_limit(120s)
   pointer = each(Pointer.all)
-  tab = open_for(pointer, 1, placed(1, [2, 3, 2, 3]))
+  tab = open_for(pointer, 1, placed(1, Plan { small: "A", big: "B", drops: "A B" }))
   if each(true, false) {
     breathe_until_crossed_out(tab)
     wait(2s)
@@ -174,7 +184,7 @@ test "a slow press takes the part that it began on, though the drawing has chang
 
 test "one finger taps a drop while another holds the breath" {
   set_time_limit(120s)
-  tab = open_for(:finger, 1, placed(1, [2, 3, 2, 3]))
+  tab = open_for(:finger, 1, placed(1, Plan { small: "A", big: "B", drops: "A B" }))
   tab.finger_down("Hold to breathe in", 20, 20, finger: 2)
   wait(3s)
   Pointer.finger.click(tab, drops_of(tab, "B")[0])

@@ -1,6 +1,7 @@
 import test_tabs { becomes_true, css, wait }
 import ../playing { breathe_in, breathe_until_crying, fail_a_try, open_arranged, open_pair, put }
-import ../rules/arrangement { arrange }
+import ../rules/helpers { placed }
+import ../rules/plan { Plan }
 
 test "after two failures, nudges say what they move and lead to a cry" with test_tabs {
   set_time_limit(120s)
@@ -30,9 +31,7 @@ test "a nudge on a crossed-out page moves what it says, and the next move rubs o
 }
 
 test "a nudge that makes two sacs change places names both" with test_tabs {
-  tab = open_arranged(2, arrange(:three, [
-    (:sac(:small), 2), (:sac(:middling), 4), (:sac(:big), 5),
-  ]))
+  tab = open_arranged(2, placed(2, Plan { small: "A", middling: "B", big: "C" }))
   for _ in 0..2 { fail_a_try(tab) }
   tab.click("Nudge one part")
   expect tab.is_visible("Tip A: big sac") and tab.is_visible("Tip C: small sac")

@@ -1,9 +1,11 @@
 import test_tabs { BoundingBox, BrowserTab, css, wait }
 import ../playing {
-  botch, is_inside, breathe_until_crossed_out, breathe_until_crying, fail_a_try, no_soap, note,
-  one_drop, open_draft, open_failed, open_noted, open_pair, parts_shown, placed, pressure, put,
-  readings, remark, thieves, turn_to, unpegged_seven, untrue,
+  breathe_until_crossed_out, breathe_until_crying, fail_a_try, is_inside, no_soap, note, one_drop,
+  open_draft, open_failed, open_noted, open_pair, parts_shown, pressure, put, readings, remark,
+  thieves, turn_to, untrue,
 }
+import ../rules/helpers { botch, placed, unpegged_seven }
+import ../rules/plan { Plan }
 
 with test_tabs
 
@@ -135,7 +137,7 @@ test "any other way of leaving finds the arrangement as it was, and nothing save
 
 test "a note that's opened while it's crossed out stays open, and one that's opened mid-breath ends the try" {
   set_time_limit(120s)
-  tab = open_draft(2, placed(2, [5, 4, 2, 4, 4, 5]))
+  tab = open_draft(2, placed(2, Plan { small: "C", middling: "B", big: "A", drops: "B B C" }))
   breathe_until_crossed_out(tab)
   tab.click(note(1))
   wait(10s)
@@ -205,7 +207,7 @@ test "the best of six tries is kept in the margin, and can be taken up again and
 
 test "a sac that's dragged in a look back stays where it is" {
   set_time_limit(120s)
-  tab = open_draft(1, placed(1, [3, 2, 3, none]))
+  tab = open_draft(1, placed(1, Plan { small: "B", big: "A", drops: "B" }))
   fail_a_try(tab)
   before = parts_shown(tab)
   tab.click(note(1))
@@ -216,14 +218,22 @@ test "a sac that's dragged in a look back stays where it is" {
 }
 
 test "a sac that never drained is wet and ringed, and no sac is a thief" {
-  tab = open_failed(3, placed(3, [4, 2, 5, none, 3]))
+  tab = open_failed(3, placed(3, Plan { small: "B", big: "A C", pegs: "BC" }))
   tab.click(note(1))
   expect readings(tab) == ["Try 1, breath 1 in, step 110 of 110", "A 140%, B wet, C 116%"]
   expect is_ringed(tab, "B") and thieves(tab).is_empty()
 }
 
 test "a sac that's wet with the lungs full fails the try, though it would drain on the next step" {
-  tab = open_draft(8, placed(8, [5, 6, 3, 9, 10, 11, 5, 6, 6, 9, 11, 6, 2, 5]))
+  tab = open_draft(8, placed(8, Plan {
+    small: "B C",
+    middling: "A D",
+    big: "E F",
+    drops: "B C C D F",
+    pegs: "C ABC",
+    straws: "B",
+  }))
+
   breathe_until_crossed_out(tab)
   expect margin_of(tab) == ["1. Too little air got through to B, and its fluid never drained."]
   tab.click(note(1))
@@ -233,7 +243,15 @@ test "a sac that's wet with the lungs full fails the try, though it would drain 
 }
 
 test "a sac that closes on the first breath in fails the try there, with the key still held" {
-  tab = open_draft(7, placed(7, [9, 8, 5, 6, 9, 7, 8]))
+  tab = open_draft(7, placed(7, Plan {
+    small: "E",
+    middling: "D",
+    big: "B C",
+    drops: "E",
+    pegs: "DE",
+    straws: "D",
+  }))
+
   tab.key_down("space")
   wait(3s)
   expect remark(tab) == "No harm done. It's only pencil."
@@ -243,7 +261,15 @@ test "a sac that closes on the first breath in fails the try there, with the key
 }
 
 test "a sac that closes gets no chance to reopen, and those that are still wet aren't ringed" {
-  tab = open_draft(9, placed(9, [5, 11, 7, 12, 13, 4, 8, 5, 5, 7, 7, 11, 11, 13, 4]))
+  tab = open_draft(9, placed(9, Plan {
+    small: "B E",
+    middling: "C F G",
+    big: "A D",
+    drops: "B B C C E",
+    pegs: "E G",
+    straws: "A",
+  }))
+
   tab.key_down("space")
   wait(3s)
   expect margin_of(tab) == ["1. On breath 1, B squeezed harder than A, and emptied itself into it."]
@@ -254,7 +280,7 @@ test "a sac that closes gets no chance to reopen, and those that are still wet a
 }
 
 test "the line gives all of seven sacs, and only the one that's blamed is a thief" {
-  tab = open_failed(9, unpegged_seven())
+  tab = open_failed(9, unpegged_seven)
   tab.click(note(1))
   expect thieves(tab) == ["B"]
     and readings(tab) == [
@@ -267,7 +293,7 @@ test "the line gives all of seven sacs, and only the one that's blamed is a thie
 test "on a phone, a tap on a note brings the drawing and all its controls into view" {
   set_time_limit(120s)
   number = each(1, 8, 9)
-  tab = open_failed(number, if number == 9 { unpegged_seven() } else { botch(number) })
+  tab = open_failed(number, if number == 9 { unpegged_seven } else { botch(number) })
   tab.resize(390, 700)
   tab.scroll_by(css("html"), 0, 2000)
   tab.tap(note(1))

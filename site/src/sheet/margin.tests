@@ -1,9 +1,10 @@
 import test_tabs { BoundingBox, becomes_true, css, wait }
 import ../playing {
-  are_apart, botch, breathe_in, breathe_until_crossed_out, fail_a_try, is_inside, open_arranged,
-  no_soap, one_drop, open_draft, open_noted, open_pair, placed, pressure, put, remark, thieves,
+  are_apart, breathe_in, breathe_until_crossed_out, fail_a_try, is_inside, no_soap, one_drop,
+  open_arranged, open_draft, open_noted, open_pair, pressure, put, remark, thieves,
 }
-import ../rules/trays { lessons }
+import ../rules/helpers { botch, placed }
+import ../rules/plan { Plan }
 
 with test_tabs
 
@@ -51,25 +52,37 @@ test "a note is marked as the furthest once there are two, if an earlier visit s
   ]
 }
 
-// The places are those of the small sac, the two big ones, the soap and the peg.
 test "the note tells a sac that blew itself out from one that never drained, or was robbed" {
-  (places, note) = each<(List<Int?>, Text)>(
-    ([2, 4, 5, none, 2], "1. On breath 2, A blew its air up the windpipe, and closed."),
-    ([4, 2, 5, 2, 3], "1. Too little air got through to B, and its fluid never drained."),
-    ([5, 4, 2, 5, 3], "1. On breath 1, C squeezed harder than B, and emptied itself into it."),
+  (plan, note) = each<(Plan, Text)>(
+    (
+      Plan { small: "A", big: "B C", pegs: "A" },
+      "1. On breath 2, A blew its air up the windpipe, and closed.",
+    ),
+    (
+      Plan { small: "B", big: "A C", drops: "A", pegs: "BC" },
+      "1. Too little air got through to B, and its fluid never drained.",
+    ),
+    (
+      Plan { small: "C", big: "B A", drops: "C", pegs: "BC" },
+      "1. On breath 1, C squeezed harder than B, and emptied itself into it.",
+    ),
   )
 
-  var arrangement = lessons[2].unpacked()
-  for piece, place in places { arrangement.move(piece, place) }
-  tab = open_arranged(3, arrangement)
+  tab = open_arranged(3, placed(3, plan))
   fail_a_try(tab)
   expect tab.texts(css(".notes li")) == [note]
 }
 
 test "the ring, the crumpled sac and the note's sketch all pick out the sac that closed" {
-  var arrangement = lessons[6].unpacked()
-  for piece, place in [8, 5, 6, 3, 3, 3, 8] { arrangement.move(piece, place) }
-  tab = open_arranged(7, arrangement)
+  tab = open_arranged(7, placed(7, Plan {
+    small: "D",
+    middling: "B",
+    big: "C A",
+    drops: "A",
+    pegs: "A",
+    straws: "D",
+  }))
+
   breathe_in(tab)
   expect becomes_true(10s, () => tab.count(css(".crossing")) == 1)
   expect tab.texts(css(".notes li"))
@@ -104,9 +117,7 @@ test "a page that's turned early doesn't turn again in the next try" {
 }
 
 test "a sac that's blamed as a breath goes in is marked as the thief" {
-  var arrangement = lessons[1].unpacked()
-  for piece, place in [5, 4, 2, 4, 4, 5] { arrangement.move(piece, place) }
-  tab = open_arranged(2, arrangement)
+  tab = open_arranged(2, placed(2, Plan { small: "C", middling: "B", big: "A", drops: "B B C" }))
   breathe_until_crossed_out(tab)
   expect tab.texts(css(".notes li"))
     == ["1. On breath 2, C squeezed harder than B, and emptied itself into it."]
@@ -116,23 +127,35 @@ test "a sac that's blamed as a breath goes in is marked as the thief" {
 // In each, another sac swells on the last step, but takes 5% or less of the closing sac's air.
 test "a note blames the sac that took most, or the windpipe if none took a tenth" {
   set_time_limit(120s)
-  (number, places, note, marked) = each<(Int, List<Int?>, Text, List<Text>)>(
+  (number, plan, note, marked) = each<(Int, Plan, Text, List<Text>)>(
     (
       8,
-      [6, 9, 10, 11, 3, 5, 3, 5, 6, 6, none, 8, 10, 11],
+      Plan {
+        small: "C D",
+        middling: "E F",
+        big: "A B",
+        drops: "A B C C",
+        pegs: "DE E",
+        straws: "F",
+      },
       "1. On breath 1, D squeezed harder than E, and emptied itself into it.",
       ["E"],
     ),
     (
       7,
-      [3, 9, 5, 6, 5, 3, 9],
+      Plan { small: "A", middling: "E", big: "B C", drops: "B", pegs: "A", straws: "E" },
       "1. On breath 1, A squeezed harder than C, and emptied itself into it.",
       ["C"],
     ),
-    (3, [2, 4, 5, none, 2], "1. On breath 2, A blew its air up the windpipe, and closed.", []),
+    (
+      3,
+      Plan { small: "A", big: "B C", pegs: "A" },
+      "1. On breath 2, A blew its air up the windpipe, and closed.",
+      [],
+    ),
   )
 
-  tab = open_draft(number, placed(number, places))
+  tab = open_draft(number, placed(number, plan))
   breathe_until_crossed_out(tab)
   expect tab.texts(css(".notes li")) == [note] and thieves(tab) == marked
 }

@@ -1,11 +1,13 @@
 import test_tabs { BoundingBox, BrowserTab, css, wait }
 import ../playing {
-  are_apart, is_inside, assemble, breathe_in, breathe_until_crossed_out, breathe_until_crying,
-  remark, fail_a_try, note, open_draft, open_saved, parts_shown, placed, put, readings,
-  selected_tray, turn_to,
+  are_apart, assemble, breathe_in, breathe_until_crossed_out, breathe_until_crying, fail_a_try,
+  is_inside, note, open_draft, open_saved, parts_shown, put, readings, remark, selected_tray,
+  turn_to,
 }
 import ../rules/arrangement { Arrangement }
 import ../rules/dealer
+import ../rules/helpers { placed }
+import ../rules/plan { Plan }
 
 with test_tabs
 
@@ -28,11 +30,11 @@ fn turn_by(tab: BrowserTab, button: Str) {
 }
 
 // The second tray's sacs, with A big, B middling and C small, and no soap.
-fn bare_crowd() -> Arrangement { placed(2, [5, 4, 2, none, none, none]) }
+fn bare_crowd() -> Arrangement { placed(2, Plan { small: "C", middling: "B", big: "A" }) }
 
 test "a short tray is played like any other, and leaves the full one as it was" {
   set_time_limit(240s)
-  tab = open_draft(2, placed(2, [5, 4, 2, 4, 4, 5]))
+  tab = open_draft(2, placed(2, Plan { small: "C", middling: "B", big: "A", drops: "B B C" }))
   advice = tab.texts(css(".advice"))
   fail_a_try(tab)
   put(tab, "Soap on B: 2 drops", "Tip C: small sac")
@@ -88,11 +90,19 @@ test "a short tray is played like any other, and leaves the full one as it was" 
 
 test "a tray can be short of its only drop, and then has no less to offer" {
   set_time_limit(120s)
-  tab = open_draft(7, placed(7, [8, 6, 3, 5, 8, 8, 7]))
+  tab = open_draft(7, placed(7, Plan {
+    small: "D",
+    middling: "C",
+    big: "A B",
+    drops: "D",
+    pegs: "D",
+    straws: "DE",
+  }))
+
   breathe_until_crying(tab)
   turn_by(tab, "Less soap")
   expect title(tab) == "A branch to spare, 1 drop short" and not tab.is_visible("Tray: soap")
-  assemble(tab, placed(7, [8, 9, 3, 6, none, 8, 2]))
+  assemble(tab, placed(7, Plan { small: "D", middling: "E", big: "A C", pegs: "D", straws: "ABC" }))
   breathe_until_crying(tab)
   wait(10s)
   expect choices(tab) == ["Next tray", "Keep tinkering"]
@@ -101,11 +111,25 @@ test "a tray can be short of its only drop, and then has no less to offer" {
 test "a dealt tray can be short too, and Next tray goes where it would have" {
   set_time_limit(120s)
   tab = open_saved([("progress", `{"solved":[10,11]}`), ("bookmark", "12")])
-  assemble(tab, placed(12, [3, 4, 7, 6, 4, 6, 5, 4]))
+  assemble(tab, placed(12, Plan {
+    small: "B C",
+    middling: "D",
+    big: "A",
+    drops: "B C",
+    pegs: "CD B",
+  }))
+
   breathe_until_crying(tab)
   turn_by(tab, "Less soap")
   expect title(tab) == "Odds and ends, 1 drop short" and soap_left(tab) == "1 left"
-  assemble(tab, placed(12, [3, 6, 4, 7, 7, none, 6, 5]))
+  assemble(tab, placed(12, Plan {
+    small: "C D",
+    middling: "B",
+    big: "A",
+    drops: "D",
+    pegs: "C CD",
+  }))
+
   breathe_until_crying(tab)
   expect tab.stored(:local, "progress") == `{"solved":[10,11,12]}`
   turn_by(tab, "Next tray")
@@ -114,7 +138,7 @@ test "a dealt tray can be short too, and Next tray goes where it would have" {
 
 // The second tray, won with two drops on C and the third to spare, and then a drop short.
 fn open_short_crowd() -> BrowserTab {
-  tab = open_draft(2, placed(2, [5, 4, 2, 5, 5, none]))
+  tab = open_draft(2, placed(2, Plan { small: "C", middling: "B", big: "A", drops: "C C" }))
   breathe_until_crying(tab)
   turn_by(tab, "Less soap")
   expect soap_left(tab) == "2 left" and tab.is_visible("All the soap")
@@ -199,7 +223,15 @@ test "a short tray's cry can offer less again, and All the soap brings back ever
   breathe_until_crying(tab)
   turn_by(tab, "Less soap")
   expect soap_left(tab) == "4 left"
-  assemble(tab, placed(9, [4, 5, 8, 11, 12, 7, 13, 4, 5, 5, 5, none, 5, 3, 7]))
+  assemble(tab, placed(9, Plan {
+    small: "A B",
+    middling: "D E F",
+    big: "C G",
+    drops: "A B B B",
+    pegs: "B AB",
+    straws: "C",
+  }))
+
   breathe_until_crying(tab)
   turn_by(tab, "Less soap")
   expect title(tab) == "A pair of lungs, 2 drops short" and soap_left(tab) == "3 left"
@@ -224,7 +256,7 @@ test "a cry on a short tray doesn't bring back a tick that another window has cl
   breathe_until_crying(tab)
   turn_by(tab, "Less soap")
   tab.store(:local, "progress", `{"solved":[]}`)
-  assemble(tab, placed(2, [5, 4, 2, 5, 5, none]))
+  assemble(tab, placed(2, Plan { small: "C", middling: "B", big: "A", drops: "C C" }))
   breathe_until_crying(tab)
   expect tab.stored(:local, "progress") == `{"solved":[]}` and tab.count(css(".solved")) == 0
 }

@@ -1,8 +1,9 @@
 import test_tabs { css, open_tab, wait }
 import ./draw/handwriting { can_write }
-import ./playing { assemble, breathe_until_crying, open_arranged, turn_to }
 import ./rules/arrangement { Part }
 import ./rules/dealer
+import ./testing/opening { open_saved }
+import ./testing/playing { assemble, breathe_until_crying, turn_to }
 
 test "handwriting can be read as text" with test_tabs {
   expect open_tab("/").texts(css("h1")) == ["The First Breath"]
@@ -34,7 +35,9 @@ test "a tray's answer can be put together by clicks, and ends in a cry" with tes
   set_time_limit(240s)
   number = each(1..=10)
   answer = dealer.tray(number).answer
-  tab = open_arranged(number, answer)
+  tab = open_saved([])
+  turn_to(tab, number)
+  assemble(tab, answer)
   expect tab.texts(css(".hollow")).all(words => words.ends_with("none left"))
   for (part, selector) in [(Part.drop, ".drop"), (Part.peg, ".peg"), (Part.straw, ".straw")] {
     expect tab.count(css(".drawing {selector}")) == answer.parts().count(other => other == part)
@@ -48,8 +51,7 @@ test "a tray's answer can be put together by clicks, and ends in a cry" with tes
 
 test "one dealt tray follows another, and each can be solved" with test_tabs {
   set_time_limit(240s)
-  tab = open_tab("/")
-  tab.set_frame_rate(10)
+  tab = open_saved([])
   tab.store(:local, "progress", `{"solved":[10,12]}`)
   turn_to(tab, 10)
   for number in [11, 13] {

@@ -1,11 +1,10 @@
 import random
 import test_tabs { BrowserTab, becomes_true, css, open_tab, wait }
-import ./playing {
-  breathe_in, breathe_until_crying, note, open_coated_pair, open_draft, open_pair, parts_shown,
-  pressure, put, readings, remark, turn_to,
-}
-import ./rules/helpers { placed }
+import ./rules/helpers { bare_pair, coated_pair, placed }
 import ./rules/plan { Plan }
+import ./testing/opening { open_draft, open_saved }
+import ./testing/playing { assemble, breathe_in, breathe_until_crying, note, put, turn_to }
+import ./testing/reading { parts_shown, pressure, readings, remark }
 
 with test_tabs
 
@@ -19,7 +18,7 @@ test "the key does nothing until every sac is on" {
 }
 
 test "a breath that's let go too soon waits, and can be taken up again" {
-  tab = open_coated_pair()
+  tab = open_draft(1, coated_pair)
   tab.key_down("space")
   wait(500ms)
   tab.key_up("space")
@@ -29,7 +28,7 @@ test "a breath that's let go too soon waits, and can be taken up again" {
 }
 
 test "the key is let go each time that the window loses the focus" {
-  tab = open_coated_pair()
+  tab = open_draft(1, coated_pair)
   for _ in 0..2 {
     tab.key_down("space")
     wait(500ms)
@@ -43,7 +42,7 @@ test "the key is let go each time that the window loses the focus" {
 }
 
 test "a full breath goes out when the window loses the focus" {
-  tab = open_coated_pair()
+  tab = open_draft(1, coated_pair)
   tab.key_down("space")
   wait(3s)
   expect remark(tab) == "Full. Now let go, and watch the small ones."
@@ -55,7 +54,7 @@ test "a full breath goes out when the window loses the focus" {
 }
 
 test "each breath needs the key, and two aren't enough" {
-  tab = open_coated_pair()
+  tab = open_draft(1, coated_pair)
   breathe_in(tab)
   wait(10s)
   expect remark(tab) == "That's one. Hold again."
@@ -65,7 +64,7 @@ test "each breath needs the key, and two aren't enough" {
 }
 
 test "the drawn key is held by a finger, and let go if the touch is interrupted" {
-  tab = open_pair()
+  tab = open_draft(1, bare_pair)
   tab.finger_down("Hold to breathe in", 20, 20)
   wait(4s)
   expect remark(tab) == "Full. Now let go, and watch the small ones."
@@ -75,7 +74,7 @@ test "the drawn key is held by a finger, and let go if the touch is interrupted"
 }
 
 test "the drawn key is let go with the mouse button, and the click takes no breath of its own" {
-  tab = open_pair()
+  tab = open_draft(1, bare_pair)
   tab.hover("Hold to breathe in")
   tab.pointer_down()
   wait(500ms)
@@ -85,7 +84,7 @@ test "the drawn key is let go with the mouse button, and the click takes no brea
 }
 
 test "a key that's still down when the cry comes doesn't stay down" {
-  tab = open_coated_pair()
+  tab = open_draft(1, coated_pair)
   for _ in 0..3 { breathe_in(tab) }
   tab.key_down("space")
   expect tab.count(css(".key.down")) == 1
@@ -96,7 +95,7 @@ test "a key that's still down when the cry comes doesn't stay down" {
 }
 
 test "the drawn key is greyed while a try is crossed out, and is ready when the page has turned" {
-  tab = open_pair()
+  tab = open_draft(1, bare_pair)
   breathe_in(tab)
   expect becomes_true(5s, () => tab.count(css(".crossing")) == 1)
   expect tab.is_disabled("Hold to breathe in")
@@ -105,7 +104,7 @@ test "the drawn key is greyed while a try is crossed out, and is ready when the 
 }
 
 test "breathing puts down the part that's in the hand" {
-  tab = open_pair()
+  tab = open_draft(1, bare_pair)
   tab.click("Tray: soap")
   expect tab.count(css(".offered")) == 2
   tab.key_down("space")
@@ -113,7 +112,7 @@ test "breathing puts down the part that's in the hand" {
 }
 
 test "Enter on the drawn key takes one whole breath" {
-  tab = open_coated_pair()
+  tab = open_draft(1, coated_pair)
   tab.press_in("Hold to breathe in", "enter")
   wait(12s)
   expect remark(tab) == "That's one. Hold again."
@@ -167,7 +166,7 @@ test "the drawn key hears the pointer lift after the try has failed under it" {
 }
 
 test "Escape, or reaching for a part, rubs out a try" {
-  tab = open_pair()
+  tab = open_draft(1, bare_pair)
   breathe_in(tab)
   expect pressure(tab, "A") != 30
   if each(true, false) { tab.press("escape") } else { tab.click("Tray: soap") }
@@ -176,7 +175,8 @@ test "Escape, or reaching for a part, rubs out a try" {
 }
 
 test "a half-made arrangement is still there after a reload" {
-  tab = open_coated_pair()
+  tab = open_saved([])
+  assemble(tab, coated_pair)
   tab.reload()
   expect tab.is_visible("Soap on A: 2 drops") and tab.is_visible("Tip B: big sac")
 }

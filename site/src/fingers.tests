@@ -1,21 +1,25 @@
 import test_tabs { BrowserTab, css, open_tab, wait }
-import ./playing { in_hand, open_arranged, open_pair, parts_shown, pressure, put, turn_to }
-import ./rules/helpers { placed }
+import ./rules/helpers { bare_pair, placed }
 import ./rules/plan { Plan }
 import ./rules/trays { lessons }
+import ./testing/opening { open_draft }
+import ./testing/playing { put, turn_to }
+import ./testing/reading { in_hand, parts_shown, pressure }
 
 with test_tabs
 
 // At birth a small sac's radius is 232 and a big one's is 433, and the tissue adds 144 to each. So
 // the pressures are 672,000 / 232 + 144 and 672,000 / 433 + 144, in hundredths.
 test "sacs are clipped on by two clicks, and show how hard they squeeze" {
-  tab = open_pair()
+  tab = open_tab("/")
+  put(tab, "Tray: small sac", "Tip A: bare")
+  put(tab, "Tray: big sac", "Tip B: bare")
   expect pressure(tab, "A") == 30 and pressure(tab, "B") == 17
   expect tab.texts(css(".hollow")) == ["small sac none left", "big sac none left", "soap softens"]
 }
 
 test "each drop leaves the tray, shows on its sac, and brings the number down" {
-  tab = open_pair()
+  tab = open_draft(1, bare_pair)
   expect tab.count(css(".tray .drop")) == 2
   put(tab, "Tray: soap", "Tip A: small sac")
   expect pressure(tab, "A") == 22 and tab.count(css(".tray .drop")) == 1
@@ -26,7 +30,7 @@ test "each drop leaves the tray, shows on its sac, and brings the number down" {
 }
 
 test "sacs change places, and go back to the tray with their soap" {
-  tab = open_pair()
+  tab = open_draft(1, bare_pair)
   put(tab, "Tray: soap", "Tip A: small sac")
   put(tab, "Tip A: small sac", "Tip B: big sac")
   expect tab.is_visible("Tip A: big sac") and tab.is_visible("Soap on B: 1 drop")
@@ -68,13 +72,13 @@ test "a part is dragged to a tip, and isn't left in the hand" {
 }
 
 test "a part that's dropped nowhere goes back to the tray" {
-  tab = open_pair()
+  tab = open_draft(1, bare_pair)
   tab.drag("Tip B: big sac", css("h1"))
   expect tab.is_visible("Tip B: bare")
 }
 
 test "Escape calls off a drag" {
-  tab = open_pair()
+  tab = open_draft(1, bare_pair)
   tab.hover("Tip A: small sac")
   tab.pointer_down()
   tab.point_at(css(".drawing > svg"), 500, 340)
@@ -85,7 +89,7 @@ test "Escape calls off a drag" {
 }
 
 test "an interrupted touch leaves the part where it was" {
-  tab = open_pair()
+  tab = open_draft(1, bare_pair)
   tab.finger_down("Tip A: small sac", 30, 30)
   tab.finger_move(css(".drawing > svg"), 500, 340)
   expect tab.count(css(".carried")) == 1
@@ -131,7 +135,7 @@ test "a straw that's dropped on a tube goes on that tube, however far from its m
 
 test "soap that's dragged to a sac with no room for it stays where it was" {
   set_time_limit(120s)
-  tab = open_arranged(9, lessons[8].answer)
+  tab = open_draft(9, lessons[8].answer)
   put(tab, "Soap on C: 1 drop", "Tip B: small sac")
   tab.drag("Soap on E: 1 drop", "Tip B: small sac")
   expect tab.is_visible("Soap on B: 3 drops") and tab.is_visible("Soap on E: 1 drop")
@@ -174,7 +178,7 @@ test "a clipped-on part goes back by its own hollow, and any other hollow moves 
     straws: "EFG",
   }
 
-  tab = open_arranged(9, if has_spares { placed(9, with_spares) } else { lessons[8].answer })
+  tab = open_draft(9, if has_spares { placed(9, with_spares) } else { lessons[8].answer })
   for (part, own_hollow) in clipped_on {
     before = parts_shown(tab)
     for (_, hollow) in clipped_on {

@@ -1,24 +1,21 @@
 import json
 import test_tabs { BrowserTab, becomes_true, css, open_tab, wait }
-import ./playing {
-  assemble, breathe_until_crossed_out, fail_a_try, no_soap, open_arranged, open_draft, open_noted,
-  open_pair, open_saved, parts_shown, put, readings, selected_tray, thieves, turn_to, untrue,
-}
-import ./rules/helpers { botch, placed }
+import ./rules/helpers { bare_pair, botch, placed }
 import ./rules/plan { Plan }
+import ./testing/opening { no_soap, open_draft, open_noted, open_saved, working }
+import ./testing/playing { assemble, breathe_until_crossed_out, fail_a_try, note, put, turn_to }
+import ./testing/reading { margin_of, parts_shown, readings, selected_tray, thieves }
 
 with test_tabs
-
-fn margin_of(tab: BrowserTab) -> List<Text> { tab.texts(css(".notes .wording")) }
 
 test "a margin and its nudge outlast a reload, and only a crossed-out try adds to it" {
   set_time_limit(120s)
   first_two: List<Text> = [
-    "1. On breath 1, A squeezed harder than B, and emptied itself into it.",
+    "1. On breath 1, A squeezed harder than B, and emptied itself into it. furthest",
     "2. A emptied into B on breath 1.",
   ]
 
-  tab = open_pair()
+  tab = open_draft(1, bare_pair)
   fail_a_try(tab)
   breathe_until_crossed_out(tab)
   tab.reload()
@@ -38,8 +35,8 @@ test "a margin and its nudge outlast a reload, and only a crossed-out try adds t
 // Each note's words, and the color, size and drops of each sac in its sketch.
 fn margin_in_full(tab: BrowserTab) -> List<Text> {
   var shown = margin_of(tab)
-  for note in 1..=shown.size {
-    sketch = ".notes li:nth-child({note}) .note > svg"
+  for place in 1..=shown.size {
+    sketch = ".notes li:nth-child({place}) .note > svg"
     for sac in 1..=tab.count(css("{sketch} > g")) {
       group = "{sketch} > g:nth-of-type({sac})"
       for name in ["class", "r"] {
@@ -85,10 +82,12 @@ fn margin_on_a_later_visit(number: Int) -> List<Text> {
 
 test "of two windows that fail on one tray, the later keeps its margin, whichever page turns last" {
   set_time_limit(120s)
-  earlier = open_pair()
-  elsewhere = open_arranged(2, botch(2))
-  later = open_tab("/")
-  later.set_frame_rate(10)
+  earlier = open_saved([])
+  assemble(earlier, bare_pair)
+  elsewhere = open_saved([])
+  turn_to(elsewhere, 2)
+  assemble(elsewhere, botch(2))
+  later = open_saved([])
   turn_to(later, 1)
   put(later, "Tip A: small sac", "Tip B: big sac")
   fail_a_try(earlier)
@@ -113,50 +112,50 @@ test "of two windows that fail on one tray, the later keeps its margin, whicheve
 
 // The first two keys are as the page wrote them before it kept margins.
 test "with no notes saved, or damaged ones, every tick and arrangement is still there" {
-  var saved: List<(Text, Text)> = [
+  var stored: List<(Text, Text)> = [
     ("progress", `{"solved":[1,2]}`),
     ("drafts", `{"places":[[1,[2,3,null,null]],[3,[2,null,5,2,null]]]}`),
   ]
 
   damaged = each<Text?>(none, `{"notes":[[3,[{"pla`, `{"notes":[[3,[{"tip":99}]]]}`)
-  if damaged is some(text) { saved.push(("margins", text)) }
-  tab = open_saved(saved)
+  if damaged is some(text) { stored.push(("margins", text)) }
+  tab = open_saved(stored)
   expect tab.texts(css("h2")) == ["The peg"] and margin_of(tab).is_empty()
   expect parts_shown(tab)
     == ["Tip A: small sac", "Soap on A: 1 drop", "Tip B: bare", "Tip C: big sac"]
   turn_to(tab, 1)
   fail_a_try(tab)
   expect margin_on_a_later_visit(1) == margin_in_full(tab)
-  for (key, text) in saved[..2] { expect tab.stored(:local, key) == text }
+  for (key, text) in stored[..2] { expect tab.stored(:local, key) == text }
   expect tab.count(css(".solved")) == 2
 }
 
 test "a saved note whose arrangement works is left out, and ticks nothing" {
-  tab = open_noted([untrue, no_soap])
+  tab = open_noted(1, [working, no_soap])
   expect margin_of(tab) == ["1. On breath 1, A squeezed harder than B, and emptied itself into it."]
   expect tab.count(css(".solved")) == 0 and not tab.is_visible("Nudge one part")
 }
 
 test "a note that was saved blaming the wrong sac comes back blaming the right one" {
-  note = `{"places":[6,9,10,11,3,5,3,5,6,6,null,8,10,11],"tip":9,"breath":1,`
+  blaming_f = `{"places":[6,9,10,11,3,5,3,5,6,6,null,8,10,11],"tip":9,"breath":1,`
     + `"cause":{"emptied_into":11}}`
-  tab = open_saved([("margins", `{"notes":[[8,[` + note + "]]]}"), ("bookmark", "8")])
+  tab = open_noted(8, [blaming_f])
   expect margin_of(tab) == ["1. On breath 1, D squeezed harder than E, and emptied itself into it."]
-  tab.click(css(".note"))
+  tab.click(note(1))
   expect readings(tab)[0] == "Try 1, breath 1 out, step 212 of 212" and thieves(tab) == ["E"]
 }
 
 test "a long margin of notes that name no sac is put right before any is shown" {
-  tab = open_noted(List.filled(30, no_soap.replace(`"tip":2`, `"tip":99`)))
+  tab = open_noted(1, List.filled(30, no_soap.replace(`"tip":2`, `"tip":99`)))
   expect margin_of(tab).last() == "30. A into B."
   wait(100ms)
   expect margin_of(tab)[0]
-    == "1. On breath 1, A squeezed harder than B, and emptied itself into it."
+    == "1. On breath 1, A squeezed harder than B, and emptied itself into it. furthest"
 }
 
 test "a long margin opens on sound notes, and its older ones are checked even if it's left" {
-  tab = open_noted([untrue] + List.filled(199, no_soap) + List.filled(30, untrue))
-  expect margin_of(tab).size == 4 and margin_of(tab).all(note => note.ends_with(". A into B."))
+  tab = open_noted(1, [working] + List.filled(199, no_soap) + List.filled(30, working))
+  expect margin_of(tab).size == 4 and margin_of(tab).all(words => words.ends_with(". A into B."))
   if each(false, true) {
     turn_to(tab, 2)
     turn_to(tab, 1)

@@ -1,11 +1,13 @@
 import test_tabs { css }
-import ../playing { no_soap, note, open_failed, open_noted }
 import ../rules/helpers { unpegged_seven }
+import ../testing/opening { no_soap, open_noted, saved_note }
+import ../testing/playing { note }
+import ../testing/screens { desktop, resize_to }
 
 with test_tabs
 
 test "the chart draws each sac's air at every step, with a line at a sixth and a mark that moves" {
-  tab = open_noted([no_soap])
+  tab = open_noted(1, [no_soap])
   tab.click(note(1))
   expect tab.texts(css(".strip")) == ["A", "B"]
   for (letter, at_110, at_207) in [("A", 144, 75), ("B", 145, 106)] {
@@ -22,8 +24,8 @@ test "the chart draws each sac's air at every step, with a line at a sixth and a
 
 test "no two of seven lines cross, and they all fit above the buttons" {
   set_time_limit(120s)
-  tab = open_failed(9, unpegged_seven)
-  tab.resize(1280, 800)
+  tab = open_noted(9, [saved_note(9, unpegged_seven)])
+  resize_to(tab, desktop)
   tab.click(note(1))
   expect tab.texts(css(".strip")) == ["A", "B", "C", "D", "E", "F", "G"]
   boxes = tab.bounding_boxes(css(".strip .air, .leaving"))

@@ -1,14 +1,15 @@
 import test_tabs { BrowserTab, css }
-import ../playing {
-  are_apart, breathe_until_crossed_out, is_inside, open_draft, open_pair, pressure, thieves,
-}
-import ../rules/helpers { botch, unpegged_seven }
+import ../rules/helpers { bare_pair, botch, unpegged_seven }
 import ../rules/trial { play_out }
+import ../testing/opening { open_draft }
+import ../testing/playing { breathe_until_crossed_out }
+import ../testing/reading { pressure, thieves }
+import ../testing/screens { are_apart, is_inside }
 
 with test_tabs
 
 test "the first tray's crossing is behind its words, and the closed sac's number is large" {
-  tab = open_pair()
+  tab = open_draft(1, bare_pair)
   breathe_until_crossed_out(tab)
   expect pressure(tab, "A") == 55 and pressure(tab, "B") == 33
   for word in ["55", "33", "thief!", "A", "B"] {

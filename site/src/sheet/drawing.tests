@@ -1,13 +1,15 @@
 import test_tabs { BrowserTab, becomes_true, css, wait }
-import ../playing { breathe_in, open_arranged, open_coated_pair, open_pair, pressure, put }
-import ../rules/helpers { placed }
+import ../rules/helpers { bare_pair, coated_pair, placed }
 import ../rules/plan { Plan }
 import ../rules/trays { lessons }
+import ../testing/opening { open_draft }
+import ../testing/playing { breathe_in, put }
+import ../testing/reading { pressure }
 
 with test_tabs
 
 test "breathing in sends air down every tube, and drains the fluid" {
-  tab = open_pair()
+  tab = open_draft(1, bare_pair)
   expect tab.count(css(".sac .fluid")) == 2 and tab.count(css(".current")) == 0
   tab.key_down("space")
   wait(3s)
@@ -16,7 +18,7 @@ test "breathing in sends air down every tube, and drains the fluid" {
 }
 
 test "on the way out, the small sac shivers, and its air is drawn going to the lower number" {
-  tab = open_pair()
+  tab = open_draft(1, bare_pair)
   breathe_in(tab)
   expect tab.count(css(".shivering")) == 0
   expect becomes_true(5s, () => tab.count(css("[data-letter=B] .stealing")) == 1)
@@ -33,7 +35,7 @@ test "on the way out, the small sac shivers, and its air is drawn going to the l
 
 // The small sac is on a straw, so its pressure falls a long way in one step.
 test "as a breath turns, air is still drawn going from the higher number to the lower" {
-  tab = open_arranged(6, placed(6, Plan { small: "C", middling: "A", big: "B", straws: "C" }))
+  tab = open_draft(6, placed(6, Plan { small: "C", middling: "A", big: "B", straws: "C" }))
   breathe_in(tab)
   expect drawn_arrow(tab, "C") == :outward and drawn_arrow(tab, "B") == :stolen
   expect (pressure(tab, "C") else 0) > (pressure(tab, "B") else 999)
@@ -108,7 +110,7 @@ test "with seven sacs, each arrow shows what all the sacs beyond it gained or lo
     due.push(due_picture(before, trial))
   }
 
-  tab = open_arranged(9, lessons[8].answer)
+  tab = open_draft(9, lessons[8].answer)
   tab.key_down("space")
   var traced = 0, seen = List<Picture>()
   while traced < 250 {
@@ -133,7 +135,7 @@ fn bead_offset(tab: BrowserTab, tube: Str) -> Int {
 }
 
 test "the beads run the way of the arrows, when the first sac swells and the windpipe breathes out" {
-  tab = open_pair()
+  tab = open_draft(1, bare_pair)
   put(tab, "Tip A: small sac", "Tip B: big sac")
   breathe_in(tab)
   expect becomes_true(5s, () => tab.count(css("[data-letter=A] .stealing")) == 1)
@@ -147,7 +149,7 @@ test "the beads run the way of the arrows, when the first sac swells and the win
 
 // The windpipe runs straight down, and its branches go down to the left and down to the right.
 test "an arrow is turned to lie along its tube" {
-  tab = open_pair()
+  tab = open_draft(1, bare_pair)
   tab.key_down("space")
   wait(3s)
   for (tube, degrees) in [("A and B", 90.0), ("A", 135.0), ("B", 45.0)] {
@@ -165,7 +167,7 @@ fn scale_of(tab: BrowserTab, selector: Str) -> F64 { transform(tab, selector, "s
 
 // The coated sac goes from 60% full of fluid to 146% full of air, and 100% is 42 units in radius.
 test "a sac is drawn as large as what it holds, and the wash spreads from nothing" {
-  tab = open_coated_pair()
+  tab = open_draft(1, coated_pair)
   (sac, blot) = ("[data-letter=A] .body > g", ".wash > g:first-child")
   expect scale_of(tab, sac) == 32.5 and scale_of(tab, blot) == 0.0
   tab.key_down("space")

@@ -1,12 +1,13 @@
 import random
 import test_tabs { BoundingBox, BrowserTab, css, wait }
-import ../playing {
-  breathe_until_crossed_out, breathe_until_crying, in_hand, open_draft, parts_shown,
-}
 import ../rules/dealer
 import ../rules/helpers { botch, placed }
 import ../rules/names { soap_name, tip_name }
 import ../rules/plan { Plan }
+import ../testing/opening { open_draft }
+import ../testing/playing { breathe_until_crossed_out, breathe_until_crying }
+import ../testing/reading { in_hand, parts_shown }
+import ../testing/screens { desktop, phone, resize_to }
 
 with test_tabs
 
@@ -15,7 +16,7 @@ type Pointer = mouse | finger
 
 fn open_for(pointer: Pointer, number: Int, arrangement: Arrangement) -> BrowserTab {
   tab = open_draft(number, arrangement)
-  if pointer == :mouse { tab.resize(1280, 800) } else { tab.resize(390, 700) }
+  resize_to(tab, if pointer == :mouse { desktop } else { phone })
   tab
 }
 

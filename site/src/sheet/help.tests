@@ -1,11 +1,12 @@
 import test_tabs { becomes_true, css, wait }
-import ../playing { breathe_in, breathe_until_crying, fail_a_try, open_arranged, open_pair, put }
-import ../rules/helpers { placed }
+import ../rules/helpers { bare_pair, placed }
 import ../rules/plan { Plan }
+import ../testing/opening { open_draft }
+import ../testing/playing { breathe_in, breathe_until_crying, fail_a_try, put }
 
 test "after two failures, nudges say what they move and lead to a cry" with test_tabs {
   set_time_limit(120s)
-  tab = open_pair()
+  tab = open_draft(1, bare_pair)
   fail_a_try(tab)
   expect not tab.is_visible("Nudge one part")
   fail_a_try(tab)
@@ -18,7 +19,8 @@ test "after two failures, nudges say what they move and lead to a cry" with test
 
 test "a nudge on a crossed-out page moves what it says, and the next move rubs out its note"
     with test_tabs {
-  tab = open_pair()
+  set_time_limit(120s)
+  tab = open_draft(1, bare_pair)
   for _ in 0..2 { fail_a_try(tab) }
   breathe_in(tab)
   expect becomes_true(5s, () => tab.count(css(".crossing")) == 1)
@@ -31,7 +33,7 @@ test "a nudge on a crossed-out page moves what it says, and the next move rubs o
 }
 
 test "a nudge that makes two sacs change places names both" with test_tabs {
-  tab = open_arranged(2, placed(2, Plan { small: "A", middling: "B", big: "C" }))
+  tab = open_draft(2, placed(2, Plan { small: "A", middling: "B", big: "C" }))
   for _ in 0..2 { fail_a_try(tab) }
   tab.click("Nudge one part")
   expect tab.is_visible("Tip A: big sac") and tab.is_visible("Tip C: small sac")

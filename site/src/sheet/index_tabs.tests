@@ -1,14 +1,15 @@
 import test_tabs { BrowserTab, css, open_tab, role, wait }
-import ../playing {
-  breathe_in, breathe_until_crying, fail_a_try, open_arranged, open_coated_pair, open_pair,
-  open_saved, parts_shown, pressure, put, selected_tray, turn_to,
-}
 import ../rules/dealer
+import ../rules/helpers { bare_pair, coated_pair }
+import ../testing/opening { open_draft, open_saved }
+import ../testing/playing { assemble, breathe_in, breathe_until_crying, fail_a_try, put, turn_to }
+import ../testing/reading { parts_shown, pressure, selected_tray }
+import ../testing/screens { phone, resize_to }
 
 with test_tabs
 
 test "a solved tray is ticked, and a later visit opens at the next" {
-  tab = open_coated_pair()
+  tab = open_draft(1, coated_pair)
   breathe_until_crying(tab)
   tab.press("enter")
   wait(1s)
@@ -19,7 +20,7 @@ test "a solved tray is ticked, and a later visit opens at the next" {
 }
 
 test "a try that fails, or is rubbed out, doesn't tick its tray" {
-  tab = open_pair()
+  tab = open_draft(1, bare_pair)
   if each(true, false) {
     fail_a_try(tab)
   } else {
@@ -33,7 +34,7 @@ test "a try that fails, or is rubbed out, doesn't tick its tray" {
 }
 
 test "a tick is added to one that another window saved during the try" {
-  tab = open_coated_pair()
+  tab = open_draft(1, coated_pair)
   breathe_in(tab)
   tab.store(:local, "progress", `{"solved":[2]}`, is_heard: each(true, false))
   for _ in 0..2 { breathe_in(tab) }
@@ -45,7 +46,7 @@ test "a tick is added to one that another window saved during the try" {
 }
 
 test "after a cry, the same arrangement can be tinkered with" {
-  tab = open_coated_pair()
+  tab = open_draft(1, coated_pair)
   breathe_until_crying(tab)
   tab.click("Keep tinkering")
   wait(1s)
@@ -53,7 +54,7 @@ test "after a cry, the same arrangement can be tinkered with" {
 }
 
 test "a tray that's left in mid-breath keeps its parts, and loses only the try" {
-  tab = open_pair()
+  tab = open_draft(1, bare_pair)
   breathe_in(tab)
   turn_to(tab, 3)
   wait(10s)
@@ -94,7 +95,9 @@ fn ways_on(tab: BrowserTab) -> List<Text> {
 
 test "a dealt tray that's solved can be turned back to, and is as it was left" {
   set_time_limit(120s)
-  tab = open_arranged(10, dealer.tray(10).answer)
+  tab = open_saved([])
+  turn_to(tab, 10)
+  assemble(tab, dealer.tray(10).answer)
   expect ways_on(tab).is_empty()
   breathe_until_crying(tab)
   tab.click("Next tray")
@@ -133,7 +136,7 @@ test "Earlier and Later turn the page as a tab does, by mouse, keyboard or finge
   set_time_limit(120s)
   tab = open_saved([("progress", `{"solved":[10]}`), ("bookmark", "11")])
   means = each("mouse", "keyboard", "finger")
-  if means == "finger" { tab.resize(390, 700) }
+  if means == "finger" { resize_to(tab, phone) }
   for (button, arrival) in [("Earlier tray", "Tray 10, solved"), ("Later tray", "Tray 11")] {
     tab.click(css(".hollow:first-child"))
     expect tab.count(css(".offered")) > 0

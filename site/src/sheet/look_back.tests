@@ -1,21 +1,19 @@
-import test_tabs { BoundingBox, BrowserTab, css, wait }
-import ../playing {
-  breathe_until_crossed_out, breathe_until_crying, fail_a_try, is_inside, no_soap, note, one_drop,
-  open_draft, open_failed, open_noted, open_pair, parts_shown, pressure, put, readings, remark,
-  thieves, turn_to, untrue,
-}
-import ../rules/helpers { botch, placed, unpegged_seven }
+import test_tabs { BrowserTab, css, wait }
+import ../rules/helpers { bare_pair, botch, placed, unpegged_seven }
 import ../rules/plan { Plan }
+import ../testing/opening { no_soap, one_drop, open_draft, open_noted, saved_note, working }
+import ../testing/playing {
+  breathe_until_crossed_out, breathe_until_crying, fail_a_try, note, put, turn_to,
+}
+import ../testing/reading {
+  is_ringed, margin_of, parts_shown, pressure, readings, remark, saved, thieves,
+}
+import ../testing/screens { is_inside, phone, resize_to }
 
 with test_tabs
 
-fn is_ringed(tab: BrowserTab, letter: Str) -> Bool {
-  tab.attribute(css(".crossing .ring"), "transform")
-    == tab.attribute(css("[data-letter={letter}] .sac"), "transform")
-}
-
 test "a note opens on its try's last step, and stays there" {
-  tab = open_pair()
+  tab = open_draft(1, bare_pair)
   fail_a_try(tab)
   tab.click(note(1))
   wait(1m)
@@ -26,7 +24,7 @@ test "a note opens on its try's last step, and stays there" {
 }
 
 fn open_first_try() -> BrowserTab {
-  tab = open_noted([no_soap])
+  tab = open_noted(1, [no_soap])
   tab.click(note(1))
   tab
 }
@@ -87,7 +85,7 @@ test "a mouse or a finger drags the knob along the trace, and no further than it
 }
 
 test "Enter on a note opens it, empties the hand, and takes away the nudge and every handle" {
-  tab = open_noted([one_drop, no_soap])
+  tab = open_noted(1, [one_drop, no_soap])
   tab.click("Tray: big sac")
   expect tab.count(css(".offered")) == 2 and tab.is_visible("Nudge one part")
   tab.press_in(note(1), "enter")
@@ -100,7 +98,7 @@ test "Enter on a note opens it, empties the hand, and takes away the nudge and e
 }
 
 test "Earlier and Later lead through every sound note, even those that the margin has no room for" {
-  tab = open_noted([untrue, one_drop] + List.filled(5, no_soap))
+  tab = open_noted(1, [working, one_drop] + List.filled(5, no_soap))
   tab.click(note(1))
   expect not tab.is_visible("Earlier try")
   for number in 2..=6 {
@@ -115,12 +113,8 @@ test "Earlier and Later lead through every sound note, even those that the margi
   expect tab.is_focused("Step") and tab.value("Step") == "489"
 }
 
-fn saved(tab: BrowserTab) -> List<Text?> {
-  ["drafts", "margins", "progress"].map(key => tab.stored(:local, key))
-}
-
 test "any other way of leaving finds the arrangement as it was, and nothing saved" {
-  tab = open_noted([one_drop])
+  tab = open_noted(1, [one_drop])
   put(tab, "Tray: big sac", "Tip A: bare")
   before = saved(tab)
   tab.click(note(1))
@@ -154,11 +148,9 @@ test "a note that's opened while it's crossed out stays open, and one that's ope
   expect tab.count(css(".key.down")) == 0
 }
 
-fn margin_of(tab: BrowserTab) -> List<Text> { tab.texts(css(".notes li")) }
-
 test "the best of six tries is kept in the margin, and can be taken up again and finished" {
   set_time_limit(240s)
-  tab = open_pair()
+  tab = open_draft(1, bare_pair)
   for (on_a, on_b) in [(1, 0), (0, 0), (0, 1), (0, 2), (1, 1)] {
     for _ in 0..on_a { put(tab, "Tray: soap", "Tip A: small sac") }
     for _ in 0..on_b { put(tab, "Tray: soap", "Tip B: big sac") }
@@ -218,7 +210,7 @@ test "a sac that's dragged in a look back stays where it is" {
 }
 
 test "a sac that never drained is wet and ringed, and no sac is a thief" {
-  tab = open_failed(3, placed(3, Plan { small: "B", big: "A C", pegs: "BC" }))
+  tab = open_noted(3, [saved_note(3, placed(3, Plan { small: "B", big: "A C", pegs: "BC" }))])
   tab.click(note(1))
   expect readings(tab) == ["Try 1, breath 1 in, step 110 of 110", "A 140%, B wet, C 116%"]
   expect is_ringed(tab, "B") and thieves(tab).is_empty()
@@ -280,7 +272,7 @@ test "a sac that closes gets no chance to reopen, and those that are still wet a
 }
 
 test "the line gives all of seven sacs, and only the one that's blamed is a thief" {
-  tab = open_failed(9, unpegged_seven)
+  tab = open_noted(9, [saved_note(9, unpegged_seven)])
   tab.click(note(1))
   expect thieves(tab) == ["B"]
     and readings(tab) == [
@@ -293,11 +285,11 @@ test "the line gives all of seven sacs, and only the one that's blamed is a thie
 test "on a phone, a tap on a note brings the drawing and all its controls into view" {
   set_time_limit(120s)
   number = each(1, 8, 9)
-  tab = open_failed(number, if number == 9 { unpegged_seven } else { botch(number) })
-  tab.resize(390, 700)
+  failing = if number == 9 { unpegged_seven } else { botch(number) }
+  tab = open_noted(number, [saved_note(number, failing)])
+  resize_to(tab, phone)
   tab.scroll_by(css("html"), 0, 2000)
   tab.tap(note(1))
-  phone = BoundingBox { x: 0.0, y: 0.0, width: 390.0, height: 700.0 }
   parts = tab.bounding_boxes(css(".drawing, .caption, .nearness, #step, .leaving button"))
   expect parts.size == 6 and tab.is_focused("Step")
   for part in parts {
@@ -312,8 +304,8 @@ test "on a phone, a tap on a note brings the drawing and all its controls into v
 
 test "on a phone, the note under a crossed-out drawing can be tapped" {
   set_time_limit(120s)
-  tab = open_pair()
-  tab.resize(390, 700)
+  tab = open_draft(1, bare_pair)
+  resize_to(tab, phone)
   breathe_until_crossed_out(tab)
   tab.tap(note(1))
   expect readings(tab)[0] == "Try 1, breath 1 out, step 232 of 232"

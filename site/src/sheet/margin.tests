@@ -1,15 +1,15 @@
-import test_tabs { BoundingBox, becomes_true, css, wait }
-import ../playing {
-  are_apart, breathe_in, breathe_until_crossed_out, fail_a_try, is_inside, no_soap, one_drop,
-  open_arranged, open_draft, open_noted, open_pair, pressure, put, remark, thieves,
-}
-import ../rules/helpers { botch, placed }
+import test_tabs { becomes_true, css, wait }
+import ../rules/helpers { bare_pair, botch, placed }
 import ../rules/plan { Plan }
+import ../testing/opening { no_soap, one_drop, open_draft, open_noted }
+import ../testing/playing { breathe_in, breathe_until_crossed_out, fail_a_try, put }
+import ../testing/reading { margin_of, pressure, remark, thieves }
+import ../testing/screens { are_apart, is_inside, phone, resize_to }
 
 with test_tabs
 
 test "a failed try is crossed out, and the page turns with every part where it was" {
-  tab = open_pair()
+  tab = open_draft(1, bare_pair)
   put(tab, "Tray: soap", "Tip B: big sac")
   breathe_in(tab)
   expect becomes_true(5s, () => tab.count(css(".crossing")) == 1)
@@ -24,19 +24,18 @@ test "a failed try is crossed out, and the page turns with every part where it w
   // In the note's sketch, it's the big sac that's kept, and that has the drop.
   expect tab.attribute(css(".notes .kept"), "r") == "80" and tab.count(css(".notes .lost")) == 1
   expect tab.count(css(".notes .dot")) == 1 and tab.count(css(".notes .kept ~ .dot")) == 1
-  expect tab.texts(css(".notes li"))
-    == ["1. On breath 1, A squeezed harder than B, and emptied itself into it."]
+  expect margin_of(tab) == ["1. On breath 1, A squeezed harder than B, and emptied itself into it."]
 }
 
 test "the notes grow terse, and follow what happened" {
   set_time_limit(120s)
-  tab = open_pair()
+  tab = open_draft(1, bare_pair)
   for _ in 0..2 { fail_a_try(tab) }
   put(tab, "Tray: soap", "Tip A: small sac")
   for _ in 0..2 { fail_a_try(tab) }
   put(tab, "Tip A: small sac", "Tip B: big sac")
   fail_a_try(tab)
-  expect tab.texts(css(".notes li")) == [
+  expect margin_of(tab) == [
     "2. A emptied into B on breath 1.",
     "3. A into B, breath 2. furthest",
     "4. A into B.",
@@ -45,8 +44,8 @@ test "the notes grow terse, and follow what happened" {
 }
 
 test "a note is marked as the furthest once there are two, if an earlier visit saved them too" {
-  expect open_noted([one_drop]).count(css(".furthest")) == 0
-  expect open_noted([one_drop, no_soap]).texts(css(".notes li")) == [
+  expect open_noted(1, [one_drop]).count(css(".furthest")) == 0
+  expect margin_of(open_noted(1, [one_drop, no_soap])) == [
     "1. On breath 2, A squeezed harder than B, and emptied itself into it. furthest",
     "2. A emptied into B on breath 1.",
   ]
@@ -68,13 +67,13 @@ test "the note tells a sac that blew itself out from one that never drained, or 
     ),
   )
 
-  tab = open_arranged(3, placed(3, plan))
+  tab = open_draft(3, placed(3, plan))
   fail_a_try(tab)
-  expect tab.texts(css(".notes li")) == [note]
+  expect margin_of(tab) == [note]
 }
 
 test "the ring, the crumpled sac and the note's sketch all pick out the sac that closed" {
-  tab = open_arranged(7, placed(7, Plan {
+  tab = open_draft(7, placed(7, Plan {
     small: "D",
     middling: "B",
     big: "C A",
@@ -85,8 +84,7 @@ test "the ring, the crumpled sac and the note's sketch all pick out the sac that
 
   breathe_in(tab)
   expect becomes_true(10s, () => tab.count(css(".crossing")) == 1)
-  expect tab.texts(css(".notes li"))
-    == ["1. On breath 1, D squeezed harder than C, and emptied itself into it."]
+  expect margin_of(tab) == ["1. On breath 1, D squeezed harder than C, and emptied itself into it."]
   expect tab.count(css("[data-letter=D] .closed")) == 1 and tab.count(css(".closed")) == 1
   expect tab.attribute(css(".crossing .ring"), "transform")
     == tab.attribute(css(".closed"), "transform")
@@ -97,7 +95,7 @@ test "the ring, the crumpled sac and the note's sketch all pick out the sac that
 }
 
 test "a key that's still held doesn't start the next try" {
-  tab = open_pair()
+  tab = open_draft(1, bare_pair)
   breathe_in(tab)
   tab.key_down("space")
   wait(10s)
@@ -107,7 +105,7 @@ test "a key that's still held doesn't start the next try" {
 }
 
 test "a page that's turned early doesn't turn again in the next try" {
-  tab = open_pair()
+  tab = open_draft(1, bare_pair)
   breathe_in(tab)
   expect becomes_true(5s, () => tab.count(css(".crossing")) == 1)
   tab.press("escape")
@@ -117,10 +115,9 @@ test "a page that's turned early doesn't turn again in the next try" {
 }
 
 test "a sac that's blamed as a breath goes in is marked as the thief" {
-  tab = open_arranged(2, placed(2, Plan { small: "C", middling: "B", big: "A", drops: "B B C" }))
+  tab = open_draft(2, placed(2, Plan { small: "C", middling: "B", big: "A", drops: "B B C" }))
   breathe_until_crossed_out(tab)
-  expect tab.texts(css(".notes li"))
-    == ["1. On breath 2, C squeezed harder than B, and emptied itself into it."]
+  expect margin_of(tab) == ["1. On breath 2, C squeezed harder than B, and emptied itself into it."]
   expect tab.count(css("[data-letter=B] .accusation")) == 1 and tab.count(css(".accusation")) == 1
 }
 
@@ -157,15 +154,13 @@ test "a note blames the sac that took most, or the windpipe if none took a tenth
 
   tab = open_draft(number, placed(number, plan))
   breathe_until_crossed_out(tab)
-  expect tab.texts(css(".notes li")) == [note] and thieves(tab) == marked
+  expect margin_of(tab) == [note] and thieves(tab) == marked
 }
-
-const phone = BoundingBox { x: 0.0, y: 0.0, width: 390.0, height: 700.0 }
 
 test "on a phone, the newest note is in view while its try is crossed out, and then goes back" {
   set_time_limit(120s)
-  tab = open_pair()
-  tab.resize(390, 700)
+  tab = open_draft(1, bare_pair)
+  resize_to(tab, phone)
   fail_a_try(tab)
   breathe_until_crossed_out(tab)
   for part in [".notes li:last-child .hand", ".drawing", ".key"] {
@@ -183,7 +178,7 @@ test "on a phone, all that tells of a failure is in view and uncovered, on any t
   set_time_limit(120s)
   number = each(1..=10)
   tab = open_draft(number, botch(number))
-  tab.resize(390, 700)
+  resize_to(tab, phone)
   key = tab.bounding_box(css(".key"))
   breathe_until_crossed_out(tab)
   expect tab.bounding_box(css(".key")) == key

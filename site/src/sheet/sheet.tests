@@ -1,27 +1,23 @@
 import test_tabs { BoundingBox, BrowserTab, css, wait }
-import ../playing {
-  are_apart, assemble, breathe_in, breathe_until_crossed_out, breathe_until_crying, fail_a_try,
-  is_inside, note, open_draft, open_saved, parts_shown, put, readings, remark, selected_tray,
-  turn_to,
-}
 import ../rules/arrangement { Arrangement }
 import ../rules/dealer
 import ../rules/helpers { placed }
 import ../rules/plan { Plan }
+import ../testing/opening { open_draft, open_saved }
+import ../testing/playing {
+  assemble, breathe_in, breathe_until_crossed_out, breathe_until_crying, fail_a_try, note, put,
+  turn_to,
+}
+import ../testing/reading { margin_of, parts_shown, readings, remark, saved, selected_tray }
+import ../testing/screens { are_apart, desktop, is_inside, phone, resize_to }
 
 with test_tabs
 
 fn title(tab: BrowserTab) -> Text { tab.texts(css("h2"))[0] }
 
-fn margin_of(tab: BrowserTab) -> List<Text> { tab.texts(css(".notes li")) }
-
 fn choices(tab: BrowserTab) -> List<Text> { tab.texts(css(".afterward button")) }
 
 fn soap_left(tab: BrowserTab) -> Text? { tab.attribute("Tray: soap", "aria-description") }
-
-fn saved(tab: BrowserTab) -> List<(Text, Text?)> {
-  tab.stored_keys(:local).map(key => (key, tab.stored(:local, key)))
-}
 
 fn turn_by(tab: BrowserTab, button: Str) {
   tab.click(button)
@@ -273,11 +269,10 @@ fn are_clear(tab: BrowserTab, parts: Str, others: Str, window: BoundingBox) -> B
 // of those with two lines of advice.
 test "the cry's buttons and All the soap are in view and uncovered, on a wide page or a phone" {
   set_time_limit(240s)
-  (width, height) = each((1280, 800), (390, 700))
-  window = BoundingBox { x: 0.0, y: 0.0, width: F64(width), height: F64(height) }
+  window = each(desktop, phone)
   number = each(7, 8)
   tab = open_draft(number, dealer.tray(number).answer)
-  tab.resize(width, height)
+  resize_to(tab, window)
   breathe_until_crying(tab)
   expect choices(tab).size == 3
   expect are_clear(tab, ".afterward button", ".trace, .tray, .baby, .remark", window)

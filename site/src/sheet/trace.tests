@@ -1,12 +1,14 @@
 // The figures come from a separate model of this try. Its sacs hold 403,600 when comfortably full.
 // At the turns of the breaths they have 590,398, 360,585, 591,943, 329,512, 591,933 and 295,330.
 import test_tabs { becomes_true, css, role, wait }
-import ../playing { breathe_in, breathe_until_crying, open_coated_pair, open_pair }
+import ../rules/helpers { bare_pair, coated_pair }
+import ../testing/opening { open_draft }
+import ../testing/playing { breathe_in, breathe_until_crying }
 
 with test_tabs
 
 test "the trace and the ledger follow the first breath" {
-  tab = open_coated_pair()
+  tab = open_draft(1, coated_pair)
   expect tab.texts(css(".ledger")) == ["not a peep yet"] and tab.count(css(".trace .line")) == 0
   breathe_in(tab)
   wait(8s)
@@ -17,7 +19,7 @@ test "the trace and the ledger follow the first breath" {
 }
 
 test "three breaths end in a cry" {
-  tab = open_coated_pair()
+  tab = open_draft(1, coated_pair)
   breathe_until_crying(tab)
   expect tab.texts(css(".ledger")) == ["54 ml in = 14 in the sacs + 40 breathed out"]
   expect tab.count(css(".trace .held")) == 3 and tab.count(css(".cry")) == 1
@@ -26,7 +28,7 @@ test "three breaths end in a cry" {
 }
 
 test "the baby sleeps through a failed try" {
-  tab = open_pair()
+  tab = open_draft(1, bare_pair)
   breathe_in(tab)
   expect becomes_true(5s, () => tab.count(css(".crossing")) == 1)
   expect tab.is_visible(role(:img, "The baby, safe and asleep"))

@@ -1,10 +1,9 @@
-import random
 import test_tabs { BrowserTab, becomes_true, css, open_tab, wait }
 import ./rules/helpers { bare_pair, coated_pair, placed }
 import ./rules/plan { Plan }
-import ./testing/opening { open_draft, open_saved }
-import ./testing/playing { assemble, breathe_in, breathe_until_crying, note, put, turn_to }
-import ./testing/reading { parts_shown, pressure, readings, remark }
+import ./testing/opening { open_draft }
+import ./testing/playing { breathe_in, breathe_until_crying, note, put }
+import ./testing/reading { pressure, readings, remark }
 
 with test_tabs
 
@@ -174,31 +173,10 @@ test "Escape, or reaching for a part, rubs out a try" {
   expect pressure(tab, "A") == 30
 }
 
-test "a half-made arrangement is still there after a reload" {
-  tab = open_saved([])
-  assemble(tab, coated_pair)
-  tab.reload()
-  expect tab.is_visible("Soap on A: 2 drops") and tab.is_visible("Tip B: big sac")
-}
-
-test "whatever two windows do to their trays, a later visit finds both as they were left" {
-  set_time_limit(120s)
-  var rng = random.new(each(0..2))
-  windows = [(open_tab("/"), 7), (open_tab("/"), 10)]
-  for (tab, number) in windows { turn_to(tab, number) }
-  for _ in 0..30 {
-    for (tab, _) in windows {
-      kind = if rng.chance(0.4) { ".hollow" } else { ".spot" }
-      tab.click(css("{kind}:nth-of-type({rng.between(1, tab.count(css(kind)))})"))
-    }
-  }
-
-  later = open_tab("/")
-  for (tab, number) in windows {
-    tab.press("escape")
-    turn_to(later, number)
-    expect tab.count(css(".spot.filled")) > 0 and parts_shown(later) == parts_shown(tab)
-  }
-
-  expect later.count(css(".solved")) == 0
+test "after a cry, the same arrangement can be tinkered with" {
+  tab = open_draft(1, coated_pair)
+  breathe_until_crying(tab)
+  tab.click("Keep tinkering")
+  wait(1s)
+  expect tab.count(css(".cry, .notes li")) == 0 and tab.is_visible("Soap on A: 2 drops")
 }

@@ -200,3 +200,13 @@ fn activate(tab: BrowserTab, buttons: [Str], is_by_enter: Bool) {
     if is_by_enter { tab.press_in(button, "enter") } else { tab.click(button) }
   }
 }
+
+test "a peg pinches a tube and a straw widens one, and they can change places" {
+  tab = open_tab("/")
+  turn_to(tab, 7)
+  put(tab, "Tray: peg", "Tube to A: plain")
+  put(tab, "Tray: straw", "Tube to D and E: plain")
+  put(tab, "Tube to A: pinched", "Tube to D and E: widened")
+  expect tab.is_visible("Tube to A: widened") and tab.is_visible("Tube to D and E: pinched")
+  expect tab.count(css(".drawing .peg")) == 1 and tab.count(css(".drawing .straw")) == 1
+}

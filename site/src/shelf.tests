@@ -1,12 +1,42 @@
 import json
+import random
 import test_tabs { BrowserTab, becomes_true, css, open_tab, wait }
-import ./rules/helpers { bare_pair, botch, placed }
+import ./rules/helpers { bare_pair, botch, coated_pair, placed }
 import ./rules/plan { Plan }
 import ./testing/opening { no_soap, open_draft, open_noted, open_saved, working }
 import ./testing/playing { assemble, breathe_until_crossed_out, fail_a_try, note, put, turn_to }
 import ./testing/reading { margin_of, parts_shown, readings, selected_tray, thieves }
 
 with test_tabs
+
+test "a half-made arrangement is still there after a reload" {
+  tab = open_saved([])
+  assemble(tab, coated_pair)
+  tab.reload()
+  expect tab.is_visible("Soap on A: 2 drops") and tab.is_visible("Tip B: big sac")
+}
+
+test "whatever two windows do to their trays, a later visit finds both as they were left" {
+  set_time_limit(120s)
+  var rng = random.new(each(0..2))
+  windows = [(open_tab("/"), 7), (open_tab("/"), 10)]
+  for (tab, number) in windows { turn_to(tab, number) }
+  for _ in 0..30 {
+    for (tab, _) in windows {
+      kind = if rng.chance(0.4) { ".hollow" } else { ".spot" }
+      tab.click(css("{kind}:nth-of-type({rng.between(1, tab.count(css(kind)))})"))
+    }
+  }
+
+  later = open_tab("/")
+  for (tab, number) in windows {
+    tab.press("escape")
+    turn_to(later, number)
+    expect tab.count(css(".spot.filled")) > 0 and parts_shown(later) == parts_shown(tab)
+  }
+
+  expect later.count(css(".solved")) == 0
+}
 
 test "a margin and its nudge outlast a reload, and only a crossed-out try adds to it" {
   set_time_limit(120s)

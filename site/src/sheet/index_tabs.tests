@@ -2,7 +2,7 @@ import test_tabs { BrowserTab, css, open_tab, role, wait }
 import ../rules/dealer
 import ../rules/helpers { bare_pair, coated_pair }
 import ../testing/opening { open_draft, open_saved }
-import ../testing/playing { assemble, breathe_in, breathe_until_crying, fail_a_try, put, turn_to }
+import ../testing/playing { assemble, breathe_in, breathe_until_crying, fail_a_try, turn_to }
 import ../testing/reading { parts_shown, pressure, selected_tray }
 import ../testing/screens { phone, resize_to }
 
@@ -45,14 +45,6 @@ test "a tick is added to one that another window saved during the try" {
   expect tab.texts(css("h2")) == ["The peg"]
 }
 
-test "after a cry, the same arrangement can be tinkered with" {
-  tab = open_draft(1, coated_pair)
-  breathe_until_crying(tab)
-  tab.click("Keep tinkering")
-  wait(1s)
-  expect tab.count(css(".cry, .notes li")) == 0 and tab.is_visible("Soap on A: 2 drops")
-}
-
 test "a tray that's left in mid-breath keeps its parts, and loses only the try" {
   tab = open_draft(1, bare_pair)
   breathe_in(tab)
@@ -69,16 +61,6 @@ test "a part in the hand doesn't come along to another tray" {
   expect tab.count(css(".offered")) == 12
   turn_to(tab, 1)
   expect tab.count(css(".offered")) == 0
-}
-
-test "a peg pinches a tube and a straw widens one, and they can change places" {
-  tab = open_tab("/")
-  turn_to(tab, 7)
-  put(tab, "Tray: peg", "Tube to A: plain")
-  put(tab, "Tray: straw", "Tube to D and E: plain")
-  put(tab, "Tube to A: pinched", "Tube to D and E: widened")
-  expect tab.is_visible("Tube to A: widened") and tab.is_visible("Tube to D and E: pinched")
-  expect tab.count(css(".drawing .peg")) == 1 and tab.count(css(".drawing .straw")) == 1
 }
 
 test "the last tab is the first dealt tray that isn't solved" {

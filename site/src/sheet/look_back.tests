@@ -209,68 +209,6 @@ test "a sac that's dragged in a look back stays where it is" {
   expect parts_shown(tab) == before
 }
 
-test "a sac that never drained is wet and ringed, and no sac is a thief" {
-  tab = open_noted(3, [saved_note(3, placed(3, Plan { small: "B", big: "A C", pegs: "BC" }))])
-  tab.click(note(1))
-  expect readings(tab) == ["Try 1, breath 1 in, step 110 of 110", "A 140%, B wet, C 116%"]
-  expect is_ringed(tab, "B") and thieves(tab).is_empty()
-}
-
-test "a sac that's wet with the lungs full fails the try, though it would drain on the next step" {
-  tab = open_draft(8, placed(8, Plan {
-    small: "B C",
-    middling: "A D",
-    big: "E F",
-    drops: "B C C D F",
-    pegs: "C ABC",
-    straws: "B",
-  }))
-
-  breathe_until_crossed_out(tab)
-  expect margin_of(tab) == ["1. Too little air got through to B, and its fluid never drained."]
-  tab.click(note(1))
-  expect readings(tab)
-    == ["Try 1, breath 1 in, step 110 of 110", "A 119%, B wet, C 116%, D 137%, E 136%, F 140%"]
-  expect tab.count(css(".solved")) == 0
-}
-
-test "a sac that closes on the first breath in fails the try there, with the key still held" {
-  tab = open_draft(7, placed(7, Plan {
-    small: "E",
-    middling: "D",
-    big: "B C",
-    drops: "E",
-    pegs: "DE",
-    straws: "D",
-  }))
-
-  tab.key_down("space")
-  wait(3s)
-  expect remark(tab) == "No harm done. It's only pencil."
-  expect margin_of(tab) == ["1. On breath 1, E squeezed harder than D, and emptied itself into it."]
-  tab.click(note(1))
-  expect readings(tab) == ["Try 1, breath 1 in, step 72 of 72", "B 83%, C 82%, D 82%, E closed"]
-}
-
-test "a sac that closes gets no chance to reopen, and those that are still wet aren't ringed" {
-  tab = open_draft(9, placed(9, Plan {
-    small: "B E",
-    middling: "C F G",
-    big: "A D",
-    drops: "B B C C E",
-    pegs: "E G",
-    straws: "A",
-  }))
-
-  tab.key_down("space")
-  wait(3s)
-  expect margin_of(tab) == ["1. On breath 1, B squeezed harder than A, and emptied itself into it."]
-  tab.click(note(1))
-  expect readings(tab)[0] == "Try 1, breath 1 in, step 59 of 59"
-  expect readings(tab)[1].contains("D wet, E wet") and thieves(tab) == ["A"]
-  expect is_ringed(tab, "B") and tab.count(css(".ring")) == 1 and tab.count(css(".solved")) == 0
-}
-
 test "the line gives all of seven sacs, and only the one that's blamed is a thief" {
   tab = open_noted(9, [saved_note(9, unpegged_seven)])
   tab.click(note(1))

@@ -1,3 +1,4 @@
+// The offer of less soap, and the short tray that it turns to.
 import test_tabs { BoundingBox, BrowserTab, css, wait }
 import ../rules/arrangement { Arrangement }
 import ../rules/dealer

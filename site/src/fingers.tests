@@ -1,10 +1,10 @@
 import test_tabs { BrowserTab, css, open_tab, wait }
-import ./rules/helpers { bare_pair, placed }
+import ./rules/helpers { bare_pair, coated_pair, placed }
 import ./rules/plan { Plan }
 import ./rules/trays { lessons }
 import ./testing/opening { open_draft }
 import ./testing/playing { put, turn_to }
-import ./testing/reading { in_hand, parts_shown, pressure }
+import ./testing/reading { in_hand, parts_shown, pressure, remark }
 
 with test_tabs
 
@@ -209,4 +209,21 @@ test "a peg pinches a tube and a straw widens one, and they can change places" {
   put(tab, "Tube to A: pinched", "Tube to D and E: widened")
   expect tab.is_visible("Tube to A: widened") and tab.is_visible("Tube to D and E: pinched")
   expect tab.count(css(".drawing .peg")) == 1 and tab.count(css(".drawing .straw")) == 1
+}
+
+test "the right mouse button begins no try, picks nothing up and rubs nothing out" {
+  set_time_limit(120s)
+  tab = open_draft(1, coated_pair)
+  for target in ["Hold to breathe in", "Tip B: big sac"] {
+    tab.right_click(target)
+    wait(500ms)
+    expect remark(tab) == "Move anything you like. Then hold the key to breathe in."
+    expect in_hand(tab) is none
+  }
+
+  tab.key_down("space")
+  wait(3s)
+  tab.right_click("Tip B: big sac")
+  wait(500ms)
+  expect remark(tab) == "Full. Now let go, and watch the small ones." and in_hand(tab) is none
 }

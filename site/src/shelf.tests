@@ -62,6 +62,21 @@ test "a margin and its nudge outlast a reload, and only a crossed-out try adds t
   expect margin_of(tab).is_empty() and not tab.is_visible("Nudge one part")
 }
 
+test "a peg that comes off a crossed-out page is saved as gone, and its note is saved with it on" {
+  set_time_limit(120s)
+  tab = open_saved([])
+  turn_to(tab, 3)
+  assemble(tab, placed(3, Plan { small: "A", big: "B C", pegs: "A" }))
+  breathe_until_crossed_out(tab)
+  tab.drag("Tube to A: pinched", "Tray: peg")
+  wait(5s)
+  expect parts_shown(tab) == ["Tip A: small sac", "Tip B: big sac", "Tip C: big sac"]
+  expect tab.attribute("Tray: peg", "aria-description") == "1 left" and margin_of(tab).size == 1
+  expect tab.stored(:local, "drafts") == `{"places":[[3,[2,4,5,null,null]]]}`
+  expect tab.stored(:local, "margins")
+    == `{"notes":[[3,[{"places":[2,4,5,null,2],"tip":2,"breath":2,"cause":"breathed_away"}]]]}`
+}
+
 // Each note's words, and the color, size and drops of each sac in its sketch.
 fn margin_in_full(tab: BrowserTab) -> List<Text> {
   var shown = margin_of(tab)

@@ -51,3 +51,10 @@ test "trays 1 to 150 keep their trees and parts" {
 
   expect "{answer.tree.name}:{initials.join("")}" == first_trays.words().list()[number - 1].utf8()
 }
+
+test "trays past 150 keep their trees and parts too" {
+  (number, tips, counts) = each((155, 7, [1, 3, 2, 2, 1, 1]), (1000, 5, [4, 0, 0, 3, 1, 1]))
+  kinds: List<Part> = [:sac(:small), :sac(:middling), :sac(:big), :drop, :peg, :straw]
+  dealt = tray(number).unpacked()
+  expect dealt.tree.tips().size == tips and kinds.map(kind => dealt.count(kind, none)) == counts
+}

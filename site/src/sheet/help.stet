@@ -3,7 +3,7 @@ import ../desk
 import ../draw/handwriting { Hand }
 import ../fingers
 import ../rules/arrangement { Arrangement }
-import ../rules/notes
+import ../rules/wording
 import ../rules/nudge { nudge }
 
 pub const failures_before_help = 2
@@ -16,7 +16,7 @@ pub view Help() {
     fingers.let_go()
     desk.start_over()
     found = nudge(desk.leaf.arrangement, desk.leaf.tray.answer)
-    words = notes.nudge_note(desk.leaf.arrangement, found)
+    words = wording.nudge_report(desk.leaf.arrangement, found)
     if found is some(move) { desk.move(move.piece, move.to) }
     @report = (words, desk.leaf.arrangement)
   }

@@ -17,7 +17,7 @@ test "after two failures, nudges say what they move and lead to a cry" with test
   breathe_until_crying(tab)
 }
 
-test "a nudge on a crossed-out page moves what it says, and the next move rubs out its note"
+test "a nudge on a crossed-out page moves what it says, and the next move rubs out its report"
     with test_tabs {
   set_time_limit(120s)
   tab = open_draft(1, bare_pair)

@@ -3,15 +3,15 @@ import ../desk
 import ../draw/chart { Chart }
 import ../draw/handwriting { Hand }
 import ../rules/leaf { Leaf, Look }
-import ../rules/notes
+import ../rules/wording
 import ../rules/trial { Trial }
 
 // `trial` is the try at the step that's looked at.
 pub view LookBack(leaf: Leaf, look: Look, trial: Trial) {
-  live sacs = notes.nearness(leaf.arrangement.tree, trial.lungs)
+  live sacs = wording.nearness(leaf.arrangement.tree, trial.lungs)
 
   <div class="readings">
-    <p class="caption"><Hand text={notes.caption(leaf, look, trial)}/></p>
+    <p class="caption"><Hand text={wording.caption(leaf, look, trial)}/></p>
     <p class="nearness">
       for i, words in @sacs key i {
         <span>

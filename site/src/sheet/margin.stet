@@ -3,7 +3,7 @@ import ../desk
 import ../draw/handwriting { Hand }
 import ../draw/thumbnail { Thumbnail }
 import ../rules/leaf { Setback }
-import ../rules/notes
+import ../rules/wording
 import ../rules/shown
 
 pub view Margin(setbacks: [Setback], looked_at: Int?) {
@@ -20,7 +20,7 @@ pub view Margin(setbacks: [Setback], looked_at: Int?) {
         >
           <Thumbnail setback={setbacks[i]}/>
           <span>
-            <span class="wording"><Hand text={notes.margin_note(setbacks[i], i + 1)}/></span>
+            <span class="wording"><Hand text={wording.margin_note(setbacks[i], i + 1)}/></span>
             if i == @furthest { " " <span class="furthest"><Hand text="furthest"/></span> }
           </span>
         </button>

@@ -1,7 +1,7 @@
 // One page of the notebook.
 import ../desk
 import ../fingers
-import ../rules/notes
+import ../rules/wording
 import ./breath_key { BreathKey }
 import ../draw/handwriting { Hand }
 import ../rules/leaf { Leaf }
@@ -22,7 +22,7 @@ pub view Sheet(number: Int, leaf: Leaf) {
   live stage = leaf.stage()
   live whole = if @stage == :looking_back { some(play_out(@arrangement)) } else { none }
   live setbacks = leaf.setbacks_so_far()
-  live remark: Text = notes.remark(leaf, fingers.held_piece, desk.is_key_held)
+  live remark: Text = wording.remark(leaf, fingers.held_piece, desk.is_key_held)
 
   <div class="sheet {@stage.name}">
     <header>

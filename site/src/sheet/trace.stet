@@ -3,7 +3,7 @@
 import ../desk
 import ../draw/handwriting { Hand, Label }
 import ../draw/point { Point }
-import ../rules/notes
+import ../rules/wording
 import ../rules/sac { capacity }
 import ../rules/trial { Trial, breaths, last_step, steps_per_breath }
 
@@ -47,7 +47,7 @@ pub view Trace(trial: Trial?, whole: Trial?) {
       }
     </svg>
     if whole is not none and trial is some(shown) { <Slider step={shown.step} last={@span}/> }
-    <p class="ledger"><Hand text={notes.ledger(trial)}/></p>
+    <p class="ledger"><Hand text={wording.ledger(trial)}/></p>
   </div>
 }
 

@@ -40,14 +40,14 @@ test "every remark on a breath can be handwritten" (phase: Phase, is_key_held: B
   expect can_write(while_breathing(each(1..=3), phase, is_key_held))
 }
 
-test "a nudge's note names the part and the place" {
+test "a nudge's report names the part and the place" {
   before = planned(:three, Plan { big: "A", pegs: "A" })
-  expect nudge_note(before, Move { piece: 0, to: 5 }) == "Moved a big sac to C."
-  expect nudge_note(before, Move { piece: 1, to: 3 }) == "Moved a peg to the tube for B and C."
-  expect nudge_note(before, Move { piece: 1, to: none }) == "Moved a peg back to the tray."
+  expect nudge_report(before, Move { piece: 0, to: 5 }) == "Moved a big sac to C."
+  expect nudge_report(before, Move { piece: 1, to: 3 }) == "Moved a peg to the tube for B and C."
+  expect nudge_report(before, Move { piece: 1, to: none }) == "Moved a peg back to the tray."
 }
 
-test "a nudge's note accounts for every part that moves, but for drops that go with a sac" (
+test "a nudge's report accounts for every part that moves, but for drops that go with a sac" (
   tree: Tree,
   seed: Int,
   choice: u8,
@@ -66,8 +66,8 @@ test "a nudge's note accounts for every part that moves, but for drops that go w
       }
     }
 
-    note = nudge_note(before, Move { piece, to })
-    expect note == "Moved {clauses.join(", and ")}." and can_write(note)
+    report = nudge_report(before, Move { piece, to })
+    expect report == "Moved {clauses.join(", and ")}." and can_write(report)
   }
 }
 

@@ -1,4 +1,4 @@
-// What gets written on the page. The longer things go on, the fewer words it takes.
+// The words that get written on the page. The longer things go on, the fewer words it takes.
 import ./arrangement { Arrangement, Part, Piece }
 import ./leaf { Leaf, Look, Setback }
 import ./lungs { Lungs }
@@ -138,7 +138,7 @@ fn rounded(taken: Int, held: Int, out: Int) -> Sums {
 }
 
 // It names the part that was moved, and then any that had to make way for it.
-pub fn nudge_note(before: Arrangement, move: Move?) -> Text {
+pub fn nudge_report(before: Arrangement, move: Move?) -> Text {
   Move { piece, to } = move else return "Nothing to move. Breathe!"
   var note = "Moved {journey(before.pieces[piece].part, to, before.tree)}"
   for i, other in before.moved(piece, to).pieces {

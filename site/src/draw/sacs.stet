@@ -1,5 +1,5 @@
 // The sacs on their tips, each with its letter, its drops and its pressure.
-import ../rules/leaf { cause }
+import ../rules/blame { cause }
 import ../rules/sac { Sac }
 import ../rules/tree { Tree }
 import ../rules/trial { Trial }

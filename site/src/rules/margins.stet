@@ -1,8 +1,9 @@
 // The notes in each tray's margin. The browser keeps these between visits.
 import json { Json, RawJson }
+import ./blame { Cause }
 import ./dealer { TrayNumber }
 import ./drafts { laid_out }
-import ./leaf { Cause, Setback }
+import ./leaf { Setback }
 import ./trays { Tray }
 
 // For each tray's number, a list of Notes. They're read one at a time, so that damage to one costs

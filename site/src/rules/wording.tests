@@ -1,7 +1,7 @@
 import ../draw/handwriting { can_write }
 import ./arrangement { arrange }
 import ./helpers { jumble }
-import ./leaf { Cause }
+import ./blame { Cause }
 import ./plan { Plan, planned }
 
 fn notes_on(cause: Cause) -> List<Text> {

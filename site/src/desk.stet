@@ -111,7 +111,7 @@ task move_on_from_failure {
 
 // The older notes of a long margin are checked a few at a time, so that the page never stalls.
 task check_older_notes {
-  run while @leaf.has_unchecked_notes()
+  run while not @leaf.margin.unchecked.is_empty()
 
   loop {
     await sleep(1ms)

@@ -26,8 +26,8 @@ pub fn keep(number: TrayNumber, leaf: Leaf) {
 pub fn keep_margin(number: TrayNumber, leaf: Leaf) {
   proved require leaf.tray.drops_short == 0
 
-  setbacks = leaf.setbacks_so_far()
-  @margins.change(it => it.keep(number, setbacks))
+  margin = leaf.margin_so_far()
+  @margins.change(it => it.keep(number, margin))
 }
 
 pub fn keep_bookmark(number: TrayNumber) { @bookmark.set(number) }

@@ -24,7 +24,7 @@ test "the chart draws each sac's air at every step, with a line at a sixth and a
 
 test "no two of seven lines cross, and they all fit above the buttons" {
   set_time_limit(120s)
-  tab = open_noted(9, [saved_note(9, unpegged_seven)])
+  tab = open_noted(9, [saved_note(unpegged_seven)])
   resize_to(tab, desktop)
   tab.click(note(1))
   expect tab.texts(css(".strip")) == ["A", "B", "C", "D", "E", "F", "G"]

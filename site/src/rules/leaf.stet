@@ -1,22 +1,11 @@
 // The open page of the notebook: one tray, the arrangement so far, and the try that's being made.
 import ./arrangement { Arrangement }
-import ./blame { Cause, cause }
+import ./notes { Margin, Note, note_on }
 import ./trays { Tray }
 import ./trial { Trial, play_out, play_to, steps_per_breath, works }
 
 // The worst that can happen is a page crossed out.
 pub type Stage = arranging | breathing | crossed_out | crying | looking_back
-
-// What went wrong in a try. `steps` is how many steps it lasted. That isn't saved, so it's none for
-// a note from an earlier visit, until the note has been checked. Until then, only its arrangement
-// can be trusted.
-pub data Setback {
-  arrangement: Arrangement,
-  tip: Int,
-  breath: Int,
-  cause: Cause,
-  steps: Int? = none,
-}
 
 // A look back at the try of the note that has this index, just after one of its steps.
 pub data Look { note: Int, step: Int }
@@ -25,7 +14,7 @@ pub type Leaf {
   pub readonly tray: Tray,
   pub readonly arrangement: Arrangement,
   pub readonly trial: Trial? = none,
-  pub readonly setbacks: List<Setback> = [],
+  pub readonly margin: Margin = Margin([]),
   pub readonly look: Look? = none,
   pub readonly shorter: Tray? = none,  // What a cry can offer, once an answer to it is known.
 }
@@ -41,24 +30,11 @@ pub type Leaf {
   claim if @trial is some(trial) and Trial(@arrangement) returns first {
     first.after(trial.step) == trial
   }
-  // Each note is about this tray's parts, and one that's been checked tells the truth.
-  claim every noted in @setbacks { noted.is_for(@tray) }
-  claim every noted in @setbacks {
-    if noted.steps is some(steps) { steps >= 1 and noted.is_true() }
-  }
+  claim @margin.is_for(@tray)
   // There's no try during a look back, and it never passes either end of the try that it's about.
   claim if @look is some(look) {
-    @trial is none and @setbacks.get(look.note)?.steps is some(last) and 1 <= look.step <= last
+    @trial is none and @margin.get(look.note)?.steps is some(last) and 1 <= look.step <= last
   }
-
-pub spec fn Setback.is_for(self, tray: Tray) -> Bool {
-  @arrangement.tree == tray.answer.tree and @arrangement.parts() == tray.answer.parts()
-}
-
-// Its arrangement fails just as it says, and after that many steps.
-pub spec fn Setback.is_true(self) -> Bool {
-  Trial(@arrangement).ending() is some(ended) and setback_in(ended, @arrangement) == self
-}
 
 // This holds whatever moves came before, and however the key was timed.
 pub proof fn a_try_ends_as_it_plays_out(leaf: Leaf) {
@@ -68,18 +44,28 @@ pub proof fn a_try_ends_as_it_plays_out(leaf: Leaf) {
 }
 
 pub fn Leaf.new(tray: Tray) -> Leaf {
-  claim result.tray == tray and result.trial is none and result.setbacks.is_empty()
+  claim result.tray == tray and result.trial is none and result.margin.size() == 0
   claim every piece in result.arrangement.pieces { piece.at is none }
 
   Leaf { tray, arrangement: tray.unpacked() }
 }
 
 // Takes up the margin that an earlier visit left.
-pub fn Leaf.recall(edit self, take setbacks: List<Setback>) {
-  proved require every noted in setbacks { noted.is_for(@tray) and noted.steps is none }
+pub fn Leaf.recall(edit self, take margin: Margin) {
+  proved require margin.is_for(@tray) and margin.checked.is_empty()
 
-  @setbacks = setbacks
+  @margin = margin
   @look = none
+}
+
+pub fn Leaf.check_notes(edit self, count: Int) {
+  claim @arrangement == old @arrangement and @trial == old @trial
+
+  before = @margin.size()
+  @margin.check(count)
+
+  // Any that have been left out were older than the one that's looked at.
+  if edit @look is some(look) { look.note -= before - @margin.size() }
 }
 
 // Takes an answer that's said to need one drop fewer.
@@ -87,48 +73,6 @@ pub fn Leaf.learn_of(edit self, leaner: Arrangement) {
   claim @differs_only_in_try_from(old self) and @trial == old @trial
 
   @shorter = @tray.one_drop_short(leaner)
-}
-
-pub fn Leaf.has_unchecked_notes(self) -> Bool { @setbacks.any(noted => noted.steps is none) }
-
-// Checks recalled notes, newest first, until this many have proved sound or there are no more.
-pub fn Leaf.check_notes(edit self, count: Int) {
-  claim @arrangement == old @arrangement and @trial == old @trial
-
-  var sound = 0
-  for index in reverse 0..@setbacks.size {
-    if sound == count { return }
-    if @setbacks[index].steps is none and @check_note(index) { sound += 1 }
-  }
-}
-
-// Plays a note's try again, and writes the note afresh, or leaves it out if the try doesn't fail.
-fn Leaf.check_note(edit self, index: Int) -> Bool {
-  proved require 0 <= index < @setbacks.size and @setbacks[index].steps is none
-  spec saved = (old @setbacks)[index]
-  claim result == (Trial(saved.arrangement).ending()?.verdict is some(:lost(_)))
-  claim if result {
-    @setbacks[index].arrangement == saved.arrangement and @setbacks[index].is_true()
-  }
-
-  // No other note changes.
-  claim if result {
-    @setbacks == (old @setbacks).with_item_at(index, @setbacks[index])
-  } else {
-    @setbacks == (old @setbacks)[..index] + (old @setbacks)[index + 1..]
-  }
-
-  claim @arrangement == old @arrangement and @trial == old @trial
-
-  tried = copy @setbacks[index].arrangement
-  if setback_in(play_out(tried), tried) is some(found) {
-    @setbacks[index] = found
-    return true
-  }
-
-  _ = @setbacks.remove(index)
-  if edit @look is some(look) and look.note > index { look.note -= 1 }
-  false
 }
 
 pub fn Leaf.stage(self) -> Stage {
@@ -151,7 +95,7 @@ pub fn Leaf.move(edit self, index: Int, to: Int?) {
     @trial is none and @arrangement == (old @arrangement).moved(index, to)
   }
 
-  claim identical(@tray, old @tray) and @setbacks == old @setbacks
+  claim identical(@tray, old @tray) and @margin == old @margin
 
   if @is_decided() or @stage() == :looking_back { return }
   @trial = none
@@ -180,7 +124,7 @@ pub fn Leaf.advance(edit self, is_key_held: Bool) {
 }
 
 pub spec fn Leaf.differs_only_in_try_from(self, other: Leaf) -> Bool {
-  @tray == other.tray and @arrangement == other.arrangement and @setbacks == other.setbacks
+  @tray == other.tray and @arrangement == other.arrangement and @margin == other.margin
 }
 
 // Ends a look back or a try, however it went, and keeps a note of a try that failed.
@@ -190,49 +134,43 @@ pub fn Leaf.start_over(edit self) {
   claim identical(@arrangement, old @arrangement) and identical(@tray, old @tray)
 
   // A try that's crossed out adds one note, and no other try adds any.
-  claim @setbacks.size == old @setbacks.size + Int(old @stage() == :crossed_out)
-  claim @setbacks[..old @setbacks.size] == old @setbacks
+  claim @margin.size() == old @margin.size() + Int(old @stage() == :crossed_out)
+  claim @margin.unchecked == old @margin.unchecked
+  claim @margin.checked[..old @margin.checked.size] == old @margin.checked
 
-  @setbacks = @setbacks_so_far()
+  @margin = @margin_so_far()
   @trial = none
   @look = none
 }
 
-// Whether there's such a note, and it has been checked.
-pub fn Leaf.can_look_at(self, note: Int) -> Bool { @setbacks.get(note)?.steps is not none }
-
 // Ends any try, and opens a look back at a note's last step.
 pub fn Leaf.look_back(edit self, note: Int) {
   claim @trial is none and @arrangement == old @arrangement
-  claim @setbacks == (old self).setbacks_so_far()
-  claim if @setbacks.get(note)?.steps is some(last) { @look == Look { note, step: last } }
+  claim @margin == (old self).margin_so_far()
+  claim if @margin.get(note)?.steps is some(last) { @look == Look { note, step: last } }
 
   @start_over()
-  if @setbacks.get(note)?.steps is some(last) { @look = Look { note, step: last } }
+  if @margin.get(note)?.steps is some(last) { @look = Look { note, step: last } }
 }
 
 // Moves a look back to this step, or as near to it as its try went.
 pub fn Leaf.look_at_step(edit self, step: Int) {
   claim @differs_only_in_try_from(old self) and @trial == old @trial
   claim if old @look is some(before) {
-    @look == Look { note: before.note, step: max(1, min(step, @steps_of(before))) }
+    @look == Look { note: before.note, step: max(1, min(step, @margin.at(before.note).steps)) }
   }
 
   look = @look else return
-  @look = Look { ..look, step: step.clamp(1, @steps_of(look)) }
-}
-
-pub fn Leaf.steps_of(self, look: Look) -> Int {
-  @setbacks[look.note].steps else panic("only a note that's been checked is looked at")
+  @look = Look { ..look, step: step.clamp(1, @margin.at(look.note).steps) }
 }
 
 // Closes a look back, with every part where its try had it.
 pub fn Leaf.start_from_look(edit self) {
   claim if old @look is some(look) {
-    @stage() == :arranging and @arrangement == (old @setbacks)[look.note].arrangement
+    @stage() == :arranging and @arrangement == (old @margin).at(look.note).arrangement
   }
 
-  claim @setbacks == old @setbacks
+  claim @margin == old @margin
 
   @arrangement = @shown_arrangement()
   @look = none
@@ -240,43 +178,40 @@ pub fn Leaf.start_from_look(edit self) {
 
 // What's drawn is the player's own arrangement and try, unless a look back is open.
 pub fn Leaf.shown_arrangement(self) -> Arrangement {
-  if @look is some(look) { @setbacks[look.note].arrangement } else { @arrangement }
+  if @look is some(look) { @margin.at(look.note).arrangement } else { @arrangement }
 }
 
 pub fn Leaf.shown_trial(self) -> Trial? {
   claim if @look is some(look) {
-    result?.step == look.step and result == Trial(@setbacks[look.note].arrangement).after(look.step)
+    result?.step == look.step
+      and result == Trial(@margin.at(look.note).arrangement).after(look.step)
   }
 
   // It's crossed out on the last step, and on no other.
   claim if @look is some(look) {
-    (result?.verdict is some(:lost(_))) == (look.step == @setbacks[look.note].steps)
+    (result?.verdict is some(:lost(_))) == (look.step == @margin.at(look.note).steps)
   }
 
   if @look is some(look) { play_to(@shown_arrangement(), look.step) } else { @trial }
 }
 
 // This includes a try that has been crossed out, and whose page is yet to turn.
-pub fn Leaf.setbacks_so_far(self) -> List<Setback> {
-  if @setback() is some(latest) { @setbacks + [latest] } else { @setbacks }
+pub fn Leaf.margin_so_far(self) -> Margin {
+  var margin = @margin
+  if @new_note() is some(latest) { margin.add(latest) }
+  margin
 }
 
-fn Leaf.setback(self) -> Setback? {
+fn Leaf.new_note(self) -> Note? {
   claim (result is not none) == (@stage() == :crossed_out)
 
   // It's about this arrangement, a sac that isn't open, and the step and breath it ended in.
-  claim if result is some(noted) and @trial is some(lost) {
-    noted.arrangement == @arrangement
-      and noted.steps == lost.step
-      and (noted.breath - 1) * steps_per_breath < lost.step <= noted.breath * steps_per_breath
-      and any i, closed in lost.lungs.sacs { closed.tip == noted.tip and not lost.lungs.is_open(i) }
+  claim if result is some(note) and @trial is some(lost) {
+    note.arrangement == @arrangement
+      and note.steps == lost.step
+      and (note.breath - 1) * steps_per_breath < lost.step <= note.breath * steps_per_breath
+      and any i, closed in lost.lungs.sacs { closed.tip == note.tip and not lost.lungs.is_open(i) }
   }
 
-  setback_in(try @trial, @arrangement)
-}
-
-fn setback_in(trial: Trial, arrangement: Arrangement) -> Setback? {
-  :lost(sac) = trial.verdict else return none
-  tip = trial.lungs.sacs[sac].tip
-  Setback { arrangement, tip, breath: trial.breath(), cause: cause(trial, sac), steps: trial.step }
+  note_on(try @trial, @arrangement)
 }

@@ -1,14 +1,16 @@
 import random
+import ./blame { Cause }
 import ./helpers { finish }
 import ./leaf { Leaf }
+import ./notes { Note }
 import ./trays { lessons }
 
 // The notes that are left once they've all been checked.
-fn recalled(margins: Margins, number: Int, tray: Tray) -> List<Setback> {
+fn recalled(margins: Margins, number: Int, tray: Tray) -> List<Note> {
   var opened = Leaf(tray)
   opened.recall(margins.open(number, tray))
-  while opened.has_unchecked_notes() { opened.check_notes(2) }
-  opened.setbacks
+  while not opened.margin.unchecked.is_empty() { opened.check_notes(2) }
+  opened.margin.checked
 }
 
 test "any margin is read back as it was kept, and on no other tray" (lesson: u8, seed: Int) {
@@ -23,18 +25,18 @@ test "any margin is read back as it was kept, and on no other tray" (lesson: u8,
 
     finish(edit played)
     played.start_over()
-    margins.keep(number, played.setbacks)
+    margins.keep(number, played.margin)
   }
 
   saved = json.decode<Margins>(json.encode(margins))
-  expect recalled(saved, number, played.tray) == played.setbacks
-  expect saved.open(number + 1, played.tray).is_empty()
+  expect recalled(saved, number, played.tray) == played.margin.checked
+  expect saved.open(number + 1, played.tray).size() == 0
 }
 
 // The first tray has a small sac, a big one and two drops, and its tips are 2 and 3.
 const sound = `{"places":[2,3,null,null],"tip":2,"breath":1,"cause":{"emptied_into":3}}`
 
-fn first_margin(entries: Str) -> List<Setback> {
+fn first_margin(entries: Str) -> List<Note> {
   recalled(json.decode<Margins>(`{"notes":[` + entries + "]}"), 1, lessons[0])
 }
 
@@ -76,9 +78,9 @@ test "a note whose try fails in another way is kept, and says what really happen
 
 test "a note goes by its own arrangement" {
   expect first_margin("[1,[{sound.replace("null,null", "2,null")}]]")
-    is [Setback { tip: 2, breath: 2, cause: :emptied_into(3), steps: some(489), .. }]
+    is [Note { tip: 2, breath: 2, cause: :emptied_into(3), steps: 489, .. }]
   expect first_margin("[1,[{sound.replace("[2,3,", "[3,2,")}]]")
-    is [Setback { tip: 3, breath: 1, cause: :emptied_into(2), .. }]
+    is [Note { tip: 3, breath: 1, cause: :emptied_into(2), .. }]
 }
 
 test "a damaged margin costs no other tray its own" {
@@ -91,6 +93,6 @@ test "a note that blames the wrong sac, or names the wrong one, is put right" {
     + `"cause":{"emptied_into":5}}`
   wrong = each(note.replace(`into":5`, `into":7`), note.replace(`"tip":4`, `"tip":11`))
   saved = json.decode<Margins>(`{"notes":[` + "[9,[{wrong},{note}]]]\}")
-  expect recalled(saved, 9, lessons[8]).map(noted => (noted.tip, noted.cause, noted.steps))
-    == List.filled(2, (4, Cause.emptied_into(5), some(490)))
+  expect recalled(saved, 9, lessons[8]).map(it => (it.tip, it.cause, it.steps))
+    == List.filled(2, (4, Cause.emptied_into(5), 490))
 }

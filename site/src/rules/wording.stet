@@ -1,8 +1,9 @@
 // The words that get written on the page. The longer things go on, the fewer words it takes.
 import ./arrangement { Arrangement, Part, Piece }
-import ./leaf { Leaf, Look, Setback }
+import ./leaf { Leaf, Look }
 import ./lungs { Lungs }
 import ./names { part_name }
+import ./notes { Note }
 import ./nudge { Move }
 import ./sac { Sac, capacity }
 import ./tree { Tree }
@@ -46,10 +47,10 @@ table while_breathing(breath: Int, phase: Phase, is_key_held: Bool) -> Str {
 }
 
 // `attempt` counts this tray's failed tries, from 1.
-pub fn margin_note(setback: Setback, attempt: Int) -> Text {
-  tree = setback.arrangement.tree
-  (sac, breath) = (tree.letters(setback.tip), setback.breath)
-  wordings = match setback.cause {
+pub fn margin_note(note: Note, attempt: Int) -> Text {
+  tree = note.arrangement.tree
+  (sac, breath) = (tree.letters(note.tip), note.breath)
+  wordings = match note.cause {
     :waterlogged => [
       "Too little air got through to {sac}, and its fluid never drained.",
       "{sac} got too little air to drain.",
@@ -76,7 +77,8 @@ pub fn margin_note(setback: Setback, attempt: Int) -> Text {
 // Where a look back has got to. `trial` is its try at that step.
 pub fn caption(leaf: Leaf, look: Look, trial: Trial) -> Text {
   way = if trial.is_going_out() { "out" } else { "in" }
-  "Try {look.note + 1}, breath {trial.breath()} {way}, step {trial.step} of {leaf.steps_of(look)}"
+  last = leaf.margin.at(look.note).steps
+  "Try {look.note + 1}, breath {trial.breath()} {way}, step {trial.step} of {last}"
 }
 
 // How near each sac is to closing, in letter order, such as "A closed" and "B 113%".
@@ -140,15 +142,15 @@ fn rounded(taken: Int, held: Int, out: Int) -> Sums {
 // It names the part that was moved, and then any that had to make way for it.
 pub fn nudge_report(before: Arrangement, move: Move?) -> Text {
   Move { piece, to } = move else return "Nothing to move. Breathe!"
-  var note = "Moved {journey(before.pieces[piece].part, to, before.tree)}"
+  var report = "Moved {journey(before.pieces[piece].part, to, before.tree)}"
   for i, other in before.moved(piece, to).pieces {
     is_displaced = i != piece and other.part != :drop and other.at != before.pieces[i].at
     if is_displaced {
-      note.add(", and {journey(other.part, other.at, before.tree)}")
+      report.add(", and {journey(other.part, other.at, before.tree)}")
     }
   }
 
-  note + "."
+  report + "."
 }
 
 fn journey(part: Part, to: Int?, tree: Tree) -> Text {

@@ -5,8 +5,8 @@ import ./blame { Cause }
 import ./plan { Plan, planned }
 
 fn notes_on(cause: Cause) -> List<Text> {
-  setback = Setback { arrangement: planned(:three, Plan {}), tip: 4, breath: 3, cause }
-  [1, 2, 3, 4].map(attempt => margin_note(setback, attempt))
+  note = Note { arrangement: planned(:three, Plan {}), tip: 4, breath: 3, cause, steps: 700 }
+  [1, 2, 3, 4].map(attempt => margin_note(note, attempt))
 }
 
 expect notes_on(:waterlogged) == [

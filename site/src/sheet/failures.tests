@@ -9,7 +9,7 @@ import ../testing/reading { is_ringed, margin_of, readings, remark, selected_tra
 with test_tabs
 
 test "a sac that never drained is wet and ringed, and no sac is a thief" {
-  tab = open_noted(3, [saved_note(3, placed(3, Plan { small: "B", big: "A C", pegs: "BC" }))])
+  tab = open_noted(3, [saved_note(placed(3, Plan { small: "B", big: "A C", pegs: "BC" }))])
   tab.click(note(1))
   expect readings(tab) == ["Try 1, breath 1 in, step 110 of 110", "A 140%, B wet, C 116%"]
   expect is_ringed(tab, "B") and thieves(tab).is_empty()

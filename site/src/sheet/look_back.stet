@@ -30,12 +30,12 @@ pub view LookBack(leaf: Leaf, look: Look, trial: Trial) {
   <div class="study">
     <Chart arrangement={leaf.shown_arrangement()} step={look.step}/>
     <div class="tries">
-      if leaf.can_look_at(look.note - 1) {
+      if leaf.margin.get(look.note - 1) is not none {
         <button class="pencilled" on.click={desk.look_back(look.note - 1)}>
           <Hand text="Earlier try"/>
         </button>
       }
-      if leaf.can_look_at(look.note + 1) {
+      if leaf.margin.get(look.note + 1) is not none {
         <button class="pencilled later" on.click={desk.look_back(look.note + 1)}>
           <Hand text="Later try"/>
         </button>

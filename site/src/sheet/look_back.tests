@@ -210,7 +210,7 @@ test "a sac that's dragged in a look back stays where it is" {
 }
 
 test "the line gives all of seven sacs, and only the one that's blamed is a thief" {
-  tab = open_noted(9, [saved_note(9, unpegged_seven)])
+  tab = open_noted(9, [saved_note(unpegged_seven)])
   tab.click(note(1))
   expect thieves(tab) == ["B"]
     and readings(tab) == [
@@ -224,7 +224,7 @@ test "on a phone, a tap on a note brings the drawing and all its controls into v
   set_time_limit(120s)
   number = each(1, 8, 9)
   failing = if number == 9 { unpegged_seven } else { botch(number) }
-  tab = open_noted(number, [saved_note(number, failing)])
+  tab = open_noted(number, [saved_note(failing)])
   resize_to(tab, phone)
   tab.scroll_by(css("html"), 0, 2000)
   tab.tap(note(1))

@@ -2,15 +2,15 @@
 import ../desk
 import ../draw/handwriting { Hand }
 import ../draw/thumbnail { Thumbnail }
-import ../rules/leaf { Setback }
+import ../rules/notes
 import ../rules/wording
-import ../rules/shown
 
-pub view Margin(setbacks: [Setback], looked_at: Int?) {
-  live furthest = shown.furthest(setbacks)
+pub view Margin(margin: notes.Margin, looked_at: Int?) {
+  live furthest = margin.furthest()
 
   <ol class="notes" aria-label="Margin notes" aria-live="polite">
-    for i in shown.in_margin(setbacks) {
+    for i in margin.shown() {
+      note = margin.at(i)
       <li>
         <button
           class="plain note"
@@ -18,9 +18,9 @@ pub view Margin(setbacks: [Setback], looked_at: Int?) {
           aria-current={i == looked_at}
           on.click={desk.look_back(i)}
         >
-          <Thumbnail setback={setbacks[i]}/>
+          <Thumbnail note={note}/>
           <span>
-            <span class="wording"><Hand text={wording.margin_note(setbacks[i], i + 1)}/></span>
+            <span class="wording"><Hand text={wording.margin_note(note, i + 1)}/></span>
             if i == @furthest { " " <span class="furthest"><Hand text="furthest"/></span> }
           </span>
         </button>

@@ -21,7 +21,7 @@ pub view Sheet(number: Int, leaf: Leaf) {
   live trial = leaf.shown_trial()
   live stage = leaf.stage()
   live whole = if @stage == :looking_back { some(play_out(@arrangement)) } else { none }
-  live setbacks = leaf.setbacks_so_far()
+  live margin = leaf.margin_so_far()
   live remark: Text = wording.remark(leaf, fingers.held_piece, desk.is_key_held)
 
   <div class="sheet {@stage.name}">
@@ -43,7 +43,7 @@ pub view Sheet(number: Int, leaf: Leaf) {
     } else {
       <aside>
         <Tray arrangement={@arrangement}/>
-        if leaf.setbacks.size >= failures_before_help and @stage != :crying { <Help/> }
+        if leaf.margin.size() >= failures_before_help and @stage != :crying { <Help/> }
       </aside>
       <p class="remark" role="status"><Hand text={@remark}/></p>
       if @stage == :crying {
@@ -52,7 +52,7 @@ pub view Sheet(number: Int, leaf: Leaf) {
         <BreathKey is_ready={@arrangement.sacs_in_tray() == 0 and @stage != :crossed_out}/>
       }
     }
-    <Margin setbacks={@setbacks} looked_at={leaf.look?.note}/>
+    <Margin margin={@margin} looked_at={leaf.look?.note}/>
     <Baby class="baby" is_crying={@stage == :crying}/>
     <Trace trial={@trial} whole={@whole}/>
     if @stage == :crying { <Cry/> }

@@ -3,8 +3,8 @@ import json
 import test_tabs { BrowserTab, open_blank_tab }
 import ../rules/arrangement { Arrangement }
 import ../rules/drafts { Drafts }
-import ../rules/helpers { finish, leaf_of }
-import ../rules/margins { Margins }
+import ../rules/notes { note_on }
+import ../rules/trial { play_out }
 import ./playing { turn_to }
 
 // A first visit to a browser that has these texts under these keys.
@@ -39,9 +39,7 @@ pub const no_soap = `{"places":[2,3,null,null],"tip":2,"breath":1,"cause":{"empt
 pub const working = `{"places":[2,3,2,2],"tip":2,"breath":2,"cause":{"emptied_into":3}}`
 
 // The note that the page saves when this arrangement fails.
-pub fn saved_note(number: Int, failing: Arrangement) -> Text {
-  var played = leaf_of(number, failing), margins = Margins {}
-  finish(edit played)
-  margins.keep(number, played.setbacks_so_far())
-  json.decode<List<json.RawJson>>(margins.notes[number].text())[0].text()
+pub fn saved_note(failing: Arrangement) -> Text {
+  written = note_on(play_out(failing), failing) else panic("the arrangement works")
+  json.encode(written.saved())
 }

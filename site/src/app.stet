@@ -1,6 +1,7 @@
 import storage
 import widgets/tabs
-import ./desk
+import ./desk/desk
+import ./desk/ticks
 import ./fingers
 import ./sheet/breath_key { breathe_in }
 import ./sheet/index_tabs { IndexTabs }
@@ -9,12 +10,12 @@ import ./sheet/tray { Carried }
 import ./shelf
 
 // Only `mark_solved` ticks a tray. The shelf saves the rest, and can't have a slot on the ticks'
-// key. A claim can't ask whose a slot is, so it knows the desk's by a default that only the desk
-// can make.
-claim before storage.slot(key) { key != "progress" or desk.no_ticks called }
+// key. A claim can't ask whose a slot is, so it knows the ticks' by a default that only their
+// file can make.
+claim before storage.slot(key) { key != "progress" or ticks.no_ticks called }
 
 claim never uses Storage.set except [
-  desk.mark_solved,
+  ticks.mark_solved,
   shelf.keep,
   shelf.keep_margin,
   shelf.keep_bookmark,

@@ -1,6 +1,6 @@
 // Picking parts up and putting them down.
 import page
-import ./desk
+import ./desk/desk
 import ./draw/anatomy
 import ./draw/point { Point }
 import ./draw/spots { Spot, place_under }

@@ -1,5 +1,5 @@
 // A space bar, drawn on the page for those who have a mouse or a finger.
-import ../desk
+import ../desk/desk
 import ../draw/handwriting { Hand }
 import ../fingers
 

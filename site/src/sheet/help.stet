@@ -1,5 +1,5 @@
 // An offer of help, which appears once a tray has been failed twice.
-import ../desk
+import ../desk/desk
 import ../draw/handwriting { Hand }
 import ../fingers
 import ../rules/arrangement { Arrangement }

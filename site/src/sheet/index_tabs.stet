@@ -2,12 +2,13 @@
 // dealt. Those are reached from each other by "Earlier tray" and "Later tray".
 import page
 import widgets/tabs
-import ../desk
+import ../desk/desk
+import ../desk/ticks
 import ../draw/handwriting { Hand }
 import ../rules/trays { lessons }
 
 pub view IndexTabs() {
-  live dealt = if desk.number > lessons.size { desk.number } else { desk.progress.last_in_reach() }
+  live dealt = if desk.number > lessons.size { desk.number } else { ticks.progress.last_in_reach() }
 
   live numbers: List<Int> = List.filled_by(lessons.size, i => i + 1) + [@dealt]
 
@@ -28,7 +29,7 @@ pub view IndexTabs() {
     view label(number) {
       <span class="sr-only">"Tray "</span>
       <Hand text="{number}"/>
-      if desk.progress.solved.has(number) { <span class="sr-only solved">", solved"</span> }
+      if ticks.progress.solved.has(number) { <span class="sr-only solved">", solved"</span> }
     }
   </tabs.Tabs>
 }
@@ -50,7 +51,7 @@ pub view NeighbouringTrays(number: Int) {
         <Hand text="Earlier tray"/>
       </button>
     }
-    if number < desk.progress.last_in_reach() {
+    if number < ticks.progress.last_in_reach() {
       <button class="pencilled later" on.click={desk.open_tray(number + 1)}>
         <Hand text="Later tray"/>
       </button>

@@ -1,5 +1,5 @@
 // A look back at a failed try, which takes the place of the tray, the remark and the key.
-import ../desk
+import ../desk/desk
 import ../draw/chart { Chart }
 import ../draw/handwriting { Hand }
 import ../rules/leaf { Leaf, Look }

@@ -1,5 +1,5 @@
 // Notes on the latest tries that failed, and on the one that got furthest. Each opens a look back.
-import ../desk
+import ../desk/desk
 import ../draw/handwriting { Hand }
 import ../draw/thumbnail { Thumbnail }
 import ../rules/notes

@@ -1,5 +1,5 @@
 // One page of the notebook.
-import ../desk
+import ../desk/desk
 import ../fingers
 import ../rules/wording
 import ./breath_key { BreathKey }

@@ -1,6 +1,6 @@
 // The pencil trace along the bottom. It barely stirs with each breath, until the cry. In a look
 // back, that try is stretched to fill it, and it's a slider.
-import ../desk
+import ../desk/desk
 import ../draw/handwriting { Hand, Label }
 import ../draw/point { Point }
 import ../rules/wording

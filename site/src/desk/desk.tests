@@ -1,9 +1,9 @@
 import test_tabs { BrowserTab, becomes_true, css, open_tab, wait }
-import ./rules/helpers { bare_pair, coated_pair, placed }
-import ./rules/plan { Plan }
-import ./testing/opening { open_draft }
-import ./testing/playing { breathe_in, breathe_until_crying, note, put }
-import ./testing/reading { margin_of, parts_shown, pressure, readings, remark, selected_tray }
+import ../rules/helpers { bare_pair, coated_pair, placed }
+import ../rules/plan { Plan }
+import ../testing/opening { open_draft }
+import ../testing/playing { breathe_in, breathe_until_crying, note, put }
+import ../testing/reading { margin_of, parts_shown, pressure, readings, remark, selected_tray }
 
 with test_tabs
 

@@ -1,25 +1,18 @@
 // The notebook as it lies open, and the key that makes it breathe.
-import storage
 import worker
-import ./rules/leaf { Leaf }
-import ./rules/dealer { TrayNumber }
-import ./rules/less_soap { answer_at_hand, leaner_answer }
-import ./rules/progress { Progress }
-import ./fingers
-import ./rules/trial { Trial }
-import ./shelf
+import ../rules/leaf { Leaf }
+import ../rules/dealer { TrayNumber }
+import ../rules/less_soap { answer_at_hand, leaner_answer }
+import ../fingers
+import ../rules/trial { Trial }
+import ../shelf
+import ./ticks
 
 const time_to_see_why = 3200ms
 const time_to_offer = 5s
 const time_to_turn = 900ms  // The turn in style.css takes this long.
 
-// The claim in app.stet knows the slot by this.
-fn no_ticks() -> Progress { Progress {} }
-
-live saved = storage.slot("progress", no_ticks())
-pub live progress = @saved.value
-
-pub var number: Int = @progress.opening_tray(shelf.last_turned_to)
+pub var number: Int = ticks.progress.opening_tray(shelf.last_turned_to)
 pub var leaf = shelf.open(@number)
 pub var is_key_held = false
 
@@ -33,13 +26,32 @@ var is_too_late_to_offer = false
 
 pub live stage = @leaf.stage()
 
-pub fn move(piece: Int, to: Int?) {
-  @leaf.move(piece, to)
-  keep_arrangement()
+// What can outlast the open page. A leaf is only kept for this visit, and the rest is saved.
+type Keepsake = arrangement | margin | tick | leaf
+
+// Nothing of a short tray is kept, so leaving it in any way forgets it.
+fn keep(what: Keepsake) {
+  proved require what != :tick or @stage == :crying
+
+  if @leaf.tray.is_short() { return }
+  match what {
+    :arrangement => shelf.keep(@number, @leaf)
+    :margin => shelf.keep_margin(@number, @leaf)
+    :tick => ticks.mark_solved(@number, @leaf)
+    :leaf => @set_aside[@number] = @leaf
+  }
 }
 
-fn keep_arrangement() {
-  if not @leaf.tray.is_short() { shelf.keep(@number, @leaf) }
+pub fn move(piece: Int, to: Int?) {
+  @leaf.move(piece, to)
+  keep(:arrangement)
+}
+
+// Lets one step of the try pass, unless it's waiting for the key.
+pub fn advance(is_held: Bool) {
+  if @stage != :breathing { return }
+  @leaf.advance(is_held)
+  if @stage == :crying { keep(:tick) }
 }
 
 pub fn start_over() {
@@ -64,7 +76,7 @@ pub fn look_at_step(step: Int) { @leaf.look_at_step(step) }
 
 pub fn start_from_look() {
   @leaf.start_from_look()
-  keep_arrangement()
+  keep(:arrangement)
 }
 
 // It always leads to the full tray, even from a short one with the same number.
@@ -82,15 +94,14 @@ pub fn open_shorter_tray() {
   @leaf = Leaf(shorter)
 }
 
-// A full tray is set aside, and a short one is forgotten.
 fn leave_page() {
   fingers.let_go()
   turn_page()
   @leaf.start_over()
-  if not @leaf.tray.is_short() { @set_aside[@number] = @leaf }
+  keep(:leaf)
 }
 
-pub fn open_next_tray() { open_tray(@progress.first_unsolved(@number + 1)) }
+pub fn open_next_tray() { open_tray(ticks.progress.first_unsolved(@number + 1)) }
 
 action turn_page() {
   restart if running
@@ -104,7 +115,7 @@ task move_on_from_failure {
   run while @stage == :crossed_out
 
   // The visit may end before the page turns, so the note is saved at once.
-  if not @leaf.tray.is_short() { shelf.keep_margin(@number, @leaf) }
+  keep(:margin)
   await sleep(time_to_see_why)
   start_over()
 }
@@ -190,24 +201,15 @@ task breathe {
     steps_due += min(now - last_frame, 100.0) / 1000.0 * steps_per_second(@leaf.trial else return)
     last_frame = now
     while steps_due >= 1.0 {
-      @leaf.advance(@is_key_held)
+      advance(@is_key_held)
       steps_due -= 1.0
     }
 
     if @stage == :crying {
-      if not @leaf.tray.is_short() { mark_solved(@number, @leaf) }
-
       // The drawn key is about to go, and wouldn't hear a finger lift.
       return release_key()
     }
   }
-}
-
-fn mark_solved(tray: TrayNumber, played: Leaf) {
-  // Only a cry ticks a tray, and never a cry on a short one.
-  proved require played.stage() == :crying and played.tray.drops_short == 0
-
-  @saved.change(it => it.add(tray))
 }
 
 // Time slows as a sac gives way, so that there's a chance to see where its air goes.

@@ -1,6 +1,8 @@
 import storage
 import widgets/tabs
+import ./desk/clock  // Nothing calls this. Its task starts with the page.
 import ./desk/desk
+import ./desk/key
 import ./desk/ticks
 import ./fingers
 import ./sheet/breath_key { breathe_in }
@@ -9,10 +11,10 @@ import ./sheet/sheet { Sheet }
 import ./sheet/tray { Carried }
 import ./shelf
 
-// Only `mark_solved` ticks a tray. The shelf saves the rest, and can't have a slot on the ticks'
-// key. A claim can't ask whose a slot is, so it knows the ticks' by a default that only their
-// file can make.
-claim before storage.slot(key) { key != "progress" or ticks.no_ticks called }
+// Only `mark_solved` ticks a tray. The shelf saves the rest, and can't have a slot under the ticks'
+// name. A claim can't ask whose a slot is, so it knows theirs by a default that only ticks.stet can
+// make.
+claim before storage.slot(name) { name != "progress" or ticks.no_ticks called }
 
 claim never uses Storage.set except [
   ticks.mark_solved,
@@ -37,7 +39,7 @@ fn key_down(event: KeyEvent) {
 fn key_up(event: KeyEvent) {
   if event.key != " " { return }
   event.prevent_default()
-  desk.release_key()
+  key.release()
 }
 
 view Page() {

@@ -1,11 +1,11 @@
-// The notebook as it lies open, and the key that makes it breathe.
+// The notebook as it lies open: what's done to its page, what's kept of it, and when it turns.
 import worker
 import ../rules/leaf { Leaf }
 import ../rules/dealer { TrayNumber }
 import ../rules/less_soap { answer_at_hand, leaner_answer }
 import ../fingers
-import ../rules/trial { Trial }
 import ../shelf
+import ./key
 import ./ticks
 
 const time_to_see_why = 3200ms
@@ -14,7 +14,6 @@ const time_to_turn = 900ms  // The turn in style.css takes this long.
 
 pub var number: Int = ticks.progress.opening_tray(shelf.last_turned_to)
 pub var leaf = shelf.open(@number)
-pub var is_key_held = false
 
 // The page that's being turned over, as it was left, and its tray's number.
 pub var turning: (Leaf, Int)? = none
@@ -47,10 +46,12 @@ pub fn move(piece: Int, to: Int?) {
   keep(:arrangement)
 }
 
+pub fn begin() { @leaf.begin() }
+
 // Lets one step of the try pass, unless it's waiting for the key.
-pub fn advance(is_held: Bool) {
+pub fn advance(is_key_held: Bool) {
   if @stage != :breathing { return }
-  @leaf.advance(is_held)
+  @leaf.advance(is_key_held)
   if @stage == :crying { keep(:tick) }
 }
 
@@ -65,7 +66,7 @@ pub fn look_back(note: Int) {
   @leaf.look_back(note)
 
   // The drawn key is about to go, and wouldn't hear a finger lift.
-  release_key()
+  key.release()
 
   // On a phone, the margin is a long way below the drawing.
   Window.scroll_to("drawing")
@@ -153,69 +154,4 @@ task time_the_offer {
   @is_too_late_to_offer = false
   await sleep(time_to_offer)
   @is_too_late_to_offer = @stage == :crying
-}
-
-pub fn hold_key() {
-  @leaf.begin()
-  @is_key_held = true
-}
-
-pub fn release_key() {
-  @is_key_held = false
-
-  // The key may be down again by the next frame, so a full breath starts on its way out now.
-  if @leaf.trial?.phase() == :full { @leaf.advance(false) }
-}
-
-// Holds the key for someone who can only press it.
-pub action hold_until_full() {
-  restart if running
-
-  hold_key()
-  while @stage == :breathing and @is_key_held and @leaf.trial?.phase() != :full {
-    _ = await Window.next_frame()
-  }
-
-  release_key()
-}
-
-// A key that's let go in another window is never reported.
-task release_on_blur {
-  // A test can only take the focus away by hiding the tab, which sends other events too.
-  claim before Window.wait_for(events) { events.has("blur") }
-
-  loop {
-    await Window.wait_for(["blur"])
-    release_key()
-  }
-}
-
-task breathe {
-  run while @stage == :breathing
-
-  var last_frame = await Window.next_frame(), steps_due = 0.0
-  loop {
-    now = await Window.next_frame()
-
-    // A hidden tab gets no frames, so a long gap counts as a short one.
-    steps_due += min(now - last_frame, 100.0) / 1000.0 * steps_per_second(@leaf.trial else return)
-    last_frame = now
-    while steps_due >= 1.0 {
-      advance(@is_key_held)
-      steps_due -= 1.0
-    }
-
-    if @stage == :crying {
-      // The drawn key is about to go, and wouldn't hear a finger lift.
-      return release_key()
-    }
-  }
-}
-
-// Time slows as a sac gives way, so that there's a chance to see where its air goes.
-fn steps_per_second(trial: Trial) -> F64 {
-  if trial.phase() != :breathing_out { return 60.0 }
-  var emptiest = 1000
-  for i, sac in trial.lungs.sacs { emptiest = min(emptiest, sac.fullness(trial.lungs.air[i])) }
-  max(F64(emptiest) * 0.07 - 10.0, 14.0)
 }

@@ -1,5 +1,5 @@
 // A space bar, drawn on the page for those who have a mouse or a finger.
-import ../desk/desk
+import ../desk/key
 import ../draw/handwriting { Hand }
 import ../fingers
 
@@ -8,21 +8,21 @@ pub view BreathKey(is_ready: Bool) {
     type="button"
     id="breath-key"
     class="plain key"
-    class.down={desk.is_key_held}
+    class.down={key.is_held}
     aria-disabled={not is_ready}
     aria-label="Hold to breathe in"
     aria-keyshortcuts="Space"
     on.pointerdown={if event.button == 0 { breathe_in() }}
     // With this handler, the key hears the pointer lift even if it has slid off.
     on.pointermove={}
-    on.pointerup={desk.release_key()}
-    on.pointercancel={desk.release_key()}
+    on.pointerup={key.release()}
+    on.pointercancel={key.release()}
     on.contextmenu.prevent={}
     // Enter and screen readers click without a pointer.
     on.click={
       if event.click_count > 0 { return }
       fingers.let_go()
-      desk.hold_until_full()
+      key.hold_until_full()
     }
   >
     <span class="cap for-keys"><Hand text="space"/></span>
@@ -33,5 +33,5 @@ pub view BreathKey(is_ready: Bool) {
 
 pub fn breathe_in() {
   fingers.let_go()
-  desk.hold_key()
+  key.hold()
 }

@@ -1,5 +1,6 @@
 // One page of the notebook.
 import ../desk/desk
+import ../desk/key
 import ../fingers
 import ../rules/wording
 import ./breath_key { BreathKey }
@@ -22,7 +23,7 @@ pub view Sheet(number: Int, leaf: Leaf) {
   live stage = leaf.stage()
   live whole = if @stage == :looking_back { some(play_out(@arrangement)) } else { none }
   live margin = leaf.margin_so_far()
-  live remark: Text = wording.remark(leaf, fingers.held_piece, desk.is_key_held)
+  live remark: Text = wording.remark(leaf, fingers.held_piece, key.is_held)
 
   <div class="sheet {@stage.name}">
     <header>

@@ -1,8 +1,9 @@
 import storage
 import widgets/tabs
-import ./desk/clock  // Nothing calls this. Its task starts with the page.
+import ./desk/clock  // It's here for its task, which starts with the page.
 import ./desk/desk
 import ./desk/key
+import ./desk/offer  // It's here for its task too.
 import ./desk/ticks
 import ./fingers
 import ./sheet/breath_key { breathe_in }

@@ -1,15 +1,13 @@
 // The notebook as it lies open: what's done to its page, what's kept of it, and when it turns.
-import worker
-import ../rules/leaf { Leaf }
-import ../rules/dealer { TrayNumber }
-import ../rules/less_soap { answer_at_hand, leaner_answer }
 import ../fingers
+import ../rules/arrangement { Arrangement }
+import ../rules/dealer { TrayNumber }
+import ../rules/leaf { Leaf }
 import ../shelf
 import ./key
 import ./ticks
 
 const time_to_see_why = 3200ms
-const time_to_offer = 5s
 const time_to_turn = 900ms  // The turn in style.css takes this long.
 
 pub var number: Int = ticks.progress.opening_tray(shelf.last_turned_to)
@@ -20,8 +18,6 @@ pub var turning: (Leaf, Int)? = none
 
 // The other full trays that have been opened on this visit, as they were left.
 var set_aside = Map<Int, Leaf>()
-
-var is_too_late_to_offer = false
 
 pub live stage = @leaf.stage()
 
@@ -89,6 +85,8 @@ pub fn open_tray(wanted: TrayNumber) {
   @number = wanted
 }
 
+pub fn learn_of(leaner: Arrangement) { @leaf.learn_of(leaner) }
+
 pub fn open_shorter_tray() {
   shorter = @leaf.shorter else return
   leave_page()
@@ -129,29 +127,4 @@ task check_older_notes {
     await sleep(1ms)
     @leaf.check_notes(8)
   }
-}
-
-// The search can take seconds, so it begins with the try, and is usually over before the cry.
-task search_for_less_soap {
-  run while @stage == :breathing or (@stage == :crying and not @is_too_late_to_offer)
-
-  if @leaf.shorter is not none { return }
-  (tray, played) = (@leaf.tray, @leaf.arrangement)
-  found = await worker.run(() => leaner_answer(tray, played)) else return
-  if found is some(leaner) { @leaf.learn_of(leaner) }
-}
-
-// The worker's script has to be fetched, so with no connection the search never answers.
-task offer_what_is_at_hand {
-  run while @stage == :crying and @leaf.shorter is none
-
-  if answer_at_hand(@leaf.tray, @leaf.arrangement) is some(leaner) { @leaf.learn_of(leaner) }
-}
-
-task time_the_offer {
-  restart on @stage
-
-  @is_too_late_to_offer = false
-  await sleep(time_to_offer)
-  @is_too_late_to_offer = @stage == :crying
 }

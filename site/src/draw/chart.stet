@@ -7,11 +7,12 @@ import ./handwriting { Hand }
 
 data Line { key letter: Text, percents: List<F64> = [] }
 
+// A try keeps only the total of its sacs' air at each step, so it's played again for each sac's.
 fn lines(arrangement: Arrangement) -> List<Line> {
   var trial = Trial(arrangement)
   var found = trial.lungs.sacs.map(sac => Line { letter: arrangement.tree.letters(sac.tip) })
   while trial.verdict == :undecided {
-    trial.advance(trial.phase() == :breathing_in)
+    trial.take_step()
     for i, sac in trial.lungs.sacs {
       found[i].percents.push(100.0 * F64(trial.lungs.air[i]) / F64(capacity(sac.size)))
     }

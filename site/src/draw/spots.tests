@@ -42,7 +42,7 @@ test "however a try goes, no core covers the middle of another part" (tree: Tree
   arrangement = jumble(tree, seed)
   var trial = Trial(arrangement)
   while trial.verdict == :undecided {
-    for _ in 0..55 { trial.advance(trial.phase() == :breathing_in) }
+    for _ in 0..55 { trial.take_step() }
     all = spots(arrangement, trial)
     for spot in all {
       middles = if spot.kind == :tube {

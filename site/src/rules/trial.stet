@@ -90,7 +90,8 @@ pub fn Trial.advanced(take self, is_key_held: Bool) -> Trial {
   self
 }
 
-fn Trial.take_step(edit self) {
+// Lets a step pass without waiting for the key, as it does whenever a try is played again.
+pub fn Trial.take_step(edit self) {
   claim if old @verdict == :undecided { @step == old @step + 1 } else { identical(self, old self) }
   claim @lungs.is_built_like(old @lungs)
 

@@ -107,7 +107,7 @@ fn reading(sac: Sac, air: Int) -> Reading {
 }
 
 // Where the air has got to.
-pub fn ledger(trial: Trial?) -> Text {
+pub fn ledger(trial: read Trial?) -> Text {
   begun = trial else return "not a peep yet"
   Sums { taken, held, out } = sums(begun.lungs)
   "{taken} ml in = {held} in the sacs + {out} breathed out"

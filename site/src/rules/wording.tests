@@ -100,7 +100,7 @@ test "the ledger and the trace follow the rise and fall of the sacs" (tree: Tree
   var trial = Trial(jumble(tree, seed))
   var levels = List<Int>(), risen = 0
   while trial.verdict == :undecided {
-    trial.advance(trial.phase() == :breathing_in)
+    trial.take_step()
     level = trial.lungs.air[..tree.tips().size].sum()
     risen += max(level - (levels.last() else 0), 0)
     levels.push(level)

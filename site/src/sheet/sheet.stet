@@ -6,7 +6,6 @@ import ../rules/wording
 import ./breath_key { BreathKey }
 import ../draw/handwriting { Hand }
 import ../rules/leaf { Leaf }
-import ../rules/trial { play_out }
 import ./drawing { Drawing }
 import ./help { Help, failures_before_help }
 import ./index_tabs { NeighbouringTrays }
@@ -14,14 +13,13 @@ import ./look_back { LookBack }
 import ./margin { Margin }
 import ../draw/baby { Baby }
 import ../draw/cry { Cry }
-import ./trace { Trace }
+import ./trace { LookBackTrace, Trace }
 import ./tray { Tray }
 
 pub view Sheet(number: Int, leaf: Leaf) {
   live arrangement = leaf.shown_arrangement()
   live trial = leaf.shown_trial()
   live stage = leaf.stage()
-  live whole = if @stage == :looking_back { some(play_out(@arrangement)) } else { none }
   live margin = leaf.margin_so_far()
   live remark: Text = wording.remark(leaf, fingers.held_piece, key.is_held)
 
@@ -55,7 +53,11 @@ pub view Sheet(number: Int, leaf: Leaf) {
     }
     <Margin margin={@margin} looked_at={leaf.look?.note}/>
     <Baby class="baby" is_crying={@stage == :crying}/>
-    <Trace trial={@trial} whole={@whole}/>
+    if @stage == :looking_back and @trial is some(trial) {
+      <LookBackTrace arrangement={@arrangement} looked_at={trial}/>
+    } else {
+      <Trace trial={@trial}/>
+    }
     if @stage == :crying { <Cry/> }
   </div>
 }

@@ -1,11 +1,11 @@
-// The pencil trace along the bottom. It barely stirs with each breath, until the cry. In a look
-// back, that try is stretched to fill it, and it's a slider.
+// The pencil trace along the bottom, and the ledger under it.
 import ../desk/desk
 import ../draw/handwriting { Hand, Label }
 import ../draw/point { Point }
-import ../rules/wording
+import ../rules/arrangement { Arrangement }
 import ../rules/sac { capacity }
-import ../rules/trial { Trial, breaths, last_step, steps_per_breath }
+import ../rules/trial { Trial, breaths, last_step, play_out, steps_per_breath }
+import ../rules/wording
 
 const width = 720.0
 const baseline = 46.0
@@ -26,29 +26,44 @@ fn line(trial: Trial, span: Int, stride: Int) -> Text {
   path
 }
 
-// In a look back, `trial` is one step of the try, and `whole` is how it ended.
-pub view Trace(trial: Trial?, whole: Trial?) {
-  live traced = if whole is none { trial } else { whole }
-  live span = whole?.step else last_step
-  live held = @traced?.breaths_held() else 0
+// It barely stirs with each breath, until the cry.
+pub view Trace(trial: Trial?) {
+  <div class="trace">
+    <Graph trial={trial} span={last_step} stride={5}/>
+    <Ledger trial={trial}/>
+  </div>
+}
+
+// A look back's whole try, stretched to fill the trace, with a slider at the step that's looked at.
+pub view LookBackTrace(arrangement: Arrangement, looked_at: Trial) {
+  live whole = play_out(arrangement)
 
   <div class="trace">
-    <svg viewBox="0 0 {width} 76" role="img" aria-label="{@held} of {breaths} breaths held">
-      <path class="flat" d="M-14 {baseline}q180 1.5 360 0t354 0"/>
-      for breath in 1..=@span / steps_per_breath {
-        <g transform="translate({x_at(breath * steps_per_breath, @span)} {baseline})">
-          <path class="flat" d="M0-5V6"/>
-          <g transform="translate(0 18)"><Label text="{breath}"/></g>
-          if @held >= breath { <path class="held" d="M9 17l4 6 9-15"/> }
-        </g>
-      }
-      if @traced is some(begun) {
-        <path class="line" d={line(begun, @span, if whole is none { 5 } else { 1 })}/>
-      }
-    </svg>
-    if whole is not none and trial is some(shown) { <Slider step={shown.step} last={@span}/> }
-    <p class="ledger"><Hand text={wording.ledger(trial)}/></p>
+    <Graph trial={@whole} span={@whole.step} stride={1}/>
+    <Slider step={looked_at.step} last={@whole.step}/>
+    <Ledger trial={looked_at}/>
   </div>
+}
+
+// Its line has a point every `stride` steps.
+view Graph(trial: read Trial?, span: Int, stride: Int) {
+  live held = trial?.breaths_held() else 0
+
+  <svg viewBox="0 0 {width} 76" role="img" aria-label="{@held} of {breaths} breaths held">
+    <path class="flat" d="M-14 {baseline}q180 1.5 360 0t354 0"/>
+    for breath in 1..=span / steps_per_breath {
+      <g transform="translate({x_at(breath * steps_per_breath, span)} {baseline})">
+        <path class="flat" d="M0-5V6"/>
+        <g transform="translate(0 18)"><Label text="{breath}"/></g>
+        if @held >= breath { <path class="held" d="M9 17l4 6 9-15"/> }
+      </g>
+    }
+    if trial is some(begun) { <path class="line" d={line(begun, span, stride)}/> }
+  </svg>
+}
+
+view Ledger(trial: read Trial?) {
+  <p class="ledger"><Hand text={wording.ledger(trial)}/></p>
 }
 
 // The browser's own slider lies unseen over the trace, and a pencilled knob follows it.

@@ -32,15 +32,12 @@
   rotate: 40deg;
 }
 
-/* Each button has a column, so that a second click never lands on the other. */
-.neighbours { display: grid; grid-template-columns: 1fr 1fr; gap: 0.4em; color: var(--blue-pencil) }
-.neighbours button { margin-top: 0.5em; white-space: nowrap }
-.later { grid-column: 2 }
+.neighbours :global(button) { margin-top: 0.5em }
 
 /* They go beside the title if they fit, since another row would push the key off a phone's screen. */
 @media (350px <= width < 880px) {
-  .neighbours { position: absolute; inset: 0.2em 0.6em auto auto; gap: 0.3em; font-size: 0.9em }
-  .neighbours button { margin-top: 0.2em; padding: 0.5em 0.4em }
+  .neighbours { position: absolute; inset: 0.2em 0.6em auto auto; font-size: 0.9em; --button-gap: 0.3em }
+  .neighbours :global(button) { margin-top: 0.2em; padding: 0.5em 0.4em }
 }
 
 @media (width < 880px) {

@@ -6,6 +6,7 @@ import ../desk/desk
 import ../desk/ticks
 import ../draw/handwriting { Hand }
 import ../rules/trays { lessons }
+import ./earlier_later { EarlierLater }
 
 pub view IndexTabs() {
   live dealt = if desk.number > lessons.size { desk.number } else { ticks.progress.last_in_reach() }
@@ -45,16 +46,11 @@ fn is_on_open_tab(event: PointerEvent) -> Bool {
 pub view NeighbouringTrays(number: Int) {
   if number <= lessons.size { return }
 
-  <div class="neighbours">
-    if number > lessons.size + 1 {
-      <button class="pencilled" on.click={desk.open_tray(number - 1)}>
-        <Hand text="Earlier tray"/>
-      </button>
-    }
-    if number < ticks.progress.last_in_reach() {
-      <button class="pencilled later" on.click={desk.open_tray(number + 1)}>
-        <Hand text="Later tray"/>
-      </button>
-    }
-  </div>
+  <EarlierLater
+    class="neighbours"
+    noun="tray"
+    has_earlier={number > lessons.size + 1}
+    has_later={number < ticks.progress.last_in_reach()}
+    on.go={desk.open_tray(number + value)}
+  />
 }

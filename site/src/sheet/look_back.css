@@ -9,11 +9,7 @@
 .start { background: var(--soap) }
 
 .study { display: grid; grid-area: tray; align-content: space-between; gap: 0.6em; padding: 0.6em 1em 0 0.3em }
-
-/* Each button has a column, so that a second click never lands on the other. */
-.tries { display: grid; grid-template-columns: 1fr 1fr; gap: 0.4em; color: var(--blue-pencil) }
-.tries button { padding-inline: 0.2em; white-space: nowrap }
-.later { grid-column: 2 }
+.tries :global(button) { padding-inline: 0.2em }
 
 @media (width < 880px) {
   .readings { align-self: start; padding-inline: 0.6em; font-size: 1.1em }

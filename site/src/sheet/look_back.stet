@@ -3,8 +3,9 @@ import ../desk/desk
 import ../draw/chart { Chart }
 import ../draw/handwriting { Hand }
 import ../rules/leaf { Leaf, Look }
-import ../rules/wording
 import ../rules/trial { Trial }
+import ../rules/wording
+import ./earlier_later { EarlierLater }
 
 // `trial` is the try at the step that's looked at.
 pub view LookBack(leaf: Leaf, look: Look, trial: Trial) {
@@ -29,17 +30,12 @@ pub view LookBack(leaf: Leaf, look: Look, trial: Trial) {
   </div>
   <div class="study">
     <Chart arrangement={leaf.shown_arrangement()} step={look.step}/>
-    <div class="tries">
-      if leaf.margin.get(look.note - 1) is not none {
-        <button class="pencilled" on.click={desk.look_back(look.note - 1)}>
-          <Hand text="Earlier try"/>
-        </button>
-      }
-      if leaf.margin.get(look.note + 1) is not none {
-        <button class="pencilled later" on.click={desk.look_back(look.note + 1)}>
-          <Hand text="Later try"/>
-        </button>
-      }
-    </div>
+    <EarlierLater
+      class="tries"
+      noun="try"
+      has_earlier={leaf.margin.get(look.note - 1) is not none}
+      has_later={leaf.margin.get(look.note + 1) is not none}
+      on.go={desk.look_back(look.note + value)}
+    />
   </div>
 }

@@ -51,6 +51,10 @@ pub fn advance(is_key_held: Bool) {
   if @stage == :crying { keep(:tick) }
 }
 
+pub fn breathe_out_if_full() {
+  if @leaf.trial?.phase() == :full { @leaf.advance(false) }
+}
+
 pub fn start_over() {
   if @leaf.is_decided() { turn_page() }
   @leaf.start_over()

@@ -12,7 +12,7 @@ pub fn release() {
   @is_held = false
 
   // The key may be down again by the next frame, so a full breath starts on its way out now.
-  if desk.leaf.trial?.phase() == :full { desk.advance(false) }
+  desk.breathe_out_if_full()
 }
 
 // Holds the key for someone who can only press it.

@@ -63,10 +63,8 @@ pub fn Margin.size(self) -> Int { @unchecked.size + @checked.size }
 // It's none unless there's such a note, and it has been checked.
 pub fn Margin.get(self, index: Int) -> read Note? { @checked.get(index - @unchecked.size) }
 
-// For an index that's shown or looked at. A tray opens with more notes checked than it shows.
-pub fn Margin.at(self, index: Int) -> read Note {
-  @get(index) else panic("only a note that's been checked is shown")
-}
+// For a note that's shown or looked at, which has always been checked.
+pub fn Margin.at(self, index: Int) -> read Note { @checked[index - @unchecked.size] }
 
 pub fn Margin.add(edit self, take note: Note) {
   proved require note.steps >= 1 and note.is_true()

@@ -121,13 +121,20 @@ async function winOffline(loss, number, places, title) {
 const refused = request => request.socket.destroy();
 const unanswered = () => {};
 
-// Each row has how the connection is lost, a tray, a winning place for each part, and its title.
+// Each row has how the connection is lost, a tray, a winning draft as it's saved, and its title.
+// The comment gives the same draft by its letters, as a Plan does (site/src/rules/plan.stet).
 const wins = [
+  // small: "C", middling: "B", big: "A", drops: "C C"
   [refused, 2, [5, 4, 2, 5, 5, null], "Three's a crowd"],
+  // small: "C", middling: "B", big: "A", drops: "C C B"
   [refused, 2, [5, 4, 2, 5, 5, 4], "Three's a crowd"],
+  // small: "A B", middling: "C D E", big: "F G", drops: "A B B C E", pegs: "AB B", straws: "EFG"
   [refused, 9, [4, 5, 7, 8, 11, 12, 13, 4, 5, 5, 7, 11, 3, 5, 9], "A pair of lungs"],
+  // small: "D", middling: "C", big: "A B", drops: "D", pegs: "D", straws: "DE"
   [unanswered, 7, [8, 6, 3, 5, 8, 8, 7], "A branch to spare"],
+  // small: "D E", middling: "B C", big: "A F", drops: "B C D E E", pegs: "C D", straws: "DE"
   [unanswered, 8, [9, 10, 5, 6, 3, 11, 5, 6, 9, 10, 10, 6, 9, 8], "Half a dozen"],
+  // small: "C D", middling: "B", big: "A", drops: "D", pegs: "C CD"
   [unanswered, 12, [3, 6, 4, 7, 7, null, 6, 5], "Odds and ends"],
 ];
 

@@ -1,40 +1,40 @@
 fn places(arrangement: Arrangement) -> List<Int?> { arrangement.pieces.map(piece => piece.at) }
 
-fn coated_pair() -> Arrangement {
+fn fitted_pair() -> Arrangement {
   arrange(:three, [(:sac(:small), 2), (:sac(:big), 4), (:drop, 2), (:peg, 2), (:straw, 3)])
 }
 
 test "two sacs change places with their drops, and leave the tubes alone" {
-  var arrangement = coated_pair()
+  var arrangement = fitted_pair()
   arrangement.move(1, 2)
   expect places(arrangement) == [4, 2, 4, 2, 3]
 }
 
 test "a sac that's put back in the tray gives back its drops" {
-  var arrangement = coated_pair()
+  var arrangement = fitted_pair()
   arrangement.move(0, none)
   expect places(arrangement) == [none, 4, none, 2, 3]
   expect arrangement.sacs_in_tray() == 1
 }
 
 test "a sac from the tray sends back the one that it replaces" {
-  var arrangement = coated_pair()
+  var arrangement = fitted_pair()
   arrangement.move(1, none)
   arrangement.move(1, 2)
   expect places(arrangement) == [none, 2, none, 2, 3]
 }
 
 test "a peg and a straw change places" {
-  var arrangement = coated_pair()
+  var arrangement = fitted_pair()
   arrangement.move(3, 3)
   expect places(arrangement) == [2, 4, 2, 3, 2]
 }
 
 test "a sac is refused at a fork, a drop at a bare tip, and a peg on the windpipe" {
   (index, to) = each((0, 3), (2, 5), (3, 1))
-  var arrangement = coated_pair()
+  var arrangement = fitted_pair()
   arrangement.move(index, to)
-  expect arrangement == coated_pair()
+  expect arrangement == fitted_pair()
 }
 
 test "a sac takes three drops and no more" {

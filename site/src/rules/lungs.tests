@@ -1,8 +1,8 @@
-import ./arrangement { Part, arrange }
-import ./helpers { jumble }
+import ./arrangement { arrange }
+import ./helpers { bare_pair, jumble }
 
-fn after_breathing_in(places: [(Part, Int)]) -> Lungs {
-  var lungs = Lungs(arrange(:pair, places))
+fn after_breathing_in(arrangement: Arrangement) -> Lungs {
+  var lungs = Lungs(arrangement)
   for _ in 0..110 { lungs.take_step(9000, :wide) }
   lungs
 }
@@ -20,21 +20,20 @@ fn steals(take lungs: Lungs, sac: Int) -> Bool {
 }
 
 test "lungs begin with fluid and no air, and a breath in opens them" {
-  places: List<(Part, Int)> = [(:sac(:small), 2), (:sac(:big), 3)]
-  before = Lungs(arrange(:pair, places))
+  before = Lungs(bare_pair)
   expect before.held() == 0 and before.sacs.map(sac => sac.fluid) == [54_000, 188_160]
-  after = after_breathing_in(places)
+  after = after_breathing_in(bare_pair)
   expect after.is_open(0) and after.is_open(1)
   expect after.held() == after.air[0] + after.air[1]
 }
 
 test "on the way out, a big sac steals from a small one" {
-  lungs = after_breathing_in([(:sac(:small), 2), (:sac(:big), 3)])
+  lungs = after_breathing_in(bare_pair)
   expect steals(lungs, 1) and not steals(lungs, 0)
 }
 
 test "twins on equal tubes share equally" (size: sac.SacSize) {
-  lungs = after_breathing_in([(:sac(size), 2), (:sac(size), 3)])
+  lungs = after_breathing_in(arrange(:pair, [(:sac(size), 2), (:sac(size), 3)]))
   expect lungs.air[0] == lungs.air[1] and not steals(lungs, 0)
 }
 

@@ -4,7 +4,7 @@ import ../rules/plan { Plan }
 import ../rules/trays { lessons }
 import ../testing/opening { open_draft }
 import ../testing/playing { breathe_in, put }
-import ../testing/reading { pressure }
+import ../testing/reading { letters, pressure }
 
 with test_tabs
 
@@ -58,8 +58,6 @@ const seven_tubes: List<Text> = [
   "G",
 ]
 
-const seven_sacs: List<Text> = ["A", "B", "C", "D", "E", "F", "G"]
-
 type Arrow = still | inward | stolen | outward
 data Picture { arrows: List<Arrow>, pressures: List<Int?>, thieves: List<Text> }
 
@@ -73,8 +71,8 @@ fn drawn_arrow(tab: BrowserTab, tube: Str) -> Arrow {
 fn drawn_picture(tab: BrowserTab) -> Picture {
   Picture {
     arrows: seven_tubes.map(tube => drawn_arrow(tab, tube)),
-    pressures: seven_sacs.map(letter => pressure(tab, letter)),
-    thieves: seven_sacs.filter(letter => tab.count(css("[data-letter={letter}] .accusation")) == 1),
+    pressures: letters.map(letter => pressure(tab, letter)),
+    thieves: letters.filter(letter => tab.count(css("[data-letter={letter}] .accusation")) == 1),
   }
 }
 
@@ -83,7 +81,7 @@ fn drawn_picture(tab: BrowserTab) -> Picture {
 fn due_picture(before: Trial, after: Trial) -> Picture {
   arrows = seven_tubes.map(tube => {
     var gain = 0
-    for i, letter in seven_sacs {
+    for i, letter in letters {
       if tube.contains(letter) { gain += after.lungs.air[i] - before.lungs.air[i] }
     }
 
@@ -92,7 +90,7 @@ fn due_picture(before: Trial, after: Trial) -> Picture {
   })
 
   Picture {
-    thieves: seven_sacs.filter(
+    thieves: letters.filter(
       letter => arrows[seven_tubes.find(letter) else panic("no tube")] == :stolen
     ),
     pressures: List.filled_by(7, i => (F64(after.lungs.pressure(i)) / 100.0).round().to_int()),

@@ -1,10 +1,10 @@
 // When a try fails, and what the page then says of it.
-import test_tabs { BrowserTab, css, wait }
+import test_tabs { css, wait }
 import ../rules/helpers { placed }
 import ../rules/plan { Plan }
 import ../testing/opening { open_draft, open_noted, saved_note }
 import ../testing/playing { breathe_until_crossed_out, note }
-import ../testing/reading { is_ringed, margin_of, readings, remark, selected_tray, thieves }
+import ../testing/reading { margin_of, readings, remark, ringed, selected_tray, thieves }
 
 with test_tabs
 
@@ -12,7 +12,7 @@ test "a sac that never drained is wet and ringed, and no sac is a thief" {
   tab = open_noted(3, [saved_note(placed(3, Plan { small: "B", big: "A C", pegs: "BC" }))])
   tab.click(note(1))
   expect readings(tab) == ["Try 1, breath 1 in, step 110 of 110", "A 140%, B wet, C 116%"]
-  expect is_ringed(tab, "B") and thieves(tab).is_empty()
+  expect ringed(tab) == ["B"] and thieves(tab).is_empty()
 }
 
 test "a sac that's wet with the lungs full fails the try, though it would drain on the next step" {
@@ -67,15 +67,7 @@ test "a sac that closes gets no chance to reopen, and those that are still wet a
   tab.click(note(1))
   expect readings(tab)[0] == "Try 1, breath 1 in, step 59 of 59"
   expect readings(tab)[1].contains("D wet, E wet") and thieves(tab) == ["A"]
-  expect is_ringed(tab, "B") and tab.count(css(".ring")) == 1 and tab.count(css(".solved")) == 0
-}
-
-fn ringed(tab: BrowserTab) -> List<Text> {
-  expect tab.count(css(".crossing .ring")) == 1
-  letters: List<Text> = ["A", "B", "C", "D", "E", "F", "G"]
-  letters.filter(
-    letter => tab.count(css("[data-letter={letter}] .sac")) == 1 and is_ringed(tab, letter)
-  )
+  expect ringed(tab) == ["B"] and tab.count(css(".ring")) == 1 and tab.count(css(".solved")) == 0
 }
 
 test "of two sacs that close on one step, the note is about the earlier letter" {

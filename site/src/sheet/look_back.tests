@@ -6,7 +6,7 @@ import ../testing/playing {
   breathe_until_crossed_out, breathe_until_crying, fail_a_try, note, put, turn_to,
 }
 import ../testing/reading {
-  is_ringed, margin_of, parts_shown, pressure, readings, remark, saved, thieves,
+  margin_of, parts_shown, pressure, readings, remark, ringed, saved, thieves,
 }
 import ../testing/screens { is_inside, phone, resize_to }
 
@@ -18,7 +18,7 @@ test "a note opens on its try's last step, and stays there" {
   tab.click(note(1))
   wait(1m)
   expect readings(tab) == ["Try 1, breath 1 out, step 232 of 232", "A closed, B 113%"]
-  expect pressure(tab, "A") == 55 and pressure(tab, "B") == 33 and is_ringed(tab, "A")
+  expect pressure(tab, "A") == 55 and pressure(tab, "B") == 33 and ringed(tab) == ["A"]
   expect tab.texts(css(".ledger")) == ["29 ml in = 18 in the sacs + 11 breathed out"]
   expect not tab.is_visible("Earlier try") and not tab.is_visible("Later try")
 }
@@ -41,7 +41,8 @@ test "the keys step back from the end, where alone the try is crossed out" {
   expect after(tab, ["right"])[0] == "Try 1, breath 1 out, step 232 of 232"
   expect after(tab, ["left"]) == ["Try 1, breath 1 out, step 231 of 232", "A 16%, B 112%"]
   expect pressure(tab, "A") == 48 and pressure(tab, "B") == 32 and tab.count(css(".crossing")) == 0
-  expect after(tab, ["pageup"])[0] == "Try 1, breath 1 out, step 232 of 232" and is_ringed(tab, "A")
+  expect after(tab, ["pageup"])[0] == "Try 1, breath 1 out, step 232 of 232"
+    and ringed(tab) == ["A"]
   expect after(tab, ["left", "end", "pagedown"])
     == ["Try 1, breath 1 out, step 207 of 232", "A 75%, B 106%"]
   expect pressure(tab, "A") == 28 and pressure(tab, "B") == 25

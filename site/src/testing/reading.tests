@@ -1,6 +1,8 @@
 // What a page test reads back.
 import test_tabs { BrowserTab, css }
 
+pub const letters: List<Text> = ["A", "B", "C", "D", "E", "F", "G"]
+
 // What the open tray's tab says, such as "Tray 2" or "Tray 1, solved".
 pub fn selected_tray(tab: BrowserTab) -> Text {
   tab.texts(css("[role=tab][aria-selected=true]"))[0].replace(" ,", ",")
@@ -24,13 +26,13 @@ pub fn pressure(tab: BrowserTab, letter: Str) -> Int? {
 
 // The letters of the sacs that are marked "thief!".
 pub fn thieves(tab: BrowserTab) -> List<Text> {
-  letters: List<Text> = ["A", "B", "C", "D", "E", "F", "G"]
   letters.filter(letter => tab.count(css("[data-letter={letter}] .accusation")) > 0)
 }
 
-pub fn is_ringed(tab: BrowserTab, letter: Str) -> Bool {
-  tab.attribute(css(".crossing .ring"), "transform")
-    == tab.attribute(css("[data-letter={letter}] .sac"), "transform")
+// The letters of the sacs that the one ring is centered on.
+pub fn ringed(tab: BrowserTab) -> List<Text> {
+  center = tab.attribute(css(".crossing .ring"), "transform") else panic("the ring isn't placed")
+  letters.filter(letter => tab.count(css("[data-letter={letter}] .sac[transform='{center}']")) > 0)
 }
 
 pub fn remark(tab: BrowserTab) -> Text { tab.texts(css(".remark"))[0] }
